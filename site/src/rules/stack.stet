@@ -1,0 +1,131 @@
+// A pyramid, a crate of clusters to fill it with, and where some of those have been put.
+import json { Json }
+import ./lattice { Point }
+import ./pyramid { Pyramid }
+import ./shape { Shape }
+
+// A cluster is known by its index in the crate. Its oranges are in the order of its shape's pegs.
+pub data Placement { cluster: Int, oranges: List<Point> }
+pub Placement is Json
+
+pub type Stack {
+  pub readonly pyramid: Pyramid,
+  pub readonly crate: List<Shape>,
+  pub readonly placed: Map<Int, List<Point>>,
+}
+  // Each position holds at most one orange.
+  claim every a, these in @placed {
+    every b, those in @placed {
+      a == b or every orange in these { not those.has(orange) }
+    }
+  }
+  claim every _, oranges in @placed { are_distinct(oranges) }
+  // Nothing sticks out of the pyramid.
+  claim every _, oranges in @placed {
+    every orange in oranges { @pyramid.positions.has(orange) }
+  }
+  // Every cluster comes from the crate, and is neither bent nor stretched.
+  claim every cluster, oranges in @placed {
+    0 <= cluster < @crate.size and keeps_shape(@crate[cluster], oranges)
+  }
+
+pub fn Stack.new(pyramid: Pyramid, crate: [Shape]) -> Stack {
+  Stack { pyramid, crate, placed: Map() }
+}
+
+fn are_distinct(oranges: [Point]) -> Bool {
+  claim result == every i in 0..oranges.size {
+    every j in 0..i { oranges[i] != oranges[j] }
+  }
+
+  for i, orange in oranges {
+    if oranges[..i].has(orange) { return false }
+  }
+
+  true
+}
+
+// A flat shape's mirror image is the shape turned over, so its distances are all that it has to
+// keep.
+fn keeps_shape(form: Shape, oranges: [Point]) -> Bool {
+  claim result
+    == (oranges.size == form.pegs.size and every i in 0..oranges.size {
+      every j in 0..i {
+        oranges[i].squared_distance(oranges[j])
+          == form.grid.squared_distance(form.pegs[i], form.pegs[j])
+      }
+    })
+
+  if oranges.size != form.pegs.size { return false }
+  for i in 0..oranges.size {
+    for j in 0..i {
+      on_skewer = form.grid.squared_distance(form.pegs[i], form.pegs[j])
+      if oranges[i].squared_distance(oranges[j]) != on_skewer { return false }
+    }
+  }
+
+  true
+}
+
+pub fn Stack.is_gap(self, point: Point) -> Bool {
+  @pyramid.positions.has(point) and @placed.all((_, oranges) => not oranges.has(point))
+}
+
+pub fn Stack.is_in_crate(self, cluster: Int) -> Bool {
+  0 <= cluster < @crate.size and not @placed.has(cluster)
+}
+
+pub fn Stack.accepts(self, placement: Placement) -> Bool {
+  @is_in_crate(placement.cluster)
+    and placement.oranges.all(orange => @is_gap(orange))
+    and are_distinct(placement.oranges)
+    and keeps_shape(@crate[placement.cluster], placement.oranges)
+}
+
+// Returns false, and changes nothing, if the cluster can't go there.
+pub fn Stack.place(edit self, placement: Placement) -> Bool {
+  claim result == old @accepts(placement)
+  claim if result { @placed.get(placement.cluster) == placement.oranges }
+  claim if not result { identical(self, old self) }
+  claim identical(self, Stack { ..old self, placed: @placed })
+  claim every other: Int {
+    other == placement.cluster or @placed.get(other) == (old @placed).get(other)
+  }
+
+  if not @accepts(placement) { return false }
+  @placed[placement.cluster] = placement.oranges
+  true
+}
+
+// Puts a cluster back in the crate, and returns where it was.
+pub fn Stack.lift(edit self, cluster: Int) -> List<Point>? {
+  claim result == (old @placed).get(cluster) and not @placed.has(cluster)
+  claim identical(self, Stack { ..old self, placed: @placed })
+  claim every other: Int {
+    other == cluster or @placed.get(other) == (old @placed).get(other)
+  }
+
+  @placed.swap_remove(cluster)
+}
+
+pub fn Stack.is_finished(self) -> Bool {
+  claim result
+    == ((every point in @pyramid.positions {
+      any _, oranges in @placed { oranges.has(point) }
+    }) and every cluster in 0..@crate.size { @placed.has(cluster) })
+
+  @gaps().is_empty() and @in_crate().is_empty()
+}
+
+pub fn Stack.gaps(self) -> List<Point> { @pyramid.positions.filter(point => @is_gap(point)) }
+
+pub fn Stack.in_crate(self) -> List<Int> {
+  List.filled_by(@crate.size, cluster => cluster).filter(cluster => not @placed.has(cluster))
+}
+
+// The gaps that have an orange over them.
+pub fn Stack.buried_gaps(self) -> List<Point> {
+  @gaps().filter(
+    gap => @placed.any((_, oranges) => oranges.any(orange => @pyramid.rests_on(orange, gap)))
+  )
+}
