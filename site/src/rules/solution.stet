@@ -1,0 +1,53 @@
+// A finished pyramid, which is the only thing that can give a hint.
+import ./stack { Placement, Stack }
+
+pub type Solution { pub readonly finished: Stack }
+  claim @finished.is_finished()
+
+// Puts these clusters on the stack by its own rules, so a search that's wrong can't make a
+// Solution.
+pub fn Solution.complete(start: Stack, placements: [Placement]) -> Solution? {
+  claim if result is some(solution) { solution.contains(start) }
+
+  var finished = copy start
+  for placement in placements {
+    invariant finished.pyramid == start.pyramid and finished.crate == start.crate
+    invariant every cluster, oranges in start.placed { finished.placed.get(cluster) == oranges }
+
+    if not finished.place(placement) { return none }
+  }
+
+  if finished.is_finished() { Solution { finished } } else { none }
+}
+
+// Whether this solves the stack's puzzle with each placed cluster where it is now.
+pub fn Solution.contains(self, partial: Stack) -> Bool {
+  partial.pyramid == @finished.pyramid
+    and partial.crate == @finished.crate
+    and partial.placed.all((cluster, oranges) => {
+      @finished.placed.get(cluster) is some(solved) and oranges.all(orange => solved.has(orange))
+    })
+}
+
+// Where this solution has a cluster that's still in the crate.
+pub fn Solution.hint(self, partial: Stack, cluster: Int) -> Placement? {
+  claim (result is not none) == (@contains(partial) and partial.is_in_crate(cluster))
+  claim if result is some(hint) {
+    hint.cluster == cluster and @finished.placed.get(cluster) == hint.oranges
+  }
+
+  if not @contains(partial) or not partial.is_in_crate(cluster) { return none }
+  Placement { cluster, oranges: try @finished.placed.get(cluster) }
+}
+
+// A hint never misleads. The stack accepts it, and can still be finished afterward.
+pub proof fn a_hint_can_be_followed(solution: Solution, before: Stack, cluster: Int) {
+  claim if solution.hint(before, cluster) is some(hint) {
+    after_placing(before, hint) is some(after) and solution.contains(after)
+  }
+}
+
+fn after_placing(before: Stack, placement: Placement) -> Stack? {
+  var after = copy before
+  if after.place(placement) { after } else { none }
+}
