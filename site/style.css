@@ -64,3 +64,19 @@ button:not(.primary) {
 }
 
 button:not(.primary):enabled:hover { background: rgb(246 239 220 / 0.16) }
+
+aside {
+  grid-area: side;
+  display: flex;
+  flex-direction: column;
+  gap: 0.8rem;
+  min-height: 0;
+  padding: 2.75rem 1.25rem 1rem 0.25rem;
+}
+
+h2 {
+  margin: 0;
+  font: 700 1.5rem/1.15 var(--font-heading);
+}
+
+aside p { margin: 0; color: var(--faint-chalk) }

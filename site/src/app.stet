@@ -1,3 +1,5 @@
+import ./crate { Crate }
+import ./game
 import ./stage { Stage }
 
 view Page() {
@@ -6,5 +8,12 @@ view Page() {
       <h1>"The Grocer’s " <em>"Orange Pyramid"</em></h1>
     </header>
     <Stage/>
+    <aside>
+      <hgroup>
+        <h2>{game.showing.title}</h2>
+        <p>"A {game.showing.base.name} pyramid of {game.showing.size()} oranges"</p>
+      </hgroup>
+      <Crate/>
+    </aside>
   </main>
 }

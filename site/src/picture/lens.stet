@@ -9,7 +9,8 @@ import ./vector { Vector }
 pub const orange_radius = 0.455
 
 // The angles are in radians. `spread` goes from 0, for a closed stack, to 1 for the exploded view.
-pub data Camera { yaw: F64 = 0.35, pitch: F64 = 0.5, spread: F64 = 0.0 }
+// At the first angles, no gap is right behind another.
+pub data Camera { yaw: F64 = 0.11, pitch: F64 = 0.49, spread: F64 = 0.0 }
 
 pub fn Camera.orbit(edit self, right: F64, down: F64) {
   @yaw += right

@@ -1,0 +1,40 @@
+.crate {
+  min-height: 0;
+  overflow: auto;
+  padding: 0.5rem;
+  border: 7px solid #b9854a;
+  border-color: #cf9f63 #a8763f #8f6233 #b9854a;
+  border-radius: 6px;
+  background: repeating-linear-gradient(#3d2814 0 44px, #23160a 44px 47px);
+  box-shadow: inset 0 3px 14px rgb(0 0 0 / 0.6);
+}
+
+ul {
+  display: grid;
+  grid-template-columns: repeat(3, 1fr);
+  gap: 0.25rem;
+  margin: 0;
+  padding: 0;
+  list-style: none;
+}
+
+li { margin: 0 }
+
+button.plain {
+  display: grid;
+  justify-items: center;
+  gap: 0;
+  width: 100%;
+  padding: 0.25rem;
+  border: 2px solid transparent;
+  border-radius: 8px;
+  background: none;
+  font-size: 0.75rem;
+  line-height: 1.2;
+}
+
+canvas {
+  width: 100%;
+  aspect-ratio: 120 / 72;
+  filter: drop-shadow(0 2px 2px rgb(0 0 0 / 0.6));
+}

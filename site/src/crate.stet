@@ -1,0 +1,35 @@
+// The crate, which has a button for each cluster.
+import browser
+import ./game
+import ./picture/bunch
+import ./picture/lens { Camera }
+import ./picture/sketch { prepare }
+import ./picture/variety
+import ./rules/shape { Shape }
+
+const portrait_width = 120.0
+const portrait_height = 72.0
+
+fn paint_portrait(canvas: HTMLCanvasElement, cluster: Int, form: Shape) {
+  pen = prepare(canvas, portrait_width, portrait_height) else return
+  bunch.portrait(cluster, form, portrait_width, portrait_height).paint(pen, Camera {})
+}
+
+pub view Crate() {
+  <section class="crate" aria-label="The crate">
+    <ul key={game.showing}>
+      for cluster, form in game.pile.crate key cluster {
+        <li><Cluster cluster={cluster} form={form}/></li>
+      }
+    </ul>
+  </section>
+}
+
+view Cluster(cluster: Int, form: Shape) {
+  live name = variety.of(cluster).label
+
+  <button class="plain" aria-label="{@name} {form.noun} of {form.pegs.size}">
+    <canvas aria-hidden="true" on.mount={paint_portrait(element, cluster, form)}></canvas>
+    <span>{@name}</span>
+  </button>
+}

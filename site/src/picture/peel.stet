@@ -1,0 +1,69 @@
+// Paints one orange. Its pores are slow to draw, so each variety is drawn once and then stamped.
+import browser
+import math { tau }
+import ./lens { Dot }
+import ./sketch { Pen, circle, fill }
+import ./variety { Variety }
+
+const stamp_radius = 128.0
+const middle = Dot { x: stamp_radius, y: stamp_radius }
+const pore_count = 1500
+
+// Seeds in a sunflower are this far round from each other, and it spreads pores evenly too.
+const golden_angle = 2.399963
+
+var stamps = Map<Variety, HTMLCanvasElement>()
+
+pub fn paint(pen: Pen, kind: Variety, center: Dot, radius: F64) {
+  if not @stamps.has(kind) { @stamps[kind] = new_stamp(kind) else return }
+  stamp = @stamps.get(kind) else return
+  pen.draw_image(stamp, center.x - radius, center.y - radius, 2.0 * radius, 2.0 * radius)
+}
+
+fn new_stamp(kind: Variety) -> HTMLCanvasElement? {
+  canvas = document.create_element("canvas")
+  canvas.width = 2.0 * stamp_radius
+  canvas.height = 2.0 * stamp_radius
+  pen = try canvas.get_context("2d")
+  paint_skin(pen, kind)
+  pen.global_composite_operation = :source_atop
+  paint_shine(pen)
+  paint_pores(pen, kind)
+  canvas
+}
+
+fn paint_skin(pen: Pen, kind: Variety) {
+  skin = pen.create_radial_gradient(92, 80, 8, 106, 98, 170)
+  skin.add_color_stop(0, kind.color(light: 10.0))
+  skin.add_color_stop(0.42, kind.color())
+  skin.add_color_stop(0.8, kind.color(light: -0.3 * kind.lightness))
+  skin.add_color_stop(0.93, kind.color(light: -0.42 * kind.lightness))
+  skin.add_color_stop(1, kind.color(light: -0.32 * kind.lightness))
+  circle(pen, middle, stamp_radius - 1.0)
+  pen.fill_style = skin
+  pen.fill()
+}
+
+fn paint_shine(pen: Pen) {
+  shine = pen.create_radial_gradient(86, 72, 0, 86, 72, 58)
+  shine.add_color_stop(0, "rgb(255 252 235 / 0.72)")
+  shine.add_color_stop(0.4, "rgb(255 252 235 / 0.24)")
+  shine.add_color_stop(1, "rgb(255 252 235 / 0)")
+  pen.fill_style = shine
+  pen.fill()
+}
+
+// Each pore is a pit, which is dark on the side of the light and bright on the other.
+fn paint_pores(pen: Pen, kind: Variety) {
+  for pore in 0..pore_count {
+    facing = (F64(pore) + 0.5) / F64(pore_count)
+    around = (F64(pore) * golden_angle + 0.05 * F64(pore * pore).sin()) % tau
+    outward = Dot { x: around.cos(), y: around.sin() }
+    center = middle + outward * (stamp_radius * (1.0 - facing * facing).sqrt())
+    size = 0.7 + 0.9 * facing + 0.4 * F64(pore * 7).sin()
+    circle(pen, center + Dot { x: 1.0, y: 1.2 }, size)
+    fill(pen, kind.color(light: 16.0, opacity: 0.22))
+    circle(pen, center, size)
+    fill(pen, kind.color(light: -14.0, opacity: 0.26))
+  }
+}
