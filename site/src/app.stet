@@ -1,6 +1,7 @@
 import ./crate { Crate }
 import ./game
 import ./stage { Stage }
+import ./tools { History, Tools }
 
 view Page() {
   <main class="shop dark">
@@ -8,12 +9,14 @@ view Page() {
       <h1>"The Grocer’s " <em>"Orange Pyramid"</em></h1>
     </header>
     <Stage/>
+    <Tools/>
     <aside>
       <hgroup>
         <h2>{game.showing.title}</h2>
         <p>"A {game.showing.base.name} pyramid of {game.showing.size()} oranges"</p>
       </hgroup>
       <Crate/>
+      <History/>
     </aside>
   </main>
 }

@@ -18,6 +18,7 @@ ul {
   list-style: none;
 }
 
+ul.roomy { grid-template-columns: repeat(2, 1fr) }
 li { margin: 0 }
 
 button.plain {
@@ -35,6 +36,14 @@ button.plain {
 
 canvas {
   width: 100%;
-  aspect-ratio: 120 / 72;
+  aspect-ratio: 160 / 96;
   filter: drop-shadow(0 2px 2px rgb(0 0 0 / 0.6));
 }
+
+button.plain[aria-pressed="true"] {
+  border-color: var(--peel);
+  background: rgb(249 160 58 / 0.16);
+}
+
+.placed canvas { opacity: 0.22 }
+.placed span { color: #b39d80; text-decoration: line-through }

@@ -7,8 +7,8 @@ import ./picture/sketch { prepare }
 import ./picture/variety
 import ./rules/shape { Shape }
 
-const portrait_width = 120.0
-const portrait_height = 72.0
+const portrait_width = 160.0
+const portrait_height = 96.0
 
 fn paint_portrait(canvas: HTMLCanvasElement, cluster: Int, form: Shape) {
   pen = prepare(canvas, portrait_width, portrait_height) else return
@@ -17,7 +17,7 @@ fn paint_portrait(canvas: HTMLCanvasElement, cluster: Int, form: Shape) {
 
 pub view Crate() {
   <section class="crate" aria-label="The crate">
-    <ul key={game.showing}>
+    <ul key={game.showing} class.roomy={game.pile.crate.size <= 5}>
       for cluster, form in game.pile.crate key cluster {
         <li><Cluster cluster={cluster} form={form}/></li>
       }
@@ -27,8 +27,16 @@ pub view Crate() {
 
 view Cluster(cluster: Int, form: Shape) {
   live name = variety.of(cluster).label
+  live is_held = game.holding?.cluster == cluster
+  live is_placed = game.pile.placed.has(cluster)
 
-  <button class="plain" aria-label="{@name} {form.noun} of {form.pegs.size}">
+  <button
+    class="plain"
+    class.placed={@is_placed}
+    aria-label="{@name} {form.noun} of {form.pegs.size}{if @is_placed { ", in the pyramid" } else { "" }}"
+    aria-pressed={@is_held}
+    on.click={if @is_held { game.put_back() } else { game.pick_up(cluster) }}
+  >
     <canvas aria-hidden="true" on.mount={paint_portrait(element, cluster, form)}></canvas>
     <span>{@name}</span>
   </button>

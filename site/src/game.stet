@@ -1,5 +1,62 @@
-// The state of play.
+// The state of play, and the moves that change it.
+import extra/undo
+import ./rules/angle { Tumble }
 import ./rules/display { Display }
+import ./rules/hand { Direction, Hand }
+import ./rules/stack { Placement, Stack }
 
 pub var showing = Display.counter
 pub var pile = Display.counter.empty_stack()
+pub var holding: Hand? = Hand.pick_up(Display.counter.empty_stack(), 0)
+pub var history = undo.History<Stack>.new()
+
+// Takes a cluster from the crate, or out of the pyramid at the angle that it had there.
+pub fn pick_up(cluster: Int) {
+  before = copy @pile
+  if @pile.lift(cluster) is some(oranges) {
+    @history.record(before)
+    settle()
+    @holding = Hand.over(@pile, Placement { cluster, oranges })
+  } else {
+    @holding = Hand.pick_up(@pile, cluster)
+  }
+}
+
+pub fn put_back() { @holding = none }
+
+pub fn tumble(way: Tumble) {
+  if edit @holding is some(held) { held.tumble(way) }
+}
+
+pub fn find_fit(direction: Direction) {
+  if edit @holding is some(held) { held.find_fit(direction) }
+}
+
+pub fn slide(direction: Direction) {
+  if edit @holding is some(held) { held.slide(direction) }
+}
+
+pub fn lower() {
+  placement = @holding?.placement() else return
+  before = copy @pile
+  if not @pile.place(placement) { return }
+  @history.record(before)
+  settle()
+}
+
+pub fn take_back() {
+  if @history.undo(edit @pile) { settle() }
+}
+
+pub fn redo() {
+  if @history.redo(edit @pile) { settle() }
+}
+
+pub fn start_over() {
+  if @pile.placed.is_empty() { return }
+  @history.record(replace(edit @pile, @showing.empty_stack()))
+  settle()
+}
+
+// This follows every change to the stack. A hand remembers the gaps, so it can't outlast one.
+fn settle() { @holding = none }

@@ -3,9 +3,10 @@ import browser
 import icons { Icon }
 import extra/gestures
 import ./game
+import ./picture/arrange
 import ./picture/lens { Camera, Lens }
-import ./picture/sketch { prepare }
 import ./picture/scene { Scene }
+import ./picture/sketch { prepare }
 
 const radians_per_pixel = 0.008
 
@@ -15,7 +16,7 @@ var size = (800.0, 600.0)
 var pointers = gestures.Pointers.new()
 
 live view_lens = Lens(game.pile.pyramid, @camera, @size.0, @size.1)
-live picture = Scene { lens: @view_lens, stack: game.pile }
+live picture = arrange.scene_of(@view_lens, game.pile, game.holding)
 
 pub fn toggle_exploded() {
   @is_exploded = not @is_exploded

@@ -8,8 +8,9 @@ import ./sketch { Pen, fill, path, stroke }
 import ./variety
 import ./vector { Vector, compass }
 
-// A cluster as it appears on a canvas. `scale` is an orange's width in pixels.
-pub data Bunch { cluster: Int, dots: List<Dot>, scale: F64 }
+// A cluster as it appears on a canvas. `scale` is an orange's width in pixels, and `parted` lists
+// the skewers whose oranges the exploded view has separated.
+pub data Bunch { cluster: Int, dots: List<Dot>, scale: F64, parted: List<Int> = [] }
 
 // A bunch is painted a part at a time, since others may come between its parts.
 pub type Part = orange(Int) | skewer(Int)
@@ -31,6 +32,12 @@ pub fn Bunch.paint_part(self, pen: Pen, part: Part, camera: Camera) {
     :orange(i) => {
       peel.paint(pen, variety.of(@cluster), @dots[i], orange_radius * @scale)
       paint_calyx(pen, @dots[i], @scale, camera, @cluster * 5 + i)
+    }
+    :skewer(i) if @parted.has(i) => {
+      inside = (@dots[i + 1] - @dots[i])
+        * min(0.5, orange_radius * @scale / @dots[i].distance(@dots[i + 1]))
+      path(pen, [@dots[i] + inside, @dots[i + 1] - inside])
+      stroke(pen, variety.of(@cluster).color(light: 12.0), 2.5, dashes: [0.5, 6.0])
     }
     :skewer(i) => paint_skewer(pen, @dots[i], @dots[i + 1], @scale)
   }
@@ -69,10 +76,7 @@ fn paint_calyx(pen: Pen, center: Dot, scale: F64, camera: Camera, seed: Int) {
 // A shape's oranges, lying level with their middle at zero.
 pub fn lying_flat(form: Shape) -> List<Vector> {
   across = compass(if form.grid == :square { 1.0 / 4.0 } else { 1.0 / 6.0 })
-  places = form.pegs.map(peg => Vector { x: F64(peg.0) } + across * F64(peg.1))
-  var total = Vector {}
-  for place in places { total += place }
-  places.map(place => place - total / F64(places.size))
+  vector.centered(form.pegs.map(peg => Vector { x: F64(peg.0) } + across * F64(peg.1)))
 }
 
 // The cluster seen from above, in the middle of a small canvas.

@@ -18,3 +18,10 @@ pub fn Vector.cross(self, other: Vector) -> Vector {
 
 // The level direction that's this many turns from east.
 pub fn compass(turns: F64) -> Vector { Vector { x: (turns * tau).cos(), y: (turns * tau).sin() } }
+
+// The same places, moved so that their middle is at zero.
+pub fn centered(places: [Vector]) -> List<Vector> {
+  var total = Vector {}
+  for place in places { total += place }
+  places.map(place => place - total / F64(places.size))
+}

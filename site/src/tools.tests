@@ -1,0 +1,54 @@
+import test_tabs { open_tab }
+import ./helpers { caption, clementine, gap_count, jaffa, navel }
+
+with test_tabs
+
+test "a row starts flat, leans when it's turned, and can be lowered in" {
+  tab = open_tab("/")
+  expect caption(tab) == "The Navel row lies flat in layer 1."
+  tab.click("Turn")
+  expect caption(tab) == "The Navel row leans through layers 1 to 3."
+  tab.click("Lower in")
+  expect gap_count(tab) == 7 and tab.is_visible("{navel}, in the pyramid")
+  expect tab.is_disabled("Lower in") and tab.is_disabled("Turn")
+}
+
+test "a cluster can't be lowered at an angle that has no room" {
+  tab = open_tab("/")
+  tab.click("Lower in")
+  tab.click(clementine)
+  tab.click("Turn")
+  expect caption(tab)
+    == "The Clementine bend has no room at this angle. Keep tumbling, or try Next fit."
+  expect tab.is_disabled("Lower in")
+  tab.click("Next fit")
+  tab.click("Lower in")
+  expect gap_count(tab) == 4
+}
+
+test "a cluster is lifted out at the angle that it had, and can be put back in the crate" {
+  tab = open_tab("/")
+  tab.click("Turn")
+  tab.click("Lower in")
+  tab.click("{navel}, in the pyramid")
+  expect gap_count(tab) == 10 and caption(tab) == "The Navel row leans through layers 1 to 3."
+  tab.click(navel)
+  expect caption(tab) == "Pick a cluster from the crate."
+}
+
+test "Undo takes back a move or a fresh start, and empties the hand" {
+  tab = open_tab("/")
+  expect tab.is_disabled("Undo") and tab.is_disabled("Start over")
+  tab.click("Lower in")
+  tab.click(jaffa)
+  tab.click("Lower in")
+  tab.click("Start over")
+  expect gap_count(tab) == 10
+  tab.click("Undo")
+  expect gap_count(tab) == 3
+  tab.click(clementine)
+  tab.click("Undo")
+  expect gap_count(tab) == 7 and tab.is_disabled("Turn")
+  tab.click("Redo")
+  expect gap_count(tab) == 3
+}
