@@ -1,3 +1,4 @@
+import widgets/toasts
 import ./crate { Crate }
 import ./game
 import ./stage { Stage }
@@ -18,5 +19,6 @@ view Page() {
       <Crate/>
       <History/>
     </aside>
+    <toasts.ToastList/>
   </main>
 }

@@ -10,6 +10,16 @@ import ./rules/shape { Shape }
 const portrait_width = 160.0
 const portrait_height = 96.0
 
+// The cluster that a mouse was pressed on and is still holding. The stage takes it from there.
+pub var dragged: Int? = none
+
+task end_drags {
+  loop {
+    await Window.wait_for(["blur", "pointercancel", "pointerup"])
+    @dragged = none
+  }
+}
+
 fn paint_portrait(canvas: HTMLCanvasElement, cluster: Int, form: Shape) {
   pen = prepare(canvas, portrait_width, portrait_height) else return
   bunch.portrait(cluster, form, portrait_width, portrait_height).paint(pen, Camera {})
@@ -35,6 +45,7 @@ view Cluster(cluster: Int, form: Shape) {
     class.placed={@is_placed}
     aria-label="{@name} {form.noun} of {form.pegs.size}{if @is_placed { ", in the pyramid" } else { "" }}"
     aria-pressed={@is_held}
+    on.pointerdown={if event.button == 0 and not event.touch { @dragged = cluster }}
     on.click={if @is_held { game.put_back() } else { game.pick_up(cluster) }}
   >
     <canvas aria-hidden="true" on.mount={paint_portrait(element, cluster, form)}></canvas>

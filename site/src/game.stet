@@ -3,6 +3,7 @@ import extra/undo
 import ./rules/angle { Tumble }
 import ./rules/display { Display }
 import ./rules/hand { Direction, Hand }
+import ./rules/lattice { Point }
 import ./rules/stack { Placement, Stack }
 
 pub var showing = Display.counter
@@ -34,6 +35,15 @@ pub fn find_fit(direction: Direction) {
 
 pub fn slide(direction: Direction) {
   if edit @holding is some(held) { held.slide(direction) }
+}
+
+pub fn aim_at(index: Int) {
+  if edit @holding is some(held) { held.aim_at(index) }
+}
+
+// Returns false if the cluster in hand can't fill that gap at any angle.
+pub fn reach_for(gap: Point) -> Bool {
+  if edit @holding is some(held) { held.reach_for(gap) } else { false }
 }
 
 pub fn lower() {

@@ -1,5 +1,8 @@
 // Steps and readings that the page's tests share.
-import test_tabs { BrowserTab, css }
+import test_tabs { BrowserTab, css, wait }
+import ./picture/lens { Camera, Dot, Lens }
+import ./rules/lattice { Point }
+import ./rules/pyramid { Pyramid }
 
 pub const navel = "Navel row of 3"
 pub const clementine = "Clementine bend of 3"
@@ -11,4 +14,35 @@ pub fn caption(tab: BrowserTab) -> Text { tab.texts(css("#caption")).join("") }
 pub fn gap_count(tab: BrowserTab) -> Int {
   words = tab.name_of(css("#pyramid")).words().list()
   words[words.size - 2].to_int() else panic("the canvas's name has another form")
+}
+
+// Where a position of the counter's pyramid is on the canvas, before the camera has been turned.
+pub fn dot_of(tab: BrowserTab, point: Point, spread: F64 = 0.0) -> Dot {
+  box = tab.bounding_box(css("#pyramid"))
+  Lens(Pyramid(:triangular, 3), Camera { spread }, box.width, box.height).see(point)
+}
+
+pub fn point_at(tab: BrowserTab, point: Point) {
+  dot = dot_of(tab, point)
+  tab.point_at(css("#pyramid"), dot.x, dot.y)
+}
+
+pub fn click_at(tab: BrowserTab, point: Point) {
+  point_at(tab, point)
+  tab.pointer_down()
+  tab.pointer_up()
+}
+
+pub fn tap_at(tab: BrowserTab, point: Point) {
+  dot = dot_of(tab, point)
+  tab.finger_down(css("#pyramid"), dot.x, dot.y)
+  tab.finger_up()
+}
+
+// Whether a solid Navel orange is painted there, once everything has come to rest.
+pub fn shows_navel(tab: BrowserTab, point: Point, spread: F64 = 0.0) -> Bool {
+  wait(1500ms)
+  dot = dot_of(tab, point, spread: spread)
+  color = tab.color_at(css("#pyramid"), dot.x, dot.y)
+  color.a == 255 and color.r > 225 and 115 < color.g < 175 and color.b < 75
 }

@@ -12,6 +12,8 @@ canvas {
   cursor: grab;
 }
 
+canvas.pointing { cursor: pointer }
+
 .explode {
   position: absolute;
   inset: 1.25rem 1rem auto auto;

@@ -2,11 +2,15 @@
 import browser
 import icons { Icon }
 import extra/gestures
+import widgets/toasts
+import ./crate
 import ./game
 import ./picture/arrange
-import ./picture/lens { Camera, Lens }
+import ./picture/lens { Camera, Dot, Lens }
+import ./picture/pointing { Target }
 import ./picture/scene { Scene }
 import ./picture/sketch { prepare }
+import ./rules/hand { Direction }
 
 const radians_per_pixel = 0.008
 
@@ -14,6 +18,7 @@ var camera = Camera {}
 var is_exploded = false
 var size = (800.0, 600.0)
 var pointers = gestures.Pointers.new()
+var hovered = Target.nothing
 
 live view_lens = Lens(game.pile.pyramid, @camera, @size.0, @size.1)
 live picture = arrange.scene_of(@view_lens, game.pile, game.holding)
@@ -23,9 +28,58 @@ pub fn toggle_exploded() {
   @camera.spread = if @is_exploded { 1.0 } else { 0.0 }
 }
 
+fn target_of(event: PointerEvent) -> Target {
+  pointer = Dot { x: event.x, y: event.y }
+  pointing.target(@view_lens, game.pile, game.holding, pointer, event.touch)
+}
+
 fn move_pointer(event: PointerEvent) {
-  drag = @pointers.move(event) else return
-  @camera.orbit(drag.dx * radians_per_pixel, drag.dy * radians_per_pixel)
+  if @pointers.move(event) is some(drag) {
+    @camera.orbit(drag.dx * radians_per_pixel, drag.dy * radians_per_pixel)
+    @hovered = :nothing
+  } else if @pointers.count() == 0 {
+    hover(event)
+  }
+}
+
+fn hover(event: PointerEvent) {
+  if crate.dragged is some(cluster) and game.holding?.cluster != cluster { game.pick_up(cluster) }
+  if game.holding is some(held) {
+    under = pointing.spot_under(@view_lens, held, Dot { x: event.x, y: event.y })
+    if under is some(index) { game.aim_at(index) }
+  }
+
+  @hovered = target_of(event)
+}
+
+fn release_pointer(event: PointerEvent) {
+  is_tap = @pointers.lift(event)
+  match target_of(event) {
+    :ghost if is_tap or crate.dragged is not none => game.lower()
+    :cluster(cluster) if is_tap => game.pick_up(cluster)
+    :gap(gap) if is_tap => {
+      if not game.reach_for(gap) {
+        toasts.show("This cluster can’t reach that gap at any angle.")
+      }
+    }
+    else => {}
+  }
+
+  @hovered = :nothing
+}
+
+fn turn_wheel(event: PointerEvent) {
+  if game.holding is none or event.ctrl or event.dy == 0.0 { return }
+  event.prevent_default()
+  roll(if event.dy > 0.0 { :forward } else { :backward })
+}
+
+// A trackpad sends dozens of events for one swipe, so most are ignored.
+action roll(direction: Direction) {
+  skip if running
+
+  game.find_fit(direction)
+  await sleep(220ms)
 }
 
 fn keep_painted(canvas: HTMLCanvasElement) {
@@ -48,9 +102,11 @@ pub view Stage() {
       role="img"
       aria-label="A {@shape}, with {game.pile.gaps().size.with_noun("gap", "gaps")}"
       on.mount={await keep_painted(element)}
-      on.pointerdown={@pointers.press(event)}
+      class.pointing={@hovered != :nothing}
+      on.pointerdown={if event.button == 0 { @pointers.press(event) }}
       on.pointermove={move_pointer(event)}
-      on.pointerup={@pointers.lift(event)}
+      on.pointerup={release_pointer(event)}
+      on.wheel={turn_wheel(event)}
       on.pointercancel={@pointers.cancel(event)}
     ></canvas>
     <button class="explode" aria-pressed={@is_exploded} on.click={toggle_exploded()}>

@@ -1,10 +1,114 @@
-import test_tabs { css, open_tab, wait }
+import test_tabs { BrowserTab, css, open_tab, wait }
+import ./helpers {
+  caption, click_at, dot_of, gap_count, jaffa, navel, point_at, shows_navel, tap_at,
+}
+import ./rules/lattice { Point }
 
 with test_tabs
 
 const canvas = "#pyramid"
+const top = Point(0, 0, 0)
+const front_left = Point(-2, -2, 0)
+const front_right = Point(0, -2, -2)
+
+fn open_shop() -> BrowserTab {
+  tab = open_tab("/")
+  wait(100ms)
+  tab
+}
 
 test "the page opens on the smallest pyramid" {
   tab = open_tab("/")
   expect tab.name_of(css(canvas)) == "A triangular pyramid of 3 layers, with 10 gaps"
+}
+
+test "a click on a gap tumbles the cluster to it, another lowers it in, and a third lifts it out" {
+  tab = open_shop()
+  click_at(tab, top)
+  expect caption(tab) == "The Navel row leans through layers 1 to 3." and gap_count(tab) == 10
+  expect not shows_navel(tab, top)
+  click_at(tab, top)
+  expect gap_count(tab) == 7 and shows_navel(tab, top) and not shows_navel(tab, Point(-1, -2, -1))
+  click_at(tab, top)
+  expect gap_count(tab) == 10 and not shows_navel(tab, top)
+}
+
+test "a finger does the same" {
+  tab = open_shop()
+  tap_at(tab, top)
+  expect gap_count(tab) == 10
+  tap_at(tab, top)
+  expect gap_count(tab) == 7 and shows_navel(tab, top)
+}
+
+test "the exploded view draws the layers apart" {
+  tab = open_shop()
+  click_at(tab, front_left)
+  click_at(tab, front_left)
+  expect shows_navel(tab, front_left) and not shows_navel(tab, front_left, spread: 1.0)
+  tab.click("Exploded view")
+  expect shows_navel(tab, front_left, spread: 1.0) and not shows_navel(tab, front_left)
+}
+
+test "a drag turns the pyramid, and lowers nothing even if it ends on the ghost" {
+  tab = open_shop()
+  point_at(tab, front_left)
+  tab.pointer_down()
+  point_at(tab, top)
+  point_at(tab, front_right)
+  tab.pointer_up()
+  expect gap_count(tab) == 10
+  tab.click("Lower in")
+  expect gap_count(tab) == 7 and not shows_navel(tab, front_right)
+}
+
+test "a touch that's interrupted lowers nothing, and the next one works" {
+  tab = open_shop()
+  dot = dot_of(tab, front_right)
+  tab.finger_down(css(canvas), dot.x, dot.y)
+  tab.cancel_touch()
+  expect gap_count(tab) == 10
+  tap_at(tab, front_right)
+  expect gap_count(tab) == 7 and shows_navel(tab, front_right)
+}
+
+test "a cluster can be dragged from the crate into the pyramid" {
+  tab = open_shop()
+  tab.hover(jaffa)
+  tab.pointer_down()
+  point_at(tab, Point(-1, -1, -2))
+  tab.pointer_up()
+  expect gap_count(tab) == 6 and tab.is_visible("{jaffa}, in the pyramid")
+  point_at(tab, top)
+  expect gap_count(tab) == 6
+}
+
+test "a drag from the crate that's dropped elsewhere is forgotten" {
+  tab = open_shop()
+  tab.hover(jaffa)
+  tab.pointer_down()
+  tab.point_at(css("h1"), 5.0, 5.0)
+  tab.pointer_up()
+  point_at(tab, top)
+  expect caption(tab) == "The Navel row lies flat in layer 1."
+}
+
+test "the wheel tumbles to the next angle that fits, and back" {
+  tab = open_shop()
+  tab.scroll_by(css(canvas), 0.0, 100.0)
+  expect caption(tab) == "The Navel row leans through layers 1 to 3."
+  wait(300ms)
+  tab.scroll_by(css(canvas), 0.0, -100.0)
+  expect caption(tab) == "The Navel row lies flat in layer 1."
+}
+
+test "the page says when a cluster can't reach a gap" {
+  tab = open_shop()
+  tab.click(jaffa)
+  tab.click("Lower in")
+  tab.click(navel)
+
+  // The zigzag has the front left corner, so no row can lean on it.
+  tap_at(tab, Point(-1, -1, 0))
+  expect tab.is_visible("This cluster can’t reach that gap at any angle.")
 }

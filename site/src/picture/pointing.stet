@@ -1,0 +1,60 @@
+// Works out what the player means by pointing at the canvas.
+import ../rules/hand { Hand }
+import ../rules/lattice { Point }
+import ../rules/stack { Stack }
+import ./lens { Dot, Lens }
+
+pub type Target = ghost | cluster(Int) | gap(Point) | nothing
+
+// Of the spots that are under the pointer, the one whose middle is nearest to it.
+pub fn spot_under(lens: Lens, held: Hand, pointer: Dot) -> Int? {
+  indexes = List.filled_by(held.spots.size, index => index)
+  under = indexes.filter(index => is_over(lens, held.spots[index], pointer))
+  under.min_by(index => middle(lens, held.spots[index]).distance(pointer))
+}
+
+// A mouse has already moved the ghost by hovering, so a click anywhere on the ghost means it. A
+// finger hasn't, and may mean another gap that the ghost partly hides.
+pub fn target(lens: Lens, pile: Stack, holding: Hand?, pointer: Dot, is_finger: Bool) -> Target {
+  ghost = holding?.spot() else []
+  gap = if holding is none { none } else { gap_near(lens, pile, pointer) }
+  means_other_gap = is_finger and gap is some(point) and not ghost.has(point)
+  if not ghost.is_empty() and is_over(lens, ghost, pointer) and not means_other_gap {
+    return :ghost
+  }
+
+  match (gap, front_orange(lens, pile, pointer)) {
+    (some(point), some((_, orange))) if lens.see(point).nearness > orange.nearness => :gap(point)
+    (_, some((cluster, _))) => :cluster(cluster)
+    (some(point), none) => :gap(point)
+    (none, none) => :nothing
+  }
+}
+
+// The hollow of an arch counts as part of it.
+fn is_over(lens: Lens, spot: [Point], pointer: Dot) -> Bool {
+  dots = spot.map(orange => lens.see(orange)) + [middle(lens, spot)]
+  dots.any(dot => dot.distance(pointer) <= lens.scale / 2.0)
+}
+
+fn middle(lens: Lens, spot: [Point]) -> Dot {
+  var total = Dot { x: 0.0, y: 0.0 }
+  for orange in spot { total += lens.see(orange) }
+  total / F64(spot.size)
+}
+
+fn gap_near(lens: Lens, pile: Stack, pointer: Dot) -> Point? {
+  near = pile.gaps().filter(gap => lens.see(gap).distance(pointer) <= lens.scale / 2.0)
+  near.min_by(gap => lens.see(gap).distance(pointer))
+}
+
+fn front_orange(lens: Lens, pile: Stack, pointer: Dot) -> (Int, Dot)? {
+  var under = List<(Int, Dot)>()
+  for cluster, oranges in pile.placed {
+    for dot in oranges.map(orange => lens.see(orange)) {
+      if dot.distance(pointer) <= lens.radius() { under.push((cluster, dot)) }
+    }
+  }
+
+  under.max_by(((_, dot)) => dot.nearness)
+}

@@ -1,0 +1,24 @@
+import ../rules/display { Display }
+import ./lens { Camera }
+
+test "in the exploded view, pointing at the middle of any spot chooses it" (shown: Display) {
+  pile = shown.empty_stack()
+  lens = Lens(pile.pyramid, Camera { spread: 1.0 }, 900.0, 560.0)
+  var held = Hand.pick_up(pile, 1)
+  held.find_fit(:forward)
+  for index, spot in held.spots { expect spot_under(lens, held, middle(lens, spot)) == index }
+  expect spot_under(lens, held, Dot { x: 0.0, y: 0.0 }) is none
+}
+
+test "a finger on the middle of any gap means that gap, or the ghost that's in it" (
+  shown: Display,
+) {
+  pile = shown.empty_stack()
+  lens = Lens(pile.pyramid, Camera {}, 390.0, 400.0)
+  held = Hand.pick_up(pile, 0)
+  for gap in pile.gaps() {
+    expected: Target = if held.spot()?.has(gap) == true { :ghost } else { :gap(gap) }
+    expect target(lens, pile, held, lens.see(gap), true) == expected
+    expect target(lens, pile, none, lens.see(gap), true) == :nothing
+  }
+}
