@@ -1,4 +1,5 @@
 import widgets/toasts
+import ./advice { Advice }
 import ./crate { Crate }
 import ./game
 import ./stage { Stage }
@@ -17,6 +18,7 @@ view Page() {
         <p>"A {game.showing.base.name} pyramid of {game.showing.size()} oranges"</p>
       </hgroup>
       <Crate/>
+      <Advice/>
       <History/>
     </aside>
     <toasts.ToastList/>

@@ -11,6 +11,9 @@ pub var pile = Display.counter.empty_stack()
 pub var holding: Hand? = Hand.pick_up(Display.counter.empty_stack(), 0)
 pub var history = undo.History<Stack>.new()
 
+var hint: Placement? = none
+pub live is_over_hint = @hint is not none and @holding?.placement() == @hint
+
 // Takes a cluster from the crate, or out of the pyramid at the angle that it had there.
 pub fn pick_up(cluster: Int) {
   before = copy @pile
@@ -21,6 +24,11 @@ pub fn pick_up(cluster: Int) {
   } else {
     @holding = Hand.pick_up(@pile, cluster)
   }
+}
+
+pub fn hold_for_hint(placement: Placement) {
+  @holding = Hand.over(@pile, placement)
+  @hint = placement
 }
 
 pub fn put_back() { @holding = none }
@@ -69,4 +77,7 @@ pub fn start_over() {
 }
 
 // This follows every change to the stack. A hand remembers the gaps, so it can't outlast one.
-fn settle() { @holding = none }
+fn settle() {
+  @holding = none
+  @hint = none
+}

@@ -3,6 +3,7 @@ import browser
 import icons { Icon }
 import extra/gestures
 import widgets/toasts
+import ./advice
 import ./crate
 import ./game
 import ./picture/arrange
@@ -21,7 +22,12 @@ var pointers = gestures.Pointers.new()
 var hovered = Target.nothing
 
 live view_lens = Lens(game.pile.pyramid, @camera, @size.0, @size.1)
-live picture = arrange.scene_of(@view_lens, game.pile, game.holding)
+
+live picture = Scene {
+  ..arrange.scene_of(@view_lens, game.pile, game.holding),
+  is_hint: game.is_over_hint,
+  unreachable: advice.unreachable_gaps,
+}
 
 pub fn toggle_exploded() {
   @is_exploded = not @is_exploded
@@ -44,7 +50,9 @@ fn move_pointer(event: PointerEvent) {
 
 fn hover(event: PointerEvent) {
   if crate.dragged is some(cluster) and game.holding?.cluster != cluster { game.pick_up(cluster) }
-  if game.holding is some(held) {
+
+  // A hinted cluster stays put, or the mouse would knock it away on the way to it.
+  if game.holding is some(held) and not game.is_over_hint {
     under = pointing.spot_under(@view_lens, held, Dot { x: event.x, y: event.y })
     if under is some(index) { game.aim_at(index) }
   }

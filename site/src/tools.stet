@@ -20,7 +20,7 @@ fn describe(held: Hand) -> Text {
 }
 
 live caption = if game.holding is some(held) {
-  describe(held)
+  (if game.is_over_hint { "Hint: " } else { "" }) + describe(held)
 } else if game.pile.placed.is_empty() {
   "Pick a cluster from the crate."
 } else {

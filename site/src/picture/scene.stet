@@ -8,7 +8,15 @@ import ./sketch { Pen, circle, fill, path, stroke }
 
 // All that a picture depends on, so that it's only painted again when this changes. `ghost` shows
 // where the cluster in `hand` would land.
-pub data Scene { lens: Lens, gaps: List<Point>, placed: List<Bunch>, ghost: Bunch?, hand: Bunch? }
+pub data Scene {
+  lens: Lens,
+  gaps: List<Point>,
+  placed: List<Bunch>,
+  ghost: Bunch?,
+  hand: Bunch?,
+  is_hint: Bool = false,
+  unreachable: List<Point> = [],
+}
 
 type Figure = gap(Dot) | string(Dot, Dot) | placed(Int, Part) | ghost(Part)
 
@@ -18,7 +26,12 @@ pub fn paint(pen: Pen, scene: Scene) {
     paint_figure(pen, scene, figure)
   }
 
-  if scene.ghost is some(ghost) { paint_rings(pen, ghost.dots, scene.lens.radius()) }
+  // The marks go over everything, so that they can be seen behind other oranges.
+  for gap in scene.unreachable { paint_cross(pen, scene.lens.see(gap), scene.lens.radius()) }
+  if scene.ghost is some(ghost) {
+    paint_rings(pen, ghost.dots, scene.lens.radius(), scene.is_hint)
+  }
+
   if scene.hand is some(hand) { hand.paint(pen, scene.lens.camera) }
 }
 
@@ -79,10 +92,23 @@ fn paint_gap(pen: Pen, dot: Dot, radius: F64) {
   fill(pen, "rgb(250 245 225 / 0.9)")
 }
 
-// These go over everything, so that a spot can be seen behind other oranges.
-fn paint_rings(pen: Pen, dots: [Dot], radius: F64) {
+fn paint_cross(pen: Pen, dot: Dot, radius: F64) {
+  reach = max(4.0, 0.2 * radius)
+  for (color, width) in [("#2a0d0a", 0.95), ("#ff5f52", 0.55)] {
+    for arm in [Dot { x: reach, y: reach }, Dot { x: reach, y: -reach }] {
+      path(pen, [dot - arm, dot + arm])
+      stroke(pen, color, width * reach)
+    }
+  }
+}
+
+fn paint_rings(pen: Pen, dots: [Dot], radius: F64, is_hint: Bool) {
   for dot in dots {
     circle(pen, dot, radius)
-    stroke(pen, "#fffaf0", 2.0, dashes: [5.0, 6.0])
+    if is_hint {
+      stroke(pen, "#c8f59a", 3.5)
+    } else {
+      stroke(pen, "#fffaf0", 2.0, dashes: [5.0, 6.0])
+    }
   }
 }

@@ -40,6 +40,15 @@ pub fn Solution.hint(self, partial: Stack, cluster: Int) -> Placement? {
   Placement { cluster, oranges: try @finished.placed.get(cluster) }
 }
 
+// The cluster that a grocer would put in next, building from the bottom.
+pub fn Solution.lowest_in_crate(self, partial: Stack) -> Int? {
+  left = @finished.placed.keys().filter(cluster => partial.is_in_crate(cluster))
+  left.min_by(cluster => {
+    oranges = @finished.placed.get(cluster) else panic("that's one of its keys")
+    oranges.map(orange => @finished.pyramid.layer_of(orange)).sorted().reversed()
+  })
+}
+
 // A hint never misleads. The stack accepts it, and can still be finished afterward.
 pub proof fn a_hint_can_be_followed(solution: Solution, before: Stack, cluster: Int) {
   claim if solution.hint(before, cluster) is some(hint) {

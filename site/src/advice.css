@@ -1,0 +1,27 @@
+.advice {
+  display: grid;
+  flex: none;
+  align-content: space-between;
+  gap: 0.5rem;
+  min-height: 8.6rem;
+  padding: 0.7rem 0.85rem;
+  border: 4px solid #8f6233;
+  border-radius: 6px;
+  background: #1b2020;
+}
+
+h3 {
+  display: flex;
+  align-items: center;
+  gap: 0.45rem;
+  margin: 0 0 0.2rem;
+  font: italic 700 1.2rem/1.2 var(--font-heading);
+}
+
+.good h3 { color: #b5e388 }
+.bad h3 { color: #ff9d8f }
+
+p { line-height: 1.35 }
+
+.buttons { display: flex; gap: 0.3rem }
+.buttons button { flex: 1 }

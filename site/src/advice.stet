@@ -1,0 +1,110 @@
+// After each move this searches for a way to finish, a little in each frame, and says what it
+// found.
+import icons { Icon }
+import ./game
+import ./rules/lattice { Point }
+import ./rules/search { Search, Verdict }
+import ./rules/solution { Solution }
+
+const first_look = 2s
+const longer_look = 10s
+
+// This much of the search takes a few milliseconds, which leaves time to draw the frame.
+const effort_per_frame = 30_000
+
+pub var verdict = Verdict.checking
+pub var unreachable_gaps: List<Point> = []
+
+// Someone who follows a hint keeps the solution that it came from, and needn't wait for another.
+var last_found: Solution? = none
+
+task check {
+  restart on game.pile
+
+  @unreachable_gaps = []
+  if @last_found is some(found) and found.contains(game.pile) {
+    @verdict = :can_finish(found)
+    return
+  }
+
+  @verdict = :checking
+  var looking = Search(game.pile)
+  @unreachable_gaps = looking.unreachable_gaps()
+  await look(edit looking, first_look)
+  while @verdict is :unknown {
+    await until @verdict is :checking
+    await look(edit looking, longer_look)
+  }
+
+  if @verdict is :can_finish(found) { @last_found = found }
+}
+
+fn look(edit looking: Search, time: Duration) {
+  deadline = Clock.monotonic() + time
+  loop {
+    looking.advance(effort_per_frame)
+    @verdict = looking.verdict(Clock.monotonic() >= deadline)
+    if @verdict is not :checking { return }
+    _ = await Window.next_frame()
+  }
+}
+
+fn look_longer() {
+  if @verdict is :unknown { @verdict = :checking }
+}
+
+// The hint is for the cluster in hand, if there is one.
+pub fn give_hint() {
+  :can_finish(found) = @verdict else return
+  cluster = game.holding?.cluster else (found.lowest_in_crate(game.pile) else return)
+  if found.hint(game.pile, cluster) is some(hint) { game.hold_for_hint(hint) }
+}
+
+fn what_went_wrong() -> Text {
+  if @unreachable_gaps.is_empty() { return "Undo a move, or lift a cluster out." }
+  gaps = @unreachable_gaps.size.with_noun("gap", "gaps")
+  "Nothing in the crate can reach {gaps}, crossed in red. Undo a move, or lift a cluster out."
+}
+
+pub view Advice() {
+  live left = game.pile.in_crate().size
+
+  <section
+    class="advice"
+    class.good={@verdict is :can_finish(_)}
+    class.bad={@verdict is :cannot_finish}
+    aria-label="The grocer’s advice"
+  >
+    <div role="status">
+      match @verdict {
+        :checking => {
+          <h3><span class="spinner"></span>"Let me think…"</h3>
+          <p>"I’m looking for a way to fit the rest."</p>
+        }
+        :can_finish(_) => {
+          <h3><Icon name={icons.check}/>"This can be finished."</h3>
+          if @left == 1 {
+            <p>"The last cluster fits."</p>
+          } else {
+            <p>"There’s a way to fit the {@left} clusters that are left."</p>
+          }
+        }
+        :cannot_finish => {
+          <h3><Icon name={icons.x}/>"This can’t be finished."</h3>
+          <p>{what_went_wrong()}</p>
+        }
+        :unknown => {
+          <h3><Icon name={icons.hourglass}/>"I don’t know."</h3>
+          <p>"I ran out of time before I found a way, or ruled one out."</p>
+        }
+      }
+    </div>
+    <div class="buttons">
+      <button disabled={@verdict is not :can_finish(_)} on.click={give_hint()}>
+        <Icon name={icons.lightbulb}/>
+        "Hint"
+      </button>
+      if @verdict is :unknown { <button on.click={look_longer()}>"Look longer"</button> }
+    </div>
+  </section>
+}

@@ -1,0 +1,73 @@
+import test_tabs { BrowserTab, css, open_tab, wait }
+import ./helpers { caption, clementine, dot_of, gap_count, jaffa, point_at }
+
+with test_tabs
+
+fn advice(tab: BrowserTab) -> List<Text> { tab.texts(css(".advice h3, .advice p")) }
+
+test "following the hints finishes the pyramid" {
+  tab = open_tab("/")
+  expect advice(tab)
+    == ["This can be finished.", "There’s a way to fit the 3 clusters that are left."]
+  for _ in 0..2 {
+    tab.click("Hint")
+    tab.click("Lower in")
+  }
+
+  expect advice(tab) == ["This can be finished.", "The last cluster fits."]
+  tab.click("Hint")
+  tab.click("Lower in")
+  expect gap_count(tab) == 0
+}
+
+test "a hint is for the cluster in hand, and goes with the player's own first move" {
+  tab = open_tab("/")
+  tab.click("Turn")
+  tab.click("Lower in")
+  for (cluster, words) in [(jaffa, "Hint: The Jaffa"), (clementine, "Hint: The Clementine")] {
+    tab.click(cluster)
+    tab.click("Hint")
+    wait(100ms)
+    point_at(tab, Point(-1, -1, -2))
+    expect caption(tab).starts_with(words)
+    tab.click("Lower in")
+  }
+
+  expect gap_count(tab) == 0
+}
+
+test "a spot is no longer called a hint once the cluster has been tumbled" {
+  tab = open_tab("/")
+  tab.click("Hint")
+  expect caption(tab).starts_with("Hint: ")
+  tab.click("Next fit")
+  expect caption(tab).starts_with("The Navel row")
+}
+
+test "there's no hint at a dead end, whose gaps are crossed until the move is undone" {
+  tab = open_tab("/")
+  tab.click("Lower in")
+  tab.click(clementine)
+  tab.click("Next fit")
+  tab.click("Lower in")
+
+  expect advice(tab) == [
+    "This can’t be finished.",
+    "Nothing in the crate can reach 4 gaps, crossed in red. Undo a move, or lift a cluster out.",
+  ]
+  expect tab.is_disabled("Hint")
+  tab.click(jaffa)
+  expect caption(tab) == "The Jaffa tight zigzag has no room at any angle."
+  expect is_corner_crossed(tab)
+
+  tab.click("Undo")
+  expect advice(tab)[0] == "This can be finished." and tab.is_enabled("Hint")
+  expect not is_corner_crossed(tab)
+}
+
+fn is_corner_crossed(tab: BrowserTab) -> Bool {
+  wait(1s)
+  corner = dot_of(tab, Point(-2, -2, 0))
+  color = tab.color_at(css("#pyramid"), corner.x, corner.y)
+  (color.r, color.g, color.b) == (255, 95, 82)
+}
