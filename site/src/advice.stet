@@ -2,6 +2,7 @@
 // found.
 import icons { Icon }
 import ./game
+import ./rules/hand { layers_of }
 import ./rules/lattice { Point }
 import ./rules/search { Search, Verdict }
 import ./rules/solution { Solution }
@@ -66,6 +67,15 @@ fn what_went_wrong() -> Text {
   "Nothing in the crate can reach {gaps}, crossed in red. Undo a move, or lift a cluster out."
 }
 
+fn praise() -> Text {
+  leaning = game.pile.placed.count((_, oranges) => {
+    (lowest, highest) = layers_of(game.pile.pyramid, oranges)
+    lowest < highest
+  })
+
+  "All {game.pile.crate.size} clusters are flat, and you leaned {leaning} of them through the layers."
+}
+
 pub view Advice() {
   live left = game.pile.in_crate().size
 
@@ -80,6 +90,10 @@ pub view Advice() {
         :checking => {
           <h3><span class="spinner"></span>"Let me think…"</h3>
           <p>"I’m looking for a way to fit the rest."</p>
+        }
+        :can_finish(_) if @left == 0 => {
+          <h3><Icon name={icons.check}/>"Not a gap left."</h3>
+          <p>{praise()}</p>
         }
         :can_finish(_) => {
           <h3><Icon name={icons.check}/>"This can be finished."</h3>
@@ -100,7 +114,7 @@ pub view Advice() {
       }
     </div>
     <div class="buttons">
-      <button disabled={@verdict is not :can_finish(_)} on.click={give_hint()}>
+      <button disabled={@left == 0 or @verdict is not :can_finish(_)} on.click={give_hint()}>
         <Icon name={icons.lightbulb}/>
         "Hint"
       </button>

@@ -1,7 +1,9 @@
 import widgets/toasts
+import widgets/tooltips
 import ./advice { Advice }
 import ./crate { Crate }
 import ./game
+import ./shelf { Finale, Shelf }
 import ./stage { Stage }
 import ./tools { History, Tools }
 
@@ -9,9 +11,10 @@ view Page() {
   <main class="shop dark">
     <header>
       <h1>"The Grocer’s " <em>"Orange Pyramid"</em></h1>
+      <Shelf/>
     </header>
     <Stage/>
-    <Tools/>
+    if game.pile.is_finished() { <Finale/> } else { <Tools/> }
     <aside>
       <hgroup>
         <h2>{game.showing.title}</h2>
@@ -22,5 +25,6 @@ view Page() {
       <History/>
     </aside>
     <toasts.ToastList/>
+    <tooltips.Tooltips/>
   </main>
 }

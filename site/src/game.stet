@@ -1,18 +1,46 @@
 // The state of play, and the moves that change it.
+import storage
 import extra/undo
 import ./rules/angle { Tumble }
 import ./rules/display { Display }
 import ./rules/hand { Direction, Hand }
 import ./rules/lattice { Point }
+import ./rules/progress { Progress }
 import ./rules/stack { Placement, Stack }
 
-pub var showing = Display.counter
-pub var pile = Display.counter.empty_stack()
-pub var holding: Hand? = Hand.pick_up(Display.counter.empty_stack(), 0)
+pub live saved = storage.slot("progress", Progress {}, on.outside_change: follow_other_tab())
+
+pub var showing = @saved.value.resume_at()
+pub var pile = @saved.value.stack_of(@showing)
+pub var holding = first_hand(@pile)
 pub var history = undo.History<Stack>.new()
 
 var hint: Placement? = none
 pub live is_over_hint = @hint is not none and @holding?.placement() == @hint
+
+// A fresh display begins with a cluster in hand, which shows what there is to do.
+fn first_hand(start: Stack) -> Hand? {
+  if start.placed.is_empty() { Hand.pick_up(start, 0) } else { none }
+}
+
+pub fn open(shown: Display) {
+  if shown == @showing or not @saved.value.is_open(shown) { return }
+  @showing = shown
+  load()
+  @saved.change(it => it.showing = shown)
+}
+
+// Undo would erase the other tab's moves, so it starts afresh too.
+fn follow_other_tab() {
+  if @saved.value.stack_of(@showing) != @pile { load() }
+}
+
+fn load() {
+  @pile = @saved.value.stack_of(@showing)
+  @holding = first_hand(@pile)
+  @hint = none
+  @history.clear()
+}
 
 // Takes a cluster from the crate, or out of the pyramid at the angle that it had there.
 pub fn pick_up(cluster: Int) {
@@ -80,4 +108,6 @@ pub fn start_over() {
 fn settle() {
   @holding = none
   @hint = none
+  (shown, latest) = (@showing, copy @pile)
+  @saved.change(it => it.record(shown, latest))
 }

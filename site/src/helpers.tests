@@ -1,8 +1,12 @@
 // Steps and readings that the page's tests share.
-import test_tabs { BrowserTab, css, wait }
+import json
+import test_tabs { BrowserTab, becomes_true, css, open_blank_tab, wait }
 import ./picture/lens { Camera, Dot, Lens }
+import ./rules/display { Display }
 import ./rules/lattice { Point }
+import ./rules/progress { Progress }
 import ./rules/pyramid { Pyramid }
+import ./rules/stack { Placement }
 
 pub const navel = "Navel row of 3"
 pub const clementine = "Clementine bend of 3"
@@ -45,4 +49,22 @@ pub fn shows_navel(tab: BrowserTab, point: Point, spread: F64 = 0.0) -> Bool {
   dot = dot_of(tab, point, spread: spread)
   color = tab.color_at(css("#pyramid"), dot.x, dot.y)
   color.a == 255 and color.r > 225 and 115 < color.g < 175 and color.b < 75
+}
+
+pub fn finish_by_hints(tab: BrowserTab) {
+  while gap_count(tab) > 0 {
+    expect becomes_true(2s, () => tab.is_enabled("Hint"))
+    tab.click("Hint")
+    tab.click("Lower in")
+  }
+}
+
+// Opens the page for someone who has come as far as this display, and placed these clusters in it.
+pub fn open_display(shown: Display, placements: [Placement] = []) -> BrowserTab {
+  var saved = Progress { showing: shown, earned: shown }
+  saved.stacks[shown.name] = placements
+  tab = open_blank_tab()
+  tab.store(:local, "progress", json.encode(saved))
+  tab.visit("/")
+  tab
 }

@@ -1,4 +1,5 @@
 // The pyramids that the grocer asks for, from the smallest to the largest.
+import json { Json }
 import ./pyramid { Base, Pyramid }
 import ./shape { Shape }
 import ./stack { Stack }
@@ -12,6 +13,8 @@ pub table Display | title: Str         | base: Base  | layers: Int {
   harvest         | "The harvest fair" | :square     | 5
   orangery        | "The orangery"     | :triangular | 6
 }
+
+pub Display is Json
 
 // These crates were chosen for having many solutions, so that a person can find one.
 table crate(display: Display) -> List<Shape> {

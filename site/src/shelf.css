@@ -1,0 +1,38 @@
+nav { display: flex; gap: 0.2rem }
+
+nav button.plain {
+  display: grid;
+  justify-items: center;
+  gap: 0;
+  width: 2.9rem;
+  padding: 0.2rem 0.1rem 0.1rem;
+  border: 1px solid transparent;
+  border-radius: 8px;
+  background: none;
+  font-size: 0.72rem;
+  line-height: 1.2;
+}
+
+nav button.plain[aria-current="true"] {
+  border-color: var(--peel);
+  background: rgb(249 160 58 / 0.12);
+}
+
+nav button:disabled { opacity: 0.35 }
+
+svg { width: 2rem; height: 1.8rem; fill: var(--faint-chalk) }
+.finished svg { fill: var(--peel) }
+
+.finale {
+  grid-area: tools;
+  display: grid;
+  align-content: center;
+  justify-items: center;
+  gap: 0.45rem;
+  padding: 0 1rem 1.25rem;
+  text-align: center;
+}
+
+.finale h2 { color: var(--peel); font-style: italic }
+.finale p { margin: 0 }
+.finale button { min-height: 2.75rem; padding-inline: 1.1rem; font-size: 0.95rem }

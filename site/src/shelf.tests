@@ -1,0 +1,88 @@
+import test_tabs { css, open_blank_tab, open_tab }
+import ./helpers { clementine, finish_by_hints, gap_count, jaffa, navel, open_display }
+import ./rules/lattice { Point }
+import ./rules/stack { Placement }
+
+with test_tabs
+
+const basket = "The basket, 14 oranges"
+
+test "each success brings a larger display, up to the last" {
+  set_time_limit(3m)
+
+  tab = open_tab("/")
+  expect tab.is_disabled(basket)
+  var sizes = List<Int>()
+  loop {
+    sizes.push(gap_count(tab))
+    finish_by_hints(tab)
+    if tab.count(css(".finale button")) == 0 { break }
+    tab.click(css(".finale button"))
+  }
+
+  expect sizes == [10, 14, 20, 30, 35, 55, 56]
+  expect tab.is_visible("The orangery is finished!") and tab.count(css("nav .finished")) == 7
+}
+
+test "the grocer counts the clusters that lean" {
+  tab = open_tab("/")
+  for cluster in [jaffa, navel, clementine] {
+    tab.click(cluster)
+    tab.click("Lower in")
+  }
+
+  expect tab.is_visible("All 3 clusters are flat, and you leaned 2 of them through the layers.")
+  expect tab.is_disabled("Hint") and tab.is_focused("Next: {basket}")
+}
+
+test "a display stays earned when the one before it is taken apart" {
+  tab = open_tab("/")
+  finish_by_hints(tab)
+  tab.click("Start over")
+  tab.reload()
+  expect gap_count(tab) == 10 and tab.is_visible("The counter, 10 oranges, finished")
+  expect tab.is_enabled(basket) and tab.is_disabled("The barrow, 20 oranges")
+}
+
+test "each display keeps its own stack, even after a reload, and Undo doesn't cross between them" {
+  tab = open_display(:basket)
+  tab.click("Lower in")
+  tab.click("The counter, 10 oranges, finished")
+  expect gap_count(tab) == 10 and tab.is_disabled("Undo")
+  tab.click("Lower in")
+  tab.reload()
+  expect gap_count(tab) == 7
+  tab.click(basket)
+  expect tab.name_of(css("#pyramid")) == "A square pyramid of 3 layers, with 10 gaps"
+}
+
+test "a move in another tab shows here, and takes the place of what was in hand" {
+  (here, there) = (open_tab("/"), open_tab("/"))
+  here.click("Lower in")
+  here.click(clementine)
+  expect gap_count(there) == 7
+  there.click(jaffa)
+  there.click("Lower in")
+  expect gap_count(here) == 3 and here.is_disabled("Lower in") and here.is_disabled("Undo")
+}
+
+test "saved clusters that overlap or are bent go back in the crate" {
+  (top, under_top) = (Point(0, 0, 0), Point(-1, -1, 0))
+  tab = open_display(:counter, placements: [
+    Placement { cluster: 0, oranges: [top, under_top, Point(-2, -2, 0)] },
+    Placement { cluster: 1, oranges: [top, under_top, Point(-2, -1, -1)] },
+    Placement { cluster: 2, oranges: [Point(-2, 0, -2), Point(0, -2, -2)] },
+    Placement { cluster: 9, oranges: [] },
+  ])
+  expect gap_count(tab) == 7 and tab.is_visible(clementine) and tab.is_visible(jaffa)
+}
+
+test "the page can be played when its save can't be read or written" {
+  tab = open_blank_tab()
+  tab.store(:local, "progress", "oranges")
+  tab.visit("/")
+  tab.set_storage_full(true)
+  finish_by_hints(tab)
+  tab.click("Next: {basket}")
+  expect gap_count(tab) == 14
+}
