@@ -16,10 +16,16 @@ canvas.pointing { cursor: pointer }
 
 .explode {
   position: absolute;
-  inset: 1.25rem 1rem auto auto;
+  inset: auto 1rem 0.25rem auto;
+  display: grid;
+  justify-items: end;
+  gap: 0.3rem;
 }
 
-button.explode[aria-pressed="true"] {
+#buried { margin: 0; color: #a9e2ff; pointer-events: none }
+#buried::before { content: "● " / "" }
+
+.explode button[aria-pressed="true"] {
   border-color: var(--peel);
   color: var(--peel);
 }

@@ -6,7 +6,7 @@ import widgets/toasts
 import ./advice
 import ./crate
 import ./game
-import ./picture/arrange
+import ./picture/arrange { Setting }
 import ./picture/lens { Camera, Dot, Lens }
 import ./picture/pointing { Target }
 import ./picture/scene { Scene }
@@ -23,11 +23,14 @@ var hovered = Target.nothing
 
 live view_lens = Lens(game.pile.pyramid, @camera, @size.0, @size.1)
 
-live picture = Scene {
-  ..arrange.scene_of(@view_lens, game.pile, game.holding),
+live setting = Setting {
+  pile: game.pile,
+  holding: game.holding,
   is_hint: game.is_over_hint,
   unreachable: advice.unreachable_gaps,
 }
+
+live picture = arrange.scene_of(@view_lens, @setting)
 
 pub fn toggle_exploded() {
   @is_exploded = not @is_exploded
@@ -102,6 +105,7 @@ fn keep_painted(canvas: HTMLCanvasElement) {
 }
 
 pub view Stage() {
+  live buried = game.pile.buried_gaps().size
   live shape = "{game.pile.pyramid.base.name} pyramid of {game.pile.pyramid.layers} layers"
 
   <div class="stage">
@@ -117,9 +121,14 @@ pub view Stage() {
       on.wheel={turn_wheel(event)}
       on.pointercancel={@pointers.cancel(event)}
     ></canvas>
-    <button class="explode" aria-pressed={@is_exploded} on.click={toggle_exploded()}>
-      <Icon name={icons.layers}/>
-      "Exploded view"
-    </button>
+    <div class="explode">
+      if @buried > 0 {
+        <p id="buried">{@buried.with_noun("buried gap", "buried gaps")}</p>
+      }
+      <button aria-pressed={@is_exploded} on.click={toggle_exploded()}>
+        <Icon name={icons.layers}/>
+        "Exploded view"
+      </button>
+    </div>
   </div>
 }

@@ -1,8 +1,9 @@
-import test_tabs { BrowserTab, css, open_tab, wait }
+import test_tabs { BrowserTab, TestColor, css, open_tab, wait }
 import ./helpers {
   caption, click_at, dot_of, gap_count, jaffa, navel, point_at, shows_navel, tap_at,
 }
 import ./rules/lattice { Point }
+import ./rules/pyramid { Pyramid }
 
 with test_tabs
 
@@ -48,6 +49,22 @@ test "the exploded view draws the layers apart" {
   expect shows_navel(tab, front_left) and not shows_navel(tab, front_left, spread: 1.0)
   tab.click("Exploded view")
   expect shows_navel(tab, front_left, spread: 1.0) and not shows_navel(tab, front_left)
+}
+
+test "gaps under an orange are counted, and the exploded view marks them" {
+  tab = open_shop()
+  expect tab.count(css("#buried")) == 0
+  tab.click("Turn")
+  tab.click("Lower in")
+  expect tab.texts(css("#buried")) == ["4 buried gaps"]
+  tab.click("Exploded view")
+  wait(1500ms)
+  marked = Pyramid(:triangular, 3).positions.filter(point => {
+    dot = dot_of(tab, point, spread: 1.0)
+    tab.color_at(css(canvas), dot.x, dot.y) == TestColor { r: 127, g: 212, b: 255, a: 255 }
+  })
+
+  expect marked == [Point(-2, -1, -1), Point(-1, -2, -1), Point(-1, 0, -1), Point(0, -1, -1)]
 }
 
 test "a drag turns the pyramid, and lowers nothing even if it ends on the ghost" {

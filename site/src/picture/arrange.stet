@@ -4,14 +4,25 @@ import ../rules/lattice { Point }
 import ../rules/stack { Stack }
 import ./bunch { Bunch }
 import ./lens { Dot, Lens }
+import ./marks { Mark }
 import ./scene { Scene }
 import ./space
 import ./vector { Vector }
 
-pub fn scene_of(lens: Lens, pile: Stack, holding: Hand?) -> Scene {
+// What there is to show, apart from where it's seen from.
+pub data Setting { pile: Stack, holding: Hand?, is_hint: Bool, unreachable: List<Point> }
+
+pub fn scene_of(lens: Lens, setting: Setting) -> Scene {
+  Setting { pile, holding, .. } = setting
+  aimed = holding?.spot() else []
+  open_gaps = pile.gaps().filter(gap => not aimed.has(gap))
+  buried = if lens.camera.spread > 0.5 { pile.buried_gaps() } else { [] }
   Scene {
     lens,
-    gaps: pile.gaps(),
+    gaps: open_gaps,
+    marked: buried.filter(gap => not setting.unreachable.has(gap)).map(gap => (Mark.buried, gap))
+      + setting.unreachable.map(gap => (Mark.unreachable, gap))
+      + aimed.map(gap => (if setting.is_hint { Mark.hinted } else { Mark.aimed }, gap)),
     placed: pile.placed.map((cluster, oranges) => in_pyramid(lens, cluster, oranges)),
     ghost: holding?.placement().map(spot => in_pyramid(lens, spot.cluster, spot.oranges)),
     hand: holding.map(held => in_hand(lens, held)),
@@ -36,10 +47,7 @@ fn in_hand(lens: Lens, held: Hand) -> Bunch {
   reach = (places.map(place => place.length()).max() else 0.0) + 0.5
   scale = min(lens.scale, room / max(reach, 1.8))
   center = Dot { x: max(room + 6.0, 0.5 * lens.width - 3.4 * room), y: room + 12.0 }
-  dots = places.map(place => {
-    seen = lens.camera.view(place)
-    center + Dot { x: seen.x * scale, y: -seen.y * scale, nearness: seen.z }
-  })
+  dots = places.map(place => center + lens.camera.offset(place, scale))
 
   Bunch { cluster: held.cluster, dots, scale }
 }

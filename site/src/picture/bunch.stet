@@ -57,14 +57,13 @@ fn paint_skewer(pen: Pen, from: Dot, to: Dot, scale: F64) {
 // The green star where the stalk was. It goes round with the camera, so the orange seems to turn.
 fn paint_calyx(pen: Pen, center: Dot, scale: F64, camera: Camera, seed: Int) {
   stalk = (compass(F64(seed) * 0.382) + Vector { z: 1.3 + F64(seed * 3).sin() }).unit()
-  if camera.view(stalk).z < 0.15 { return }
+  if camera.offset(stalk, 1.0).nearness < 0.15 { return }
 
   side = stalk.cross(Vector { z: 1.0 }).unit()
   star = List.filled_by(10, point => {
     (around, reach) = (tau * F64(point) / 10.0, if point % 2 == 0 { 0.13 } else { 0.06 })
     edge = stalk + (side * around.cos() + stalk.cross(side) * around.sin()) * reach
-    seen = camera.view(edge.unit()) * (orange_radius * scale)
-    center + Dot { x: seen.x, y: -seen.y }
+    center + camera.offset(edge.unit(), orange_radius * scale)
   })
 
   path(pen, star)

@@ -30,7 +30,7 @@ fn paint_board(pen: Pen, lens: Lens) {
   reach = radius * lens.scale
   rim = pen.create_linear_gradient(top.x - reach, 0, top.x + reach, 0)
   rim.add_color_stop(0, "#6b4322")
-  rim.add_color_stop(0.3, "#a06c39")
+  rim.add_color_stop(0.3, "#855628")
   rim.add_color_stop(1, "#4f2f17")
   pen.fill_style = rim
   disc(pen, lens, bottom, radius)
@@ -38,8 +38,8 @@ fn paint_board(pen: Pen, lens: Lens) {
   pen.fill_rect(top.x - reach, top.y, 2.0 * reach, bottom.y - top.y)
 
   disc(pen, lens, top, radius)
-  fill(pen, "#cf9f63")
-  stroke(pen, "#e6bf88", 1.5)
+  fill(pen, "#a9753f")
+  stroke(pen, "#cf9f63", 1.5)
   paint_grain(pen, lens, radius)
 }
 
@@ -50,7 +50,7 @@ fn paint_grain(pen: Pen, lens: Lens, radius: F64) {
     y = radius * (F64(line) + 0.3 * F64(line * line).sin()) / 18.0
     x = (radius * radius - y * y).sqrt()
     path(pen, [lens.project(floor + Vector { x: -x, y }), lens.project(floor + Vector { x, y })])
-    stroke(pen, "rgb(110 65 25 / {if is_seam { 0.4 } else { 0.11 }})", 1.2)
+    stroke(pen, "rgb(80 45 15 / {if is_seam { 0.45 } else { 0.13 }})", 1.2)
   }
 }
 
@@ -77,9 +77,9 @@ fn outline(pen: Pen, lens: Lens, layer: Int, margin: F64) {
   var dots = List<Dot>()
   for side, corner in corners {
     center = space.locate(lens.stand, corner) + floor
-    for step in 0..=8 {
+    for step in 0..=16 {
       // The first side runs east, so the first corner ends by facing south.
-      turns = (F64(side - 1) + F64(step) / 8.0) / F64(corners.size) - 0.25
+      turns = (F64(side - 1) + F64(step) / 16.0) / F64(corners.size) - 0.25
       dots.push(lens.project(center + compass(turns) * margin, layer: layer))
     }
   }

@@ -18,7 +18,7 @@ pub fn Camera.orbit(edit self, right: F64, down: F64) {
 }
 
 // The result's x is to the right, its y is up the screen, and its z is toward the viewer.
-pub fn Camera.view(self, place: Vector) -> Vector {
+fn Camera.view(self, place: Vector) -> Vector {
   right = place.x * @yaw.cos() - place.y * @yaw.sin()
   away = place.x * @yaw.sin() + place.y * @yaw.cos()
   Vector {
@@ -34,44 +34,76 @@ pub Dot is vector
 
 pub fn Dot.distance(self, other: Dot) -> F64 { (@x - other.x).hypot(@y - other.y) }
 
+// How far a step in the shop goes on the canvas, when an orange is `scale` pixels wide.
+pub fn Camera.offset(self, step: Vector, scale: F64) -> Dot {
+  seen = @view(step)
+  Dot { x: seen.x * scale, y: -seen.y * scale, nearness: seen.z }
+}
+
 pub data Lens {
   stand: Pyramid,
   camera: Camera,
   width: F64,
   height: F64,
-  scale: F64,  // An orange's width, in pixels.
-  origin: Dot,
+  scale: F64,          // An orange's width, in pixels.
+  origins: List<Dot>,  // For each layer, where the shop's zero would appear if it moved with it.
 }
 
-pub fn board_radius(stand: Pyramid) -> F64 { space.layer_radius(stand, 0) + 1.0 }
+pub fn board_radius(stand: Pyramid) -> F64 { space.layer_radius(stand, 0) + 0.85 }
 
 // Makes the pyramid and its board as large as the canvas allows.
-pub fn Lens.new(stand: Pyramid, camera: Camera, width: F64, height: F64) -> Lens {
-  apex = camera.view(space.locate(stand, Point {})).y + rise(stand, camera, stand.layers - 1)
-  rim = board_radius(stand) * camera.pitch.sin()
-  (above, below) = (max(apex + 0.6, rim), rim + 0.75 * camera.pitch.cos())
-  scale = min(0.86 * height / (above + below), 0.46 * width / board_radius(stand))
-  origin = Dot { x: width / 2.0, y: 0.51 * height + (above - below) * scale / 2.0 }
-  Lens { stand, camera, width, height, scale, origin }
+pub fn Lens.new(stand: Pyramid, chosen: Camera, width: F64, height: F64) -> Lens {
+  // The exploded view looks from higher up, so that oranges don't hide the gaps behind them.
+  camera = Camera { ..chosen, pitch: chosen.pitch + 0.42 * chosen.spread }
+  shifts = staircase(stand, camera, Vector { x: width, y: 0.85 * height }.unit())
+  (low, high) = bounds(stand, camera, shifts)
+  scale = min(0.94 * width / (high.x - low.x), 0.88 * height / (high.y - low.y))
+  origins = shifts.map(shift => {
+    offset = (shift - (low + high) / 2.0) * scale
+    Dot { x: 0.5 * width + offset.x, y: 0.51 * height - offset.y }
+  })
+
+  Lens { stand, camera, width, height, scale, origins }
 }
 
-// How far up the screen the exploded view moves a layer, so that it clears all those below it.
-fn rise(stand: Pyramid, camera: Camera, layer: Int) -> F64 {
-  closed = space.layer_height(stand.base) * camera.pitch.cos()
-  var total = 0.0
-  for lower in 0..layer {
-    reach = space.layer_radius(stand, lower) + space.layer_radius(stand, lower + 1)
-    total += reach * camera.pitch.sin() + 1.0 - closed
+// How far the exploded view moves each layer. They climb along `slope`, each clear of the last.
+fn staircase(stand: Pyramid, camera: Camera, slope: Vector) -> List<Vector> {
+  var shifts = List<Vector>(), top = 0.0
+  for layer in 0..stand.layers {
+    middle = camera.view(space.layer_middle(stand, layer))
+    reaches =
+      seen_corners(stand, camera, layer).map(corner => (corner - middle).dot(slope)).sorted()
+    climb = if layer == 0 { 0.0 } else { top + 1.45 - reaches[0] }
+    top = climb + reaches[reaches.size - 1]
+    shifts.push((slope * climb - middle) * camera.spread)
   }
 
-  total * camera.spread
+  shifts
+}
+
+fn seen_corners(stand: Pyramid, camera: Camera, layer: Int) -> List<Vector> {
+  stand.corners(layer).map(corner => camera.view(space.locate(stand, corner)))
+}
+
+// The corners of a box round everything that's drawn.
+fn bounds(stand: Pyramid, camera: Camera, shifts: [Vector]) -> (Vector, Vector) {
+  (radius, rim) = (board_radius(stand), board_radius(stand) * camera.pitch.sin())
+  var low = Vector { x: -radius, y: -rim - 0.75 * camera.pitch.cos() }
+  var high = Vector { x: radius, y: rim }
+  for layer, shift in shifts {
+    for corner in seen_corners(stand, camera, layer) {
+      high.x = max(high.x, corner.x + shift.x + 0.6)
+      high.y = max(high.y, corner.y + shift.y + 0.6)
+      low.y = min(low.y, corner.y + shift.y - 0.6)
+    }
+  }
+
+  (low, high)
 }
 
 // Where a place appears, if it moves with this layer.
 pub fn Lens.project(self, place: Vector, layer: Int = 0) -> Dot {
-  seen = @camera.view(place)
-  up = seen.y + rise(@stand, @camera, layer)
-  @origin + Dot { x: seen.x * @scale, y: -up * @scale, nearness: seen.z }
+  @origins[layer] + @camera.offset(place, @scale)
 }
 
 pub fn Lens.see(self, point: Point) -> Dot {

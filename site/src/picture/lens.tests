@@ -22,7 +22,7 @@ test "in the exploded view no layer hides any of another" (shown: Display, right
   seen = stand.positions.map(point => (stand.layer_of(point), lens.see(point)))
   for (upper_layer, upper) in seen {
     for (lower_layer, lower) in seen {
-      if upper_layer > lower_layer { expect lower.y - upper.y > 2.0 * lens.radius() }
+      if upper_layer > lower_layer { expect lower.distance(upper) > 2.0 * lens.radius() }
     }
   }
 }

@@ -4,6 +4,7 @@ import ../rules/lattice { Point }
 import ./bunch { Bunch, Part }
 import ./furniture
 import ./lens { Dot, Lens }
+import ./marks { Mark }
 import ./sketch { Pen, circle, fill, path, stroke }
 
 // All that a picture depends on, so that it's only painted again when this changes. `ghost` shows
@@ -14,8 +15,7 @@ pub data Scene {
   placed: List<Bunch>,
   ghost: Bunch?,
   hand: Bunch?,
-  is_hint: Bool = false,
-  unreachable: List<Point> = [],
+  marked: List<(Mark, Point)>,
 }
 
 type Figure = gap(Dot) | string(Dot, Dot) | placed(Int, Part) | ghost(Part)
@@ -26,12 +26,11 @@ pub fn paint(pen: Pen, scene: Scene) {
     paint_figure(pen, scene, figure)
   }
 
-  // The marks go over everything, so that they can be seen behind other oranges.
-  for gap in scene.unreachable { paint_cross(pen, scene.lens.see(gap), scene.lens.radius()) }
-  if scene.ghost is some(ghost) {
-    paint_rings(pen, ghost.dots, scene.lens.radius(), scene.is_hint)
+  for (mark, point) in scene.marked {
+    marks.paint(pen, mark, scene.lens.see(point), scene.lens.radius())
   }
 
+  marks.paint_layer_numbers(pen, scene.lens)
   if scene.hand is some(hand) { hand.paint(pen, scene.lens.camera) }
 }
 
@@ -65,7 +64,7 @@ fn gap_figures(lens: Lens, gaps: [Point]) -> List<(F64, Figure)> {
 
 fn paint_figure(pen: Pen, scene: Scene, figure: Figure) {
   match figure {
-    :gap(dot) => paint_gap(pen, dot, scene.lens.radius())
+    :gap(dot) => paint_gap(pen, dot, scene.lens)
     :string(from, to) => {
       path(pen, [from, to])
       stroke(pen, "rgb(250 245 225 / 0.3)", 1.0)
@@ -73,42 +72,24 @@ fn paint_figure(pen: Pen, scene: Scene, figure: Figure) {
     :placed(index, part) => scene.placed[index].paint_part(pen, part, scene.lens.camera)
     :ghost(part) => {
       ghost = scene.ghost else return
-      pen.global_alpha = 0.7
+      pen.global_alpha = 0.78
       ghost.paint_part(pen, part, scene.lens.camera)
       pen.global_alpha = 1.0
     }
   }
 }
 
-fn paint_gap(pen: Pen, dot: Dot, radius: F64) {
+// A gap is a bubble round a dot. The bubbles are fainter where more of them overlap.
+fn paint_gap(pen: Pen, dot: Dot, lens: Lens) {
+  radius = lens.radius()
+  opacity = 0.5 / F64(lens.stand.layers) + 0.1 * lens.camera.spread
   glass =
     pen.create_radial_gradient(dot.x, dot.y + 0.1 * radius, 0.6 * radius, dot.x, dot.y, radius)
-  glass.add_color_stop(0, "rgb(225 245 235 / 0.02)")
-  glass.add_color_stop(1, "rgb(225 245 235 / 0.15)")
+  glass.add_color_stop(0, "rgb(225 245 235 / 0)")
+  glass.add_color_stop(1, "rgb(225 245 235 / {opacity})")
   circle(pen, dot, radius)
   pen.fill_style = glass
   pen.fill()
   circle(pen, dot, max(2.5, 0.11 * radius))
   fill(pen, "rgb(250 245 225 / 0.9)")
-}
-
-fn paint_cross(pen: Pen, dot: Dot, radius: F64) {
-  reach = max(4.0, 0.2 * radius)
-  for (color, width) in [("#2a0d0a", 0.95), ("#ff5f52", 0.55)] {
-    for arm in [Dot { x: reach, y: reach }, Dot { x: reach, y: -reach }] {
-      path(pen, [dot - arm, dot + arm])
-      stroke(pen, color, width * reach)
-    }
-  }
-}
-
-fn paint_rings(pen: Pen, dots: [Dot], radius: F64, is_hint: Bool) {
-  for dot in dots {
-    circle(pen, dot, radius)
-    if is_hint {
-      stroke(pen, "#c8f59a", 3.5)
-    } else {
-      stroke(pen, "#fffaf0", 2.0, dashes: [5.0, 6.0])
-    }
-  }
 }

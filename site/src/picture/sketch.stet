@@ -17,6 +17,7 @@ pub fn prepare(canvas: HTMLCanvasElement, width: F64, height: F64) -> Pen? {
   pen.reset_transform()
   pen.clear_rect(0, 0, across, down)
   pen.scale(ratio, ratio)
+  pen.image_smoothing_quality = :high
   pen.line_cap = :round
   pen.line_join = :round
   pen

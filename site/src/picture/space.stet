@@ -15,11 +15,15 @@ pub fn direction(base: Base, step: Point) -> Vector {
   Vector { x: widths.dot(east), y: widths.dot(up.cross(east)), z: widths.dot(up) }
 }
 
-pub fn layer_height(base: Base) -> F64 { -direction(base, base.down).z }
+fn layer_height(base: Base) -> F64 { -direction(base, base.down).z }
+
+pub fn layer_middle(stand: Pyramid, layer: Int) -> Vector {
+  Vector { z: layer_height(stand.base) * F64(layer) }
+}
 
 // The middle of the bottom layer is at zero.
 pub fn locate(stand: Pyramid, point: Point) -> Vector {
-  direction(stand.base, point) + Vector { z: layer_height(stand.base) * F64(stand.layers - 1) }
+  direction(stand.base, point) + layer_middle(stand, stand.layers - 1)
 }
 
 // From the pyramid's axis to the center of a corner orange.
