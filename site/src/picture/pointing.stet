@@ -6,7 +6,7 @@ import ./lens { Dot, Lens }
 
 pub type Target = ghost | cluster(Int) | gap(Point) | nothing
 
-// Of the spots that are under the pointer, the one whose middle is nearest to it.
+// Of the spots that are under the pointer, the one whose middle orange is nearest to it.
 pub fn spot_under(lens: Lens, held: Hand, pointer: Dot) -> Int? {
   indexes = List.filled_by(held.spots.size, index => index)
   under = indexes.filter(index => is_over(lens, held.spots[index], pointer))
@@ -31,17 +31,11 @@ pub fn target(lens: Lens, pile: Stack, holding: Hand?, pointer: Dot, is_finger: 
   }
 }
 
-// The hollow of an arch counts as part of it.
 fn is_over(lens: Lens, spot: [Point], pointer: Dot) -> Bool {
-  dots = spot.map(orange => lens.see(orange)) + [middle(lens, spot)]
-  dots.any(dot => dot.distance(pointer) <= lens.scale / 2.0)
+  spot.any(orange => lens.see(orange).distance(pointer) <= lens.scale / 2.0)
 }
 
-fn middle(lens: Lens, spot: [Point]) -> Dot {
-  var total = Dot { x: 0.0, y: 0.0 }
-  for orange in spot { total += lens.see(orange) }
-  total / F64(spot.size)
-}
+fn middle(lens: Lens, spot: [Point]) -> Dot { lens.see(spot[spot.size / 2]) }
 
 fn gap_near(lens: Lens, pile: Stack, pointer: Dot) -> Point? {
   near = pile.gaps().filter(gap => lens.see(gap).distance(pointer) <= lens.scale / 2.0)

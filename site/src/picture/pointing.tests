@@ -1,9 +1,9 @@
 import ../rules/display { Display }
 import ./lens { Camera }
 
-test "in the exploded view, pointing at the middle of any spot chooses it" (shown: Display) {
+test "pointing at the middle orange of any spot chooses it" (shown: Display) {
   pile = shown.empty_stack()
-  lens = Lens(pile.pyramid, Camera { spread: 1.0 }, 900.0, 560.0)
+  lens = Lens(pile.pyramid, Camera { spread: each(0.0, 1.0) }, 900.0, 560.0)
   var held = Hand.pick_up(pile, 1)
   held.find_fit(:forward)
   for index, spot in held.spots { expect spot_under(lens, held, middle(lens, spot)) == index }
