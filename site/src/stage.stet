@@ -1,13 +1,15 @@
 // The canvas that shows the pyramid, and the camera that looks at it.
 import browser
 import icons { Icon }
+import math { tau }
 import extra/gestures
 import widgets/toasts
 import ./advice
 import ./crate
 import ./game
-import ./picture/arrange { Setting }
+import ./picture/arrange
 import ./picture/lens { Camera, Dot, Lens }
+import ./picture/motion { Motion, Setting, easing, smooth }
 import ./picture/pointing { Target }
 import ./picture/scene { Scene }
 import ./picture/sketch { prepare }
@@ -30,11 +32,13 @@ live setting = Setting {
   unreachable: advice.unreachable_gaps,
 }
 
-live picture = arrange.scene_of(@view_lens, @setting)
+pub fn toggle_exploded() { @is_exploded = not @is_exploded }
 
-pub fn toggle_exploded() {
-  @is_exploded = not @is_exploded
-  @camera.spread = if @is_exploded { 1.0 } else { 0.0 }
+// A finished pyramid closes up to be admired.
+task close_when_finished {
+  run while game.pile.is_finished()
+
+  @is_exploded = false
 }
 
 fn target_of(event: PointerEvent) -> Target {
@@ -94,13 +98,36 @@ action roll(direction: Direction) {
 }
 
 fn keep_painted(canvas: HTMLCanvasElement) {
-  var painted: Scene? = none
+  var moment = Motion { setting: @setting }, painted: Scene? = none
+  var last_frame = await Window.next_frame()
   loop {
-    _ = await Window.next_frame()
+    now = await Window.next_frame()
+
+    // For someone who has asked for less motion, every animation is over in one frame.
+    is_calm = Window.matches_media("(prefers-reduced-motion: reduce)")
+    seconds = if is_calm { 60.0 } else { (now - last_frame) / 1000.0 }
+    last_frame = now
+    moment.advance(@setting, seconds)
+    move_camera(seconds)
     @size = (F64(canvas.client_width), F64(canvas.client_height))
-    if painted == @picture { continue }
-    scene.paint(prepare(canvas, @size.0, @size.1) else return, @picture)
-    painted = @picture
+
+    // A cheer takes the turntable once round.
+    spin = (tau * smooth(moment.cheered)) % tau
+    spun = Lens(game.pile.pyramid, Camera { ..@camera, yaw: @camera.yaw + spin }, @size.0, @size.1)
+    picture = arrange.scene_of(spun, moment)
+    if painted == picture { continue }
+    scene.paint(prepare(canvas, @size.0, @size.1) else return, picture)
+    painted = picture
+  }
+}
+
+fn move_camera(seconds: F64) {
+  goal = if @is_exploded { 1.0 } else { 0.0 }
+  left = goal - @camera.spread
+  @camera.spread = if left.abs() < 0.001 {
+    goal
+  } else {
+    @camera.spread + left * easing(0.7 * seconds)
   }
 }
 

@@ -1,53 +1,93 @@
-// Says where each cluster appears on the canvas.
+// Says where each cluster appears on the canvas, at one moment of a motion.
 import ../rules/hand { Hand }
 import ../rules/lattice { Point }
-import ../rules/stack { Stack }
+import ./attitude { Attitude }
 import ./bunch { Bunch }
 import ./lens { Dot, Lens }
 import ./marks { Mark }
+import ./motion { Motion, Setting, smooth }
 import ./scene { Scene }
-import ./space
-import ./vector { Vector }
 
-// What there is to show, apart from where it's seen from.
-pub data Setting { pile: Stack, holding: Hand?, is_hint: Bool, unreachable: List<Point> }
-
-pub fn scene_of(lens: Lens, setting: Setting) -> Scene {
-  Setting { pile, holding, .. } = setting
+pub fn scene_of(lens: Lens, moment: Motion) -> Scene {
+  Setting { pile, holding, .. } = moment.setting
   aimed = holding?.spot() else []
-  open_gaps = pile.gaps().filter(gap => not aimed.has(gap))
-  buried = if lens.camera.spread > 0.5 { pile.buried_gaps() } else { [] }
   Scene {
     lens,
-    gaps: open_gaps,
-    marked: buried.filter(gap => not setting.unreachable.has(gap)).map(gap => (Mark.buried, gap))
-      + setting.unreachable.map(gap => (Mark.unreachable, gap))
-      + aimed.map(gap => (if setting.is_hint { Mark.hinted } else { Mark.aimed }, gap)),
-    placed: pile.placed.map((cluster, oranges) => in_pyramid(lens, cluster, oranges)),
+    gaps: pile.gaps().filter(gap => not aimed.has(gap)),
+    placed: pile.placed.map((cluster, oranges) => landing(lens, moment, cluster, oranges)),
     ghost: holding?.placement().map(spot => in_pyramid(lens, spot.cluster, spot.oranges)),
-    hand: holding.map(held => in_hand(lens, held)),
+    hand: holding.map(held => rising(lens, moment, held)),
+    marked: marked(lens, moment.setting),
+    cheered: moment.cheered,
   }
 }
 
-// A skewer can't stretch, so one between layers that have been drawn apart is shown as a dotted
-// line.
+fn marked(lens: Lens, setting: Setting) -> List<(Mark, Point)> {
+  buried = if lens.camera.spread > 0.5 { setting.pile.buried_gaps() } else { [] }
+  aim: Mark = if setting.is_hint { :hinted } else { :aimed }
+  buried.filter(gap => not setting.unreachable.has(gap)).map(gap => (Mark.buried, gap))
+    + setting.unreachable.map(gap => (Mark.unreachable, gap))
+    + (setting.holding?.spot() else []).map(gap => (aim, gap))
+}
+
+// A placed cluster, which may still be on its way down.
+fn landing(lens: Lens, moment: Motion, cluster: Int, oranges: [Point]) -> Bunch {
+  home = in_pyramid(lens, cluster, oranges)
+  match moment.flight {
+    some(:landing(held)) if held.cluster == cluster and held.spot() == oranges => {
+      between(in_hand(lens, held, none), home, moment.flown)
+    }
+    else => home
+  }
+}
+
+// The cluster in hand, which may still be on its way there.
+fn rising(lens: Lens, moment: Motion, held: Hand) -> Bunch {
+  hanging = in_hand(lens, held, moment.attitude)
+  match moment.flight {
+    some(:rising(oranges)) if held.spot() == oranges => {
+      between(hanging, in_pyramid(lens, held.cluster, oranges), 1.0 - moment.flown)
+    }
+    some(:fetching) => {
+      drop = Dot { x: 0.0, y: -0.4 * lens.height * (1.0 - moment.flown).powi(3) }
+      Bunch { ..hanging, dots: hanging.dots.map(dot => dot + drop) }
+    }
+    else => hanging
+  }
+}
+
+// A cluster is carried across first, and then let down.
+fn between(hanging: Bunch, home: Bunch, share: F64) -> Bunch {
+  if share >= 1.0 { return home }
+  eased = smooth(share)
+  lift = Dot { x: 0.0, y: -1.0, nearness: 0.1 } * (4.0 * home.scale * eased * (1.0 - eased))
+  dots = List.filled_by(home.dots.size, i => {
+    hanging.dots[i] * (1.0 - eased) + home.dots[i] * eased + lift
+  })
+
+  scale = hanging.scale * (1.0 - eased) + home.scale * eased
+  Bunch { ..(if share > 0.0 { home } else { hanging }), dots, scale }
+}
+
+// A skewer can't stretch, so one between layers that have been drawn apart becomes a dotted line.
 fn in_pyramid(lens: Lens, cluster: Int, oranges: [Point]) -> Bunch {
   layers = oranges.map(orange => lens.stand.layer_of(orange))
-  parted = List
-    .filled_by(oranges.size - 1, i => i)
-    .filter(i => { lens.camera.spread > 0.01 and layers[i] != layers[i + 1] })
+  skewers = List.filled_by(oranges.size - 1, i => i)
+  parted = skewers.filter(i => lens.camera.spread > 0.0 and layers[i] != layers[i + 1])
   Bunch { cluster, dots: oranges.map(orange => lens.see(orange)), scale: lens.scale, parted }
 }
 
 // A held cluster hangs in the top left corner, which a pyramid leaves free.
-fn in_hand(lens: Lens, held: Hand) -> Bunch {
-  steps = held.held.lay(held.form.pegs, Point {})
-  places = vector.centered(steps.map(step => space.direction(lens.stand.base, step)))
-  room = min(0.16 * lens.width, 0.21 * lens.height)
+fn in_hand(lens: Lens, held: Hand, tumbling: Attitude?) -> Bunch {
+  facing = tumbling else Attitude(lens.stand.base, held.held)
+  places = bunch.lying_flat(held.form).map(place => facing.rotate(place))
+  room = min(0.16 * lens.width, 0.2 * lens.height)
   reach = (places.map(place => place.length()).max() else 0.0) + 0.5
   scale = min(lens.scale, room / max(reach, 1.8))
-  center = Dot { x: max(room + 6.0, 0.5 * lens.width - 3.4 * room), y: room + 12.0 }
-  dots = places.map(place => center + lens.camera.offset(place, scale))
-
-  Bunch { cluster: held.cluster, dots, scale }
+  center = Dot { x: max(1.15 * room, 0.5 * lens.width - 3.4 * room), y: room + 12.0 }
+  Bunch {
+    cluster: held.cluster,
+    dots: places.map(place => center + lens.camera.offset(place, scale)),
+    scale,
+  }
 }

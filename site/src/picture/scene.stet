@@ -1,6 +1,7 @@
 // Paints the pyramid and all that's in it, from back to front.
 import browser
 import ../rules/lattice { Point }
+import ./blossom
 import ./bunch { Bunch, Part }
 import ./furniture
 import ./lens { Dot, Lens }
@@ -16,6 +17,7 @@ pub data Scene {
   ghost: Bunch?,
   hand: Bunch?,
   marked: List<(Mark, Point)>,
+  cheered: F64,
 }
 
 type Figure = gap(Dot) | string(Dot, Dot) | placed(Int, Part) | ghost(Part)
@@ -31,7 +33,15 @@ pub fn paint(pen: Pen, scene: Scene) {
   }
 
   marks.paint_layer_numbers(pen, scene.lens)
-  if scene.hand is some(hand) { hand.paint(pen, scene.lens.camera) }
+  if scene.hand is some(hand) { paint_hanging(pen, hand, scene.lens) }
+  blossom.paint(pen, scene.lens, scene.cheered)
+}
+
+fn paint_hanging(pen: Pen, hand: Bunch, lens: Lens) {
+  knot = hand.dots[hand.dots.size / 2]
+  path(pen, [Dot { x: knot.x, y: 0.0 }, knot])
+  stroke(pen, "#cdb583", 1.5)
+  hand.paint(pen, lens.camera)
 }
 
 fn figures(scene: Scene) -> List<(F64, Figure)> {
