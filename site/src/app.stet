@@ -3,15 +3,18 @@ import widgets/tooltips
 import ./advice { Advice }
 import ./crate { Crate }
 import ./game
+import ./help { Help }
+import ./keys
 import ./shelf { Finale, Shelf }
 import ./stage { Stage }
 import ./tools { History, Tools }
 
 view Page() {
-  <main class="shop dark">
+  <main class="shop dark" on.keydown={keys.press(event)}>
     <header>
       <h1>"The Grocer’s " <em>"Orange Pyramid"</em></h1>
       <Shelf/>
+      <Help/>
     </header>
     <Stage/>
     if game.pile.is_finished() { <Finale/> } else { <Tools/> }

@@ -54,6 +54,11 @@ pub fn pick_up(cluster: Int) {
   }
 }
 
+pub fn pick_next() {
+  (left, last) = (@pile.in_crate(), @holding?.cluster else -1)
+  pick_up(left.first_where(cluster => cluster > last) else (left.first() else return))
+}
+
 pub fn hold_for_hint(placement: Placement) {
   @holding = Hand.over(@pile, placement)
   @hint = placement

@@ -7,6 +7,7 @@ import widgets/toasts
 import ./advice
 import ./crate
 import ./game
+import ./help { FirstSteps }
 import ./picture/arrange
 import ./picture/lens { Camera, Dot, Lens }
 import ./picture/motion { Motion, Setting, easing, smooth }
@@ -33,6 +34,8 @@ live setting = Setting {
 }
 
 pub fn toggle_exploded() { @is_exploded = not @is_exploded }
+
+pub fn spin_table(radians: F64) { @camera.orbit(radians, 0.0) }
 
 // A finished pyramid closes up to be admired.
 task close_when_finished {
@@ -148,6 +151,7 @@ pub view Stage() {
       on.wheel={turn_wheel(event)}
       on.pointercancel={@pointers.cancel(event)}
     ></canvas>
+    if game.saved.value.earned == :counter and not @is_exploded { <FirstSteps/> }
     <div class="explode">
       if @buried > 0 {
         <p id="buried">{@buried.with_noun("buried gap", "buried gaps")}</p>

@@ -35,25 +35,50 @@ pub view Tools() {
     <p id="caption" role="status">{@caption}</p>
     <div class="buttons">
       <div class="group" role="group" aria-label="Tumble">
-        <button disabled={@is_empty} on.click={game.tumble(:turn_left)}>
+        <button
+          disabled={@is_empty}
+          data-tip="Turn it in its own plane"
+          data-tip-keys="R"
+          on.click={game.tumble(:turn_left)}
+        >
           <Icon name={icons.rotate_ccw}/>
           "Turn"
         </button>
-        <button disabled={@is_empty} on.click={game.tumble(:flip)}>
+        <button
+          disabled={@is_empty}
+          data-tip="Turn it over"
+          data-tip-keys="F"
+          on.click={game.tumble(:flip)}
+        >
           <Icon name={icons.flip_vertical_2}/>
           "Flip"
         </button>
-        <button disabled={@is_empty} on.click={game.tumble(:tilt)}>
+        <button
+          disabled={@is_empty}
+          data-tip="Tilt it into another plane"
+          data-tip-keys="T"
+          on.click={game.tumble(:tilt)}
+        >
           <Icon name={icons.rotate_3d}/>
           "Tilt"
         </button>
       </div>
       <div class="group" role="group" aria-label="Find room">
-        <button disabled={@is_empty} on.click={game.find_fit(:forward)}>
+        <button
+          disabled={@is_empty}
+          data-tip="Tumble to the next angle that has room"
+          data-tip-keys="N"
+          on.click={game.find_fit(:forward)}
+        >
           <Icon name={icons.refresh_cw}/>
           "Next fit"
         </button>
-        <button disabled={@spot_count < 2} on.click={game.slide(:forward)}>
+        <button
+          disabled={@spot_count < 2}
+          data-tip="Move to another spot at this angle"
+          data-tip-keys="S"
+          on.click={game.slide(:forward)}
+        >
           <Icon name={icons.move}/>
           "Slide"
         </button>

@@ -1,0 +1,28 @@
+.first-steps {
+  position: absolute;
+  inset: 1.6rem 1.5rem auto auto;
+  display: grid;
+  gap: 0.3rem;
+  width: min(16.5rem, 32%);
+  color: var(--faint-chalk);
+  line-height: 1.35;
+  pointer-events: none;
+}
+
+.first-steps strong {
+  color: var(--chalk);
+  font: italic 700 1.2rem/1.2 var(--font-heading);
+}
+
+.help {
+  width: 44rem;
+  max-width: calc(100vw - 1.5rem);
+  border: 4px solid #8f6233;
+  background: #1b2020;
+  color: var(--chalk);
+}
+
+.top { display: flex; align-items: center; justify-content: space-between }
+.help p, .help ul { max-width: none; margin-block: 0.6rem; color: inherit }
+.help b { color: var(--peel) }
+.keys { columns: 3; font-size: 0.85rem }

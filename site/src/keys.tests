@@ -1,0 +1,42 @@
+import test_tabs { open_tab, role }
+import ./helpers { caption, gap_count }
+
+with test_tabs
+
+test "a pyramid can be finished from the keyboard alone" {
+  tab = open_tab("/")
+  tab.press("r")
+  expect caption(tab) == "The Navel row leans through layers 1 to 3."
+  tab.press("shift+r")
+  expect caption(tab) == "The Navel row lies flat in layer 1."
+  tab.press("down")
+  tab.press("down")
+  expect gap_count(tab) == 7
+  for key in ["h", "down", "h", "down", "enter"] { tab.press(key) }
+  expect gap_count(tab) == 14
+}
+
+test "C goes round the clusters that are in the crate, and Escape puts one back" {
+  tab = open_tab("/")
+  tab.press("down")
+  for name in ["The Clementine", "The Jaffa", "The Clementine"] {
+    tab.press("c")
+    expect caption(tab).starts_with(name)
+  }
+
+  tab.press("escape")
+  expect tab.is_disabled("Turn")
+  tab.press("ctrl+z")
+  expect gap_count(tab) == 10
+  tab.press("ctrl+shift+z")
+  expect gap_count(tab) == 7
+}
+
+test "keys do nothing to the game while the help is open" {
+  tab = open_tab("/")
+  tab.press("?")
+  expect tab.has_text(role(:dialog), "Pick the next cluster")
+  tab.press("down")
+  tab.press("escape")
+  expect tab.count(role(:dialog)) == 0 and gap_count(tab) == 10 and tab.is_enabled("Lower in")
+}
