@@ -80,3 +80,20 @@ h2 {
 }
 
 aside p { margin: 0; color: var(--faint-chalk) }
+
+@media (max-width: 58rem) {
+  .shop {
+    grid-template: "header" auto "stage" minmax(18.5rem, 1fr) "tools" auto "side" auto / minmax(0, 1fr);
+    height: auto;
+    min-height: 100dvh;
+    background: radial-gradient(ellipse 85% 35% at 50% 38%, #27503c, var(--wall));
+  }
+
+  aside { gap: 0.5rem; padding: 0 0.6rem 0.6rem }
+  aside hgroup { display: none }
+}
+
+@media (max-width: 44rem) {
+  .shop > header { flex-wrap: wrap; gap: 0.1rem; padding: 0.35rem 0.6rem }
+  h1 { font-size: 1.25rem }
+}

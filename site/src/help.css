@@ -26,3 +26,8 @@
 .help p, .help ul { max-width: none; margin-block: 0.6rem; color: inherit }
 .help b { color: var(--peel) }
 .keys { columns: 3; font-size: 0.85rem }
+
+@media (max-width: 58rem) {
+  .first-steps { inset: 0.8rem 0.5rem auto auto; width: 36%; font-size: 0.72rem; text-align: right }
+  .first-steps strong { font-size: 0.9rem }
+}

@@ -36,3 +36,9 @@ svg { width: 2rem; height: 1.8rem; fill: var(--faint-chalk) }
 .finale h2 { color: var(--peel); font-style: italic }
 .finale p { margin: 0 }
 .finale button { min-height: 2.75rem; padding-inline: 1.1rem; font-size: 0.95rem }
+
+@media (max-width: 44rem) {
+  nav { order: 1; justify-content: space-between; width: 100% }
+  nav button.plain { display: flex; align-items: end; justify-content: center; flex: 1; padding: 0.2rem 0 }
+  svg { width: 1.5rem; height: 1.4rem }
+}

@@ -22,10 +22,22 @@ canvas.pointing { cursor: pointer }
   gap: 0.3rem;
 }
 
-#buried { margin: 0; color: #a9e2ff; pointer-events: none }
+#buried {
+  margin: 0;
+  padding: 0.1rem 0.5rem;
+  border-radius: 1rem;
+  background: rgb(13 31 24 / 0.75);
+  color: #a9e2ff;
+  pointer-events: none;
+}
 #buried::before { content: "● " / "" }
 
 .explode button[aria-pressed="true"] {
   border-color: var(--peel);
   color: var(--peel);
+}
+
+@media (max-width: 58rem) {
+  .explode { inset: auto 0.6rem -0.3rem auto; font-size: 0.8rem }
+  .explode button { min-height: 2rem; font-size: 0.8rem }
 }

@@ -27,3 +27,22 @@ p {
 }
 
 .history button { flex: 1 }
+
+@media (max-width: 58rem) {
+  .tools { gap: 0.3rem; padding: 0 0.6rem 0.6rem }
+
+  /* There's room for two lines, so that a longer sentence doesn't move the pyramid. */
+  p { display: grid; align-content: center; min-height: 2.5em; font-size: 1rem }
+
+  .buttons { gap: 0.3rem; width: 100%; max-width: 34rem }
+  .group { display: contents }
+
+  .buttons button {
+    flex: 1;
+    flex-direction: column;
+    gap: 0.1rem;
+    min-width: 0;
+    padding: 0.35rem 0;
+    font-size: 0.75rem;
+  }
+}

@@ -42,6 +42,7 @@ pub fn paint_layer_numbers(pen: Pen, lens: Lens) {
   for layer in 1..lens.stand.layers {
     corners = lens.stand.corners(layer).map(corner => lens.see(corner))
     corner = corners.max_by(dot => dot.x + 2.0 * dot.y) else continue
-    pen.fill_text("Layer {layer + 1}", corner.x + 0.3 * lens.scale, corner.y + 0.9 * lens.scale)
+    x = min(corner.x + 0.3 * lens.scale, lens.width - 30.0)
+    pen.fill_text("Layer {layer + 1}", x, corner.y + 0.9 * lens.scale)
   }
 }
