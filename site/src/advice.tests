@@ -1,5 +1,6 @@
 import test_tabs { BrowserTab, css, open_tab, wait }
-import ./helpers { caption, clementine, dot_of, gap_count, jaffa, point_at }
+import ./helpers { caption, clementine, dot_of, gap_count, jaffa, navel, open_display, point_at }
+import ./rules/stack { Placement }
 
 with test_tabs
 
@@ -45,10 +46,10 @@ test "a spot is no longer called a hint once the cluster has been tumbled" {
 }
 
 test "there's no hint at a dead end, whose gaps are crossed until the move is undone" {
-  tab = open_tab("/")
-  tab.click("Lower in")
-  tab.click(clementine)
-  tab.click("Next fit")
+  // This bend cuts the back corner off from the gaps that the front row leaves.
+  bend: List<Point> = [Point(0, 0, 0), Point(-1, 0, -1), Point(-2, -1, -1)]
+  tab = open_display(:counter, placements: [Placement { cluster: 1, oranges: bend }])
+  tab.click(navel)
   tab.click("Lower in")
 
   expect advice(tab) == [
@@ -67,7 +68,7 @@ test "there's no hint at a dead end, whose gaps are crossed until the move is un
 
 fn is_corner_crossed(tab: BrowserTab) -> Bool {
   wait(1s)
-  corner = dot_of(tab, Point(-2, -2, 0))
+  corner = dot_of(tab, Point(-2, 0, -2))
   color = tab.color_at(css("#pyramid"), corner.x, corner.y)
   (color.r, color.g, color.b) == (255, 95, 82)
 }

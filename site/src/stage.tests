@@ -44,11 +44,11 @@ test "a finger does the same" {
 
 test "the exploded view draws the layers apart" {
   tab = open_shop()
-  click_at(tab, front_left)
-  click_at(tab, front_left)
-  expect shows_navel(tab, front_left) and not shows_navel(tab, front_left, spread: 1.0)
+  click_at(tab, top)
+  click_at(tab, top)
+  expect shows_navel(tab, top) and not shows_navel(tab, top, spread: 1.0)
   tab.click("Exploded view")
-  expect shows_navel(tab, front_left, spread: 1.0) and not shows_navel(tab, front_left)
+  expect shows_navel(tab, top, spread: 1.0) and not shows_navel(tab, top)
 }
 
 test "gaps under an orange are counted, and the exploded view marks them" {
@@ -64,7 +64,7 @@ test "gaps under an orange are counted, and the exploded view marks them" {
     tab.color_at(css(canvas), dot.x, dot.y) == TestColor { r: 127, g: 212, b: 255, a: 255 }
   })
 
-  expect marked == [Point(-2, -1, -1), Point(-1, -2, -1), Point(-1, 0, -1), Point(0, -1, -1)]
+  expect marked == [Point(-2, -1, -1), Point(-1, -1, -2), Point(-1, -1, 0), Point(0, -1, -1)]
 }
 
 test "a drag turns the pyramid, and lowers nothing even if it ends on the ghost" {

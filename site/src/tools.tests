@@ -16,14 +16,22 @@ test "a row starts flat, leans when it's turned, and can be lowered in" {
 test "a cluster can't be lowered at an angle that has no room" {
   tab = open_tab("/")
   tab.click("Lower in")
-  tab.click(clementine)
-  tab.click("Turn")
-  expect caption(tab)
-    == "The Clementine bend has no room at this angle. Keep tumbling, or try Next fit."
-  expect tab.is_disabled("Lower in")
+  tab.click(jaffa)
+
+  // The zigzag leans on a side, where it can point at three corners, and the row has one of those.
+  no_room = "The Jaffa tight zigzag has no room at this angle. Keep tumbling, or try Next fit."
+  var refusals = 0
+  for _ in 0..6 {
+    tab.click("Turn")
+    expect tab.is_disabled("Lower in") == (caption(tab) == no_room)
+    if caption(tab) == no_room { refusals += 1 }
+  }
+
+  expect refusals == 2
+  while caption(tab) != no_room { tab.click("Turn") }
   tab.click("Next fit")
   tab.click("Lower in")
-  expect gap_count(tab) == 4
+  expect gap_count(tab) == 3
 }
 
 test "a cluster is lifted out at the angle that it had, and can be put back in the crate" {

@@ -50,8 +50,8 @@ pub fn Bunch.paint(self, pen: Pen, camera: Camera) {
 fn paint_skewer(pen: Pen, from: Dot, to: Dot, scale: F64) {
   inside = (to - from) * (orange_radius - 0.02)
   path(pen, [from + inside, to - inside])
-  stroke(pen, "#6d4a23", 0.1 * scale)
-  stroke(pen, "#f0d9a6", 0.066 * scale)
+  stroke(pen, "#6d4a23", 0.075 * scale)
+  stroke(pen, "#e8cd94", 0.052 * scale)
 }
 
 // The green star where the stalk was. It goes round with the camera, so the orange seems to turn.

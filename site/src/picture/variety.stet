@@ -3,7 +3,7 @@
 pub table Variety | label: Str   | hue: F64 | saturation: F64 | lightness: F64 {
   navel           | "Navel"      | 30.0     | 98.0            | 53.0
   clementine      | "Clementine" | 17.0     | 92.0            | 49.0
-  jaffa           | "Jaffa"      | 44.0     | 98.0            | 53.0
+  jaffa           | "Jaffa"      | 41.0     | 98.0            | 53.0
   blood           | "Blood"      | 4.0      | 74.0            | 38.0
   king            | "King"       | 88.0     | 52.0            | 39.0
   cara_cara       | "Cara Cara"  | 16.0     | 92.0            | 70.0

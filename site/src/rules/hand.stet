@@ -18,12 +18,13 @@ pub type Hand {
   gaps: Set<Point>,
 }
 
-// Holds a cluster as flat and as low as it will fit, so that leaning it is left to the player.
+// Holds a cluster as flat, as low and as far forward as it will fit. Leaning is left to the player.
 pub fn Hand.pick_up(pile: Stack, cluster: Int) -> Hand {
   (form, gaps) = (pile.crate[cluster], Set.of(pile.gaps()))
-  flattest = fits.anywhere(form, gaps).min_by(spot => {
+  spots = fits.anywhere(form, gaps)
+  flattest = spots.min_by(spot => {
     (lowest, highest) = layers_of(pile.pyramid, spot)
-    (highest - lowest, lowest)
+    (highest - lowest, lowest, spot.sum(orange => orange.dot(pile.pyramid.base.column)))
   })
 
   oranges = flattest
