@@ -10,7 +10,7 @@ import ./rules/solution { Solution }
 const first_look = 2s
 const longer_look = 10s
 
-// This much of the search takes a few milliseconds, which leaves time to draw the frame.
+// This much of the search takes a millisecond or two, which leaves time to draw the frame.
 const effort_per_frame = 30_000
 
 pub var verdict = Verdict.checking

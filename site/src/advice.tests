@@ -1,5 +1,7 @@
 import test_tabs { BrowserTab, css, open_tab, wait }
-import ./helpers { caption, clementine, dot_of, gap_count, jaffa, navel, open_display, point_at }
+import ./helpers {
+  caption, clementine, dot_of, finish_by_hints, gap_count, jaffa, navel, open_display, point_at,
+}
 import ./rules/stack { Placement }
 
 with test_tabs
@@ -71,4 +73,51 @@ fn is_corner_crossed(tab: BrowserTab) -> Bool {
   corner = dot_of(tab, Point(-2, 0, -2))
   color = tab.color_at(css("#pyramid"), corner.x, corner.y)
   (color.r, color.g, color.b) == (255, 95, 82)
+}
+
+// This stack can be finished, but the search takes about fifty frames to find out how. A slow
+// device doesn't have that many in the time allowed.
+fn open_hard_stack_slowly() -> BrowserTab {
+  zigzag: List<Point> = [
+    Point(0, 1, -3), Point(0, 0, -2), Point(-1, 0, -3), Point(-1, -1, -2), Point(-2, -1, -3),
+  ]
+  wave: List<Point> = [Point(0, 0, 0), Point(0, -1, -1), Point(1, -1, -2), Point(1, -2, -3)]
+  tab = open_display(:harvest, placements: [
+    Placement { cluster: 4, oranges: zigzag },
+    Placement { cluster: 9, oranges: wave },
+  ])
+  tab.set_frame_rate(4)
+  tab
+}
+
+test "when time runs out the page doesn't know, and gives no hint until it has looked longer" {
+  tab = open_hard_stack_slowly()
+  wait(1s)
+  expect advice(tab)[0] == "Let me think…" and tab.is_disabled("Hint")
+  wait(2s)
+  expect advice(tab)
+    == ["I don’t know.", "I ran out of time before I found a way, or ruled one out."]
+  tab.press("h")
+  expect tab.is_disabled("Hint") and tab.is_disabled("Lower in")
+
+  tab.set_frame_rate(60)
+  wait(3s)
+  expect advice(tab)[0] == "I don’t know."
+  tab.click("Look longer")
+  wait(2s)
+  expect advice(tab)
+    == ["This can be finished.", "There’s a way to fit the 11 clusters that are left."]
+  tab.click("Hint")
+  expect caption(tab).starts_with("Hint: ")
+}
+
+test "a search that's interrupted says nothing about the next stack" {
+  tab = open_hard_stack_slowly()
+  wait(each(1s, 3s))
+  tab.click("The counter, 10 oranges, finished")
+  tab.set_frame_rate(60)
+  wait(3s)
+  expect advice(tab)
+    == ["This can be finished.", "There’s a way to fit the 3 clusters that are left."]
+  finish_by_hints(tab)
 }
