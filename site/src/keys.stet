@@ -3,7 +3,7 @@ import widgets/shortcuts { Command }
 import ./advice
 import ./game
 import ./help
-import ./stage
+import ./viewer
 
 pub type Action =
   | next_cluster
@@ -59,9 +59,9 @@ pub fn press(event: KeyEvent) {
     :slide => game.slide(:forward)
     :lower => game.lower()
     :put_back => game.put_back()
-    :look_left => stage.spin_table(-0.15)
-    :look_right => stage.spin_table(0.15)
-    :explode => stage.toggle_exploded()
+    :look_left => viewer.orbit(-0.15, 0.0)
+    :look_right => viewer.orbit(0.15, 0.0)
+    :explode => viewer.toggle_exploded()
     :hint => advice.give_hint()
     :undo => game.take_back()
     :redo => game.redo()

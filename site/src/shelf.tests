@@ -84,5 +84,9 @@ test "the page can be played when its save can't be read or written" {
   tab.set_storage_full(true)
   finish_by_hints(tab)
   tab.click("Next: {basket}")
-  expect gap_count(tab) == 14
+  tab.click("Lower in")
+  tab.click("The counter, 10 oranges, finished")
+  expect gap_count(tab) == 0
+  tab.click(basket)
+  expect gap_count(tab) == 10
 }

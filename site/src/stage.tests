@@ -1,7 +1,9 @@
+import math
 import test_tabs { BrowserTab, TestColor, css, open_tab, wait }
 import ./helpers {
-  caption, click_at, dot_of, gap_count, jaffa, navel, point_at, shows_navel, tap_at,
+  caption, clementine, click_at, dot_of, gap_count, jaffa, navel, point_at, shows_navel, tap_at,
 }
+import ./picture/lens { Camera, Lens }
 import ./rules/lattice { Point }
 import ./rules/pyramid { Pyramid }
 
@@ -128,4 +130,30 @@ test "the page says when a cluster can't reach a gap" {
   // The zigzag has the front left corner, so no row can lean on it.
   tap_at(tab, Point(-1, -1, 0))
   expect tab.is_visible("This cluster can’t reach that gap at any angle.")
+}
+
+test "a double click lowers a cluster, and doesn't lift it straight out again" {
+  tab = open_shop()
+  click_at(tab, front_left)
+  wait(150ms)
+  click_at(tab, front_left)
+  expect gap_count(tab) == 7
+}
+
+test "while the table spins in a cheer, a click lifts the cluster that's drawn there" {
+  tab = open_shop()
+  for cluster in [jaffa, navel, clementine] {
+    tab.click(cluster)
+    tab.click("Lower in")
+  }
+
+  // Halfway round, the Clementine at the back corner is in front, where the Jaffa was.
+  wait(1600ms)
+  box = tab.bounding_box(css(canvas))
+  halfway = Camera { yaw: Camera {}.yaw + math.pi }
+  seen = Lens(Pyramid(:triangular, 3), halfway, box.width, box.height).see(Point(-2, 0, -2))
+  tab.point_at(css(canvas), seen.x, seen.y)
+  tab.pointer_down()
+  tab.pointer_up()
+  expect caption(tab).starts_with("The Clementine")
 }

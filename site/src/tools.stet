@@ -65,7 +65,7 @@ pub view Tools() {
       </div>
       <div class="group" role="group" aria-label="Find room">
         <button
-          disabled={@is_empty}
+          disabled={game.holding?.next_fit(:forward) is none}
           data-tip="Tumble to the next angle that has room"
           data-tip-keys="N"
           on.click={game.find_fit(:forward)}

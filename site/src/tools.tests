@@ -60,3 +60,16 @@ test "Undo takes back a move or a fresh start, and empties the hand" {
   tab.click("Redo")
   expect gap_count(tab) == 3
 }
+
+test "Next fit is disabled when no other angle has room" {
+  tab = open_tab("/")
+  for cluster in [jaffa, clementine] {
+    tab.click(cluster)
+    expect tab.is_enabled("Next fit")
+    tab.click("Hint")
+    tab.click("Lower in")
+  }
+
+  tab.click(navel)
+  expect tab.is_disabled("Next fit") and tab.is_enabled("Lower in")
+}

@@ -22,7 +22,7 @@ pub type Hand {
 pub fn Hand.pick_up(pile: Stack, cluster: Int) -> Hand {
   (form, gaps) = (pile.crate[cluster], Set.of(pile.gaps()))
   spots = fits.anywhere(form, gaps)
-  flattest = spots.min_by(spot => {
+  flattest: read Spot? = spots.min_by(spot => {
     (lowest, highest) = layers_of(pile.pyramid, spot)
     (highest - lowest, lowest, spot.sum(orange => orange.dot(pile.pyramid.base.column)))
   })
@@ -58,11 +58,13 @@ pub fn Hand.fitting_angles(self) -> List<Angle> {
 
 pub fn Hand.tumble(edit self, tumble: Tumble) { @hold_at(@held.tumbled(tumble)) }
 
-// Tumbles to the next angle that has room, if any has.
-pub fn Hand.find_fit(edit self, direction: Direction) {
+pub fn Hand.find_fit(edit self, direction: Direction) { @hold_at(@next_fit(direction) else return) }
+
+// The next angle that has room, unless no other has.
+pub fn Hand.next_fit(self, direction: Direction) -> Angle? {
   angles = if direction == :forward { @angles_from_here() } else { @angles_from_here().reversed() }
   others = angles.filter(held => fits.outline(@form, held) != fits.outline(@form, @held))
-  @hold_at(others.first_where(held => not fits.at_angle(@form, held, @gaps).is_empty()) else return)
+  others.first_where(held => not fits.at_angle(@form, held, @gaps).is_empty())
 }
 
 pub fn Hand.slide(edit self, direction: Direction) {
