@@ -29,7 +29,7 @@
   z-index: 1;
   display: flex;
   align-items: center;
-  gap: 1rem;
+  gap: 0.5rem;
   padding: 0.5rem 1.25rem;
   min-height: 3.75rem;
   background: var(--panel);
@@ -94,6 +94,6 @@ aside p { margin: 0; color: var(--faint-chalk) }
 }
 
 @media (max-width: 44rem) {
-  .shop > header { flex-wrap: wrap; gap: 0.1rem; padding: 0.35rem 0.6rem }
-  h1 { font-size: 1.25rem }
+  .shop > header { flex-wrap: wrap; gap: 0.2rem; padding: 0.35rem 0.6rem }
+  h1 { font-size: min(1.25rem, 4.9vw) }
 }

@@ -6,6 +6,7 @@ import ./game
 import ./help { Help }
 import ./keys
 import ./shelf { Finale, Shelf }
+import ./sound { SoundSwitch }
 import ./stage { Stage }
 import ./tools { History, Tools }
 
@@ -14,6 +15,7 @@ view Page() {
     <header>
       <h1>"The Grocer’s " <em>"Orange Pyramid"</em></h1>
       <Shelf/>
+      <SoundSwitch/>
       <Help/>
     </header>
     <Stage/>

@@ -7,6 +7,7 @@ import ./rules/hand { Direction, Hand }
 import ./rules/lattice { Point }
 import ./rules/progress { Progress }
 import ./rules/stack { Placement, Stack }
+import ./sound
 
 pub live saved = storage.slot("progress", Progress {}, on.outside_change: follow_other_tab())
 
@@ -93,6 +94,8 @@ pub fn lower() {
   if not @pile.place(placement) { return }
   @history.record(before)
   settle()
+  sound.knock(@pile.placed.size)
+  if @pile.is_finished() { sound.peal() }
 }
 
 pub fn take_back() {
