@@ -5,10 +5,14 @@ import ./crate { Crate }
 import ./game
 import ./help { Help }
 import ./keys
+import ./rules/solution { Solution }
 import ./shelf { Finale, Shelf }
 import ./sound { SoundSwitch }
 import ./stage { Stage }
 import ./tools { History, Tools }
+
+// Whatever asks for a hint, the one that's shown came from a Solution.
+claim before game.hold_for_hint(placement) { Solution.hint returned some(placement) }
 
 view Page() {
   <main class="shop dark" on.keydown={keys.press(event)}>

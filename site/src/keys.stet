@@ -24,7 +24,7 @@ pub type Action =
   | redo
   | help
 
-pub const commands: List<Command<Action>> = [
+pub live commands: List<Command<Action>> = [
   Command { id: :next_cluster, label: "Pick the next cluster", keys: "c" },
   Command { id: :turn_left, label: "Turn", keys: "r" },
   Command { id: :turn_right, label: "Turn the other way", keys: "shift+r" },
@@ -47,7 +47,7 @@ pub const commands: List<Command<Action>> = [
 var listener = shortcuts.Listener()
 
 pub fn press(event: KeyEvent) {
-  chosen = @listener.press(event, commands) else return
+  chosen = @listener.press(event, @commands) else return
   match chosen {
     :next_cluster => game.pick_next()
     :turn_left => game.tumble(:turn_left)
