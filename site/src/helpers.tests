@@ -46,6 +46,10 @@ pub fn tap_at(tab: BrowserTab, point: Point) {
 // Whether a solid Navel orange is painted there, once everything has come to rest.
 pub fn shows_navel(tab: BrowserTab, point: Point, spread: F64 = 0.0) -> Bool {
   wait(1500ms)
+  is_navel_at(tab, point, spread: spread)
+}
+
+pub fn is_navel_at(tab: BrowserTab, point: Point, spread: F64 = 0.0) -> Bool {
   dot = dot_of(tab, point, spread: spread)
   color = tab.color_at(css("#pyramid"), dot.x, dot.y)
   color.a == 255 and color.r > 225 and 115 < color.g < 175 and color.b < 75
@@ -67,4 +71,10 @@ pub fn open_display(shown: Display, placements: [Placement] = []) -> BrowserTab 
   tab.store(:local, "progress", json.encode(saved))
   tab.visit("/")
   tab
+}
+
+// Where the page has saved that a cluster is.
+pub fn saved_oranges(tab: BrowserTab, cluster: Int) -> List<Point>? {
+  saved = try json.try_decode<Progress>(try tab.stored(:local, "progress"))
+  saved.stack_of(saved.showing).placed.get(cluster)
 }

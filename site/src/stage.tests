@@ -1,7 +1,8 @@
 import math
 import test_tabs { BrowserTab, TestColor, css, open_tab, wait }
 import ./helpers {
-  caption, clementine, click_at, dot_of, gap_count, jaffa, navel, point_at, shows_navel, tap_at,
+  caption, clementine, click_at, dot_of, gap_count, is_navel_at, jaffa, navel, open_display,
+  saved_oranges, point_at, shows_navel, tap_at,
 }
 import ./picture/lens { Camera, Lens }
 import ./rules/lattice { Point }
@@ -156,4 +157,30 @@ test "while the table spins in a cheer, a click lifts the cluster that's drawn t
   tab.pointer_down()
   tab.pointer_up()
   expect caption(tab).starts_with("The Clementine")
+}
+
+test "hovering moves the ghost, which is drawn where the cluster then lands" {
+  tab = open_display(:basket)
+  tab.click("Clementine row of 3")
+  wait(1s)
+  box = tab.bounding_box(css(canvas))
+  back_row: List<Point> = [Point(0, 2, -2), Point(1, 1, -2), Point(2, 0, -2)]
+  corner = Lens(Pyramid(:square, 3), Camera {}, box.width, box.height).see(back_row[2])
+  expect not is_reddish(tab.color_at(css(canvas), corner.x + 20.0, corner.y))
+  tab.point_at(css(canvas), corner.x, corner.y)
+  wait(100ms)
+  expect is_reddish(tab.color_at(css(canvas), corner.x + 20.0, corner.y))
+  tab.pointer_down()
+  tab.pointer_up()
+  expect saved_oranges(tab, 1) == back_row
+}
+
+fn is_reddish(color: TestColor) -> Bool { color.r > color.g + 80 }
+
+test "with reduced motion, a cluster is in place by the next frame" {
+  tab = open_shop()
+  tab.set_reduced_motion(true)
+  tab.click("Lower in")
+  wait(50ms)
+  expect is_navel_at(tab, front_right)
 }

@@ -1,5 +1,6 @@
 import test_tabs { open_tab }
-import ./helpers { caption, clementine, gap_count, jaffa, navel }
+import ./helpers { caption, clementine, gap_count, jaffa, navel, open_display, saved_oranges }
+import ./rules/lattice { Point }
 
 with test_tabs
 
@@ -72,4 +73,19 @@ test "Next fit is disabled when no other angle has room" {
 
   tab.click(navel)
   expect tab.is_disabled("Next fit") and tab.is_enabled("Lower in")
+}
+
+test "Flip, Tilt and Slide each do what they say, by button and by key" {
+  (cluster, button, key, expected): (Int, Text, Text, List<Point>) = each(
+    (0, "Flip", "f", [Point(-1, 1, -2), Point(0, 0, -2), Point(1, -1, -2), Point(0, -2, -2)]),
+    (1, "Tilt", "t", [Point(2, 0, -2), Point(1, 0, -1), Point(0, 0, 0)]),
+    (1, "Slide", "s", [Point(-1, 1, -2), Point(0, 0, -2), Point(1, -1, -2)]),
+  )
+
+  // The basket's first cluster is a corner, and its second is a row. Each starts along the front.
+  tab = open_display(:basket)
+  if cluster == 1 { tab.press("c") }
+  if each(true, false) { tab.click(button) } else { tab.press(key) }
+  tab.click("Lower in")
+  expect saved_oranges(tab, cluster) == expected
 }
