@@ -121,3 +121,18 @@ test "a search that's interrupted says nothing about the next stack" {
     == ["This can be finished.", "There’s a way to fit the 3 clusters that are left."]
   finish_by_hints(tab)
 }
+
+test "the mouse doesn't knock a hinted cluster off its spot" {
+  tab = open_display(:harvest)
+  tab.click("Tarocco row of 3")
+  tab.click("Hint")
+  wait(100ms)
+  expect tab.is_enabled("Slide")
+  box = tab.bounding_box(css("#pyramid"))
+  for step in 3..=7 {
+    for height in [0.4, 0.55, 0.7] {
+      tab.point_at(css("#pyramid"), box.width * F64(step) / 10.0, box.height * height)
+      expect caption(tab).starts_with("Hint: ")
+    }
+  }
+}
