@@ -3,7 +3,8 @@
 @palette { color: #f7921e; gray: warm }
 
 :root {
-  --font-heading: "Iowan Old Style", "Palatino Linotype", Palatino, Georgia, "Liberation Serif", serif;
+  --font-heading:
+    "Iowan Old Style", "Palatino Linotype", Palatino, Georgia, "Liberation Serif", serif;
   --radius: 10px;
   --wall: #12291f;
   --panel: #0d1f18;
@@ -16,7 +17,8 @@
 
 .shop {
   display: grid;
-  grid-template: "header header" auto "stage side" minmax(0, 1fr) "tools side" auto / minmax(0, 1fr) 21rem;
+  grid-template:
+    "header header" auto "stage side" minmax(0, 1fr) "tools side" auto / minmax(0, 1fr) 21rem;
   height: 100dvh;
   min-height: 34rem;
   background: radial-gradient(ellipse 55% 65% at 37% 52%, #27503c, var(--wall));
@@ -83,7 +85,8 @@ aside p { margin: 0; color: var(--faint-chalk) }
 
 @media (max-width: 58rem) {
   .shop {
-    grid-template: "header" auto "stage" minmax(18.5rem, 1fr) "tools" auto "side" auto / minmax(0, 1fr);
+    grid-template:
+      "header" auto "stage" minmax(18.5rem, 1fr) "tools" auto "side" auto / minmax(0, 1fr);
     height: auto;
     min-height: 100dvh;
     background: radial-gradient(ellipse 85% 35% at 50% 38%, #27503c, var(--wall));

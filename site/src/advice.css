@@ -27,7 +27,14 @@ p { line-height: 1.35 }
 .buttons button { flex: 1 }
 
 @media (max-width: 58rem) {
-  .advice { grid-template-columns: 1fr auto; align-content: center; align-items: center; min-height: 5.6rem; padding: 0.3rem 0.6rem }
+  .advice {
+    grid-template-columns: 1fr auto;
+    align-content: center;
+    align-items: center;
+    min-height: 5.6rem;
+    padding: 0.3rem 0.6rem;
+  }
+
   h3 { font-size: 1.05rem }
   p { font-size: 0.8rem }
   .buttons { flex-direction: column }

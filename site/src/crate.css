@@ -50,7 +50,13 @@ button.plain[aria-pressed="true"] {
 
 @media (max-width: 58rem) {
   .crate { padding: 0.2rem; border-width: 4px }
-  ul, ul.roomy { grid-template-columns: none; grid-auto-flow: column; grid-auto-columns: 5.1rem; justify-content: safe center }
+
+  ul, ul.roomy {
+    grid-template-columns: none;
+    grid-auto-flow: column;
+    grid-auto-columns: 5.1rem;
+    justify-content: safe center;
+  }
 
   /* Only a few clusters show at once, so those that are left come first. */
   li:has(.placed) { order: 1 }

@@ -10,9 +10,9 @@ pub fn open() { @is_open = true }
 
 pub view FirstSteps() {
   <div class="first-steps">
-    <strong>"Fill the pyramid with every cluster."</strong>
-    <span>"Choose a gap to aim at it, then the dashed outline to lower the cluster in."</span>
-    <span class="wide-only">"Drag to look around. Some will have to lean!"</span>
+    <strong>"Fit every cluster in. Some will have to lean!"</strong>
+    <span>"Click a gap to aim at it, and the dashed outline to lower the cluster in."</span>
+    <span class="wide-only">"Drag to look around."</span>
   </div>
 }
 

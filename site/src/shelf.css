@@ -39,6 +39,14 @@ svg { width: 2rem; height: 1.8rem; fill: var(--faint-chalk) }
 
 @media (max-width: 44rem) {
   nav { order: 1; justify-content: space-between; width: 100% }
-  nav button.plain { display: flex; align-items: end; justify-content: center; flex: 1; padding: 0.2rem 0 }
+
+  nav button.plain {
+    display: flex;
+    align-items: end;
+    justify-content: center;
+    flex: 1;
+    padding: 0.2rem 0;
+  }
+
   svg { width: 1.5rem; height: 1.4rem }
 }

@@ -46,9 +46,7 @@ pub view Finale() {
         <Icon name={icons.arrow_right}/>
       </button>
     } else {
-      <p>
-        "That was the largest of all. Every display has other solutions, if you’d like to find one."
-      </p>
+      <p>"That was the largest of all. Any display can be taken apart and built again."</p>
     }
   </section>
 }

@@ -26,6 +26,21 @@ p {
   font-size: 0.95rem;
 }
 
+kbd {
+  min-width: 0;
+  padding: 0;
+  border: none;
+  background: none;
+  box-shadow: none;
+  color: inherit;
+  font-size: 0.7rem;
+  opacity: 0.65;
+}
+
+@media (max-width: 68rem), (hover: none) and (pointer: coarse) {
+  kbd { display: none }
+}
+
 .history button { flex: 1 }
 
 @media (max-width: 58rem) {

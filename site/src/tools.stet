@@ -35,57 +35,41 @@ pub view Tools() {
     <p id="caption" role="status">{@caption}</p>
     <div class="buttons">
       <div class="group" role="group" aria-label="Tumble">
-        <button
-          disabled={@is_empty}
-          data-tip="Turn it in its own plane"
-          data-tip-keys="R"
-          on.click={game.tumble(:turn_left)}
-        >
+        <button disabled={@is_empty} on.click={game.tumble(:turn_left)}>
           <Icon name={icons.rotate_ccw}/>
           "Turn"
+          <kbd aria-hidden="true">"R"</kbd>
         </button>
-        <button
-          disabled={@is_empty}
-          data-tip="Turn it over"
-          data-tip-keys="F"
-          on.click={game.tumble(:flip)}
-        >
+        <button disabled={@is_empty} on.click={game.tumble(:flip)}>
           <Icon name={icons.flip_vertical_2}/>
           "Flip"
+          <kbd aria-hidden="true">"F"</kbd>
         </button>
-        <button
-          disabled={@is_empty}
-          data-tip="Tilt it into another plane"
-          data-tip-keys="T"
-          on.click={game.tumble(:tilt)}
-        >
+        <button disabled={@is_empty} on.click={game.tumble(:tilt)}>
           <Icon name={icons.rotate_3d}/>
           "Tilt"
+          <kbd aria-hidden="true">"T"</kbd>
         </button>
       </div>
       <div class="group" role="group" aria-label="Find room">
         <button
           disabled={game.holding?.next_fit(:forward) is none}
-          data-tip="Tumble to the next angle that has room"
-          data-tip-keys="N"
           on.click={game.find_fit(:forward)}
         >
           <Icon name={icons.refresh_cw}/>
           "Next fit"
+          <kbd aria-hidden="true">"N"</kbd>
         </button>
-        <button
-          disabled={@spot_count < 2}
-          data-tip="Move to another spot at this angle"
-          data-tip-keys="S"
-          on.click={game.slide(:forward)}
-        >
+        <button disabled={@spot_count < 2} on.click={game.slide(:forward)}>
           <Icon name={icons.move}/>
           "Slide"
+          <kbd aria-hidden="true">"S"</kbd>
         </button>
       </div>
       <button class="primary" disabled={@spot_count == 0} on.click={game.lower()}>
         <Icon name={icons.arrow_down_to_line}/>
         "Lower in"
+        <kbd aria-hidden="true">"↓"</kbd>
       </button>
     </div>
   </section>

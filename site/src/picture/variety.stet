@@ -5,12 +5,12 @@ pub table Variety | label: Str   | hue: F64 | saturation: F64 | lightness: F64 {
   clementine      | "Clementine" | 17.0     | 92.0            | 49.0
   jaffa           | "Jaffa"      | 41.0     | 98.0            | 53.0
   blood           | "Blood"      | 4.0      | 74.0            | 38.0
-  king            | "King"       | 88.0     | 52.0            | 39.0
+  king            | "King"       | 86.0     | 56.0            | 42.0
   cara_cara       | "Cara Cara"  | 16.0     | 92.0            | 70.0
   seville         | "Seville"    | 29.0     | 82.0            | 37.0
   bergamot        | "Bergamot"   | 63.0     | 68.0            | 48.0
   moro            | "Moro"       | 349.0    | 52.0            | 27.0
-  sudachi         | "Sudachi"    | 125.0    | 40.0            | 27.0
+  sudachi         | "Sudachi"    | 128.0    | 44.0            | 34.0
   oroblanco       | "Oroblanco"  | 54.0     | 74.0            | 74.0
   tarocco         | "Tarocco"    | 358.0    | 70.0            | 57.0
   satsuma         | "Satsuma"    | 36.0     | 100.0           | 68.0
