@@ -22,6 +22,15 @@ pub fn Solution.complete(start: Stack, placements: [Placement]) -> Solution? {
 
 // Whether this solves the stack's puzzle with each placed cluster where it is now.
 pub fn Solution.contains(self, partial: Stack) -> Bool {
+  // The player never has to move an orange to get to a solution that contains their stack.
+  claim if result {
+    every cluster, oranges in partial.placed {
+      every orange in oranges {
+        @finished.placed.get(cluster) is some(solved) and solved.has(orange)
+      }
+    }
+  }
+
   partial.pyramid == @finished.pyramid
     and partial.crate == @finished.crate
     and partial.placed.all((cluster, oranges) => {

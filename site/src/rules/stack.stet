@@ -76,6 +76,18 @@ pub fn Stack.is_in_crate(self, cluster: Int) -> Bool {
 }
 
 pub fn Stack.accepts(self, placement: Placement) -> Bool {
+  // Nothing is refused without one of these reasons.
+  spec is_left = 0 <= placement.cluster < @crate.size and not @placed.has(placement.cluster)
+  spec has_room = every orange in placement.oranges {
+    @pyramid.positions.has(orange) and every _, others in @placed { not others.has(orange) }
+  }
+
+  claim result
+    == (is_left
+      and has_room
+      and are_distinct(placement.oranges)
+      and keeps_shape(@crate[placement.cluster], placement.oranges))
+
   @is_in_crate(placement.cluster)
     and placement.oranges.all(orange => @is_gap(orange))
     and are_distinct(placement.oranges)
