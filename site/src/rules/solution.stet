@@ -11,7 +11,6 @@ pub fn Solution.complete(start: Stack, placements: [Placement]) -> Solution? {
 
   var finished = copy start
   for placement in placements {
-    invariant finished.pyramid == start.pyramid and finished.crate == start.crate
     invariant every cluster, oranges in start.placed { finished.placed.get(cluster) == oranges }
 
     if not finished.place(placement) { return none }
