@@ -91,6 +91,8 @@ fn open_hard_stack_slowly() -> BrowserTab {
 }
 
 test "when time runs out the page doesn't know, and gives no hint until it has looked longer" {
+  set_time_limit(2m)
+
   tab = open_hard_stack_slowly()
   wait(1s)
   expect advice(tab)[0] == "Let me think…" and tab.is_disabled("Hint")
@@ -112,6 +114,8 @@ test "when time runs out the page doesn't know, and gives no hint until it has l
 }
 
 test "a search that's interrupted says nothing about the next stack" {
+  set_time_limit(2m)
+
   tab = open_hard_stack_slowly()
   wait(each(1s, 3s))
   tab.click("The counter, 10 oranges, finished")
@@ -123,6 +127,8 @@ test "a search that's interrupted says nothing about the next stack" {
 }
 
 test "the mouse doesn't knock a hinted cluster off its spot" {
+  set_time_limit(2m)
+
   tab = open_display(:harvest)
   tab.click("Tarocco row of 3")
   tab.click("Hint")
