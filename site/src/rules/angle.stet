@@ -1,6 +1,8 @@
 // The angles at which a flat cluster can sit among stacked spheres, and the tumbles between them.
-import ./lattice { Point, touching }
-import ./shape { Grid, Peg, slant }
+import ./lattice { Offset, Point, touching }
+import ./shape { Grid, Peg, Shape, slant }
+
+part proofs/angle
 
 pub type Tumble = turn_left | turn_right | flip | tilt
 
@@ -42,8 +44,17 @@ fn tilted(step: Point, grid: Grid) -> Point {
   }
 }
 
+const square_angles = tumble_through(:square)
+const honeycomb_angles = tumble_through(:honeycomb)
+
 // Every angle, in an order where each is usually one tumble from the last.
 pub fn all(grid: Grid) -> List<Angle> {
+  claim every held in result { held.grid == grid }
+
+  if grid == :square { square_angles } else { honeycomb_angles }
+}
+
+fn tumble_through(grid: Grid) -> List<Angle> {
   (planes, turns) = if grid == :square { (3, 4) } else { (4, 6) }
   var angles = List<Angle>(), angle = Angle(grid)
   for _ in 0..planes {
@@ -62,6 +73,28 @@ pub fn all(grid: Grid) -> List<Angle> {
   angles
 }
 
+// The way from the grid's corner to a peg.
+pub spec fn Angle.way_to(self, peg: Peg) -> Offset {
+  lattice.steps(@along.offset(), @across.offset(), peg)
+}
+
+// Whether a cluster's oranges are where this angle puts them.
+pub spec fn Angle.is_angle_of(self, form: Shape, oranges: [Point]) -> Bool {
+  oranges.size == form.pegs.size
+    and every i in 0..oranges.size { oranges[0].to(oranges[i]) == @way_to(form.pegs[i]) }
+}
+
+// The tumbles reach every way that a cluster can sit in the lattice without bending.
+pub proof fn tumbles_reach_every_angle(form: Shape, oranges: [Point]) {
+  require form.is_kept_by(oranges)
+  claim any held in all(form.grid) { held.is_angle_of(form, oranges) }
+
+  has_axes(form)
+  (a, b) = pegs_apart_by(form, (1, 0))
+  (c, d) = pegs_apart_by(form, (0, 1))
+  axes_give_angle(form, oranges, a, b, c, d)
+}
+
 // Where a peg is, when the grid is at this angle and its corner is at `origin`.
 pub fn Angle.locate(self, peg: Peg, origin: Point) -> Point {
   origin.plus(@along.times(peg.0)).plus(@across.times(peg.1))
@@ -70,9 +103,10 @@ pub fn Angle.locate(self, peg: Peg, origin: Point) -> Point {
 pub fn Angle.lay(self, pegs: [Peg], origin: Point) -> List<Point> {
   // No angle bends or stretches a cluster.
   claim result.size == pegs.size
+  claim every i in 0..pegs.size { origin.to(result[i]) == @way_to(pegs[i]) }
   claim every i in 0..pegs.size {
     every j in 0..pegs.size {
-      result[i].squared_distance(result[j]) == @grid.squared_distance(pegs[i], pegs[j])
+      result[i].to(result[j]).squared_length() == @grid.dot(pegs[i], pegs[j], pegs[i], pegs[j])
     }
   }
 

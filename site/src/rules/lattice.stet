@@ -17,8 +17,31 @@ pub fn Point.times(self, factor: Int) -> Point { Point(@x * factor, @y * factor,
 pub fn Point.dot(self, other: Point) -> Int { @x * other.x + @y * other.y + @z * other.z }
 
 pub fn Point.squared_distance(self, other: Point) -> Int {
+  claim result == @to(other).squared_length() and result == other.to(self).squared_length()
+
   between = @minus(other)
   between.dot(between)
+}
+
+// A way from one point to another. Claims measure with these, which can't overflow and share no
+// code with what they judge.
+pub spec data Offset { x: Int, y: Int, z: Int }
+
+pub spec fn Point.to(self, other: Point) -> Offset {
+  Offset { x: other.x - @x, y: other.y - @y, z: other.z - @z }
+}
+
+pub spec fn Point.offset(self) -> Offset { Offset { x: @x, y: @y, z: @z } }
+pub spec fn Offset.dot(self, other: Offset) -> Int { @x * other.x + @y * other.y + @z * other.z }
+pub spec fn Offset.squared_length(self) -> Int { @dot(self) }
+
+// So many steps one way, and so many another.
+pub spec fn steps(along: Offset, across: Offset, count: (Int, Int)) -> Offset {
+  Offset {
+    x: along.x * count.0 + across.x * count.1,
+    y: along.y * count.0 + across.y * count.1,
+    z: along.z * count.0 + across.z * count.1,
+  }
 }
 
 expect Point(1, 2, 3).squared_distance(Point(2, 0, 6)) == 14

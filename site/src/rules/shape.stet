@@ -1,5 +1,7 @@
 // The shapes that clusters come in. Every one is flat.
 
+import ./lattice { Point }
+
 // Stacked spheres have two kinds of flat plane. The axes of a square grid meet at 90°, and those
 // of a honeycomb at 60°.
 pub type Grid = square | honeycomb
@@ -40,8 +42,27 @@ pub table slant(grid: Grid) -> Int {
 
 // The squared distance between two pegs, in the lattice's units. It's the law of cosines.
 pub fn Grid.squared_distance(self, a: Peg, b: Peg) -> Int {
+  claim result == @dot(a, b, a, b) and result == @dot(b, a, b, a)
+
   (along, across) = (a.0 - b.0, a.1 - b.1)
   2 * (along * along + across * across + slant(self) * along * across)
+}
+
+// The dot product of the way from peg `a` to `b` with the way from `c` to `d`.
+pub spec fn Grid.dot(self, a: Peg, b: Peg, c: Peg, d: Peg) -> Int {
+  (first, second) = ((b.0 - a.0, b.1 - a.1), (d.0 - c.0, d.1 - c.1))
+  2 * (first.0 * second.0 + first.1 * second.1)
+    + if self == :honeycomb { first.0 * second.1 + first.1 * second.0 } else { 0 }
+}
+
+// Whether these oranges are as far apart as the shape's pegs, so it's neither bent nor stretched.
+pub spec fn Shape.is_kept_by(self, oranges: [Point]) -> Bool {
+  oranges.size == @pegs.size and every i in 0..oranges.size {
+    every j in 0..oranges.size {
+      oranges[i].to(oranges[j]).squared_length()
+        == @grid.dot(@pegs[i], @pegs[j], @pegs[i], @pegs[j])
+    }
+  }
 }
 
 test "each orange of a shape touches the next, and none is repeated" (shape: Shape) {

@@ -26,7 +26,7 @@ pub type Stack {
   }
   // Every cluster comes from the crate, and is neither bent nor stretched.
   claim every cluster, oranges in @placed {
-    0 <= cluster < @crate.size and keeps_shape(@crate[cluster], oranges)
+    0 <= cluster < @crate.size and @crate[cluster].is_kept_by(oranges)
   }
 
 pub fn Stack.new(pyramid: Pyramid, crate: [Shape]) -> Stack {
@@ -48,13 +48,7 @@ fn are_distinct(oranges: [Point]) -> Bool {
 // A flat shape's mirror image is the shape turned over, so its distances are all that it has to
 // keep.
 fn keeps_shape(form: Shape, oranges: [Point]) -> Bool {
-  claim result
-    == (oranges.size == form.pegs.size and every i in 0..oranges.size {
-      every j in 0..i {
-        oranges[i].squared_distance(oranges[j])
-          == form.grid.squared_distance(form.pegs[i], form.pegs[j])
-      }
-    })
+  claim result == form.is_kept_by(oranges)
 
   if oranges.size != form.pegs.size { return false }
   for i in 0..oranges.size {
@@ -86,7 +80,7 @@ pub fn Stack.accepts(self, placement: Placement) -> Bool {
     == (is_left
       and has_room
       and are_distinct(placement.oranges)
-      and keeps_shape(@crate[placement.cluster], placement.oranges))
+      and @crate[placement.cluster].is_kept_by(placement.oranges))
 
   @is_in_crate(placement.cluster)
     and placement.oranges.all(orange => @is_gap(orange))
