@@ -84,6 +84,20 @@ pub spec fn Angle.is_angle_of(self, form: Shape, oranges: [Point]) -> Bool {
     and every i in 0..oranges.size { oranges[0].to(oranges[i]) == @way_to(form.pegs[i]) }
 }
 
+pub proof fn no_angle_bends(form: Shape, held: Angle, oranges: [Point]) {
+  require held.grid == form.grid, held.is_angle_of(form, oranges)
+  claim form.is_kept_by(oranges)
+
+  prove every i in 0..oranges.size {
+    every j in 0..oranges.size {
+      oranges[i].to(oranges[j]).squared_length()
+        == form.grid.dot(form.pegs[i], form.pegs[j], form.pegs[i], form.pegs[j])
+    }
+  } by {
+    keeps_length(held, form.pegs[i], form.pegs[j], oranges[i].to(oranges[j]))
+  }
+}
+
 // The tumbles reach every way that a cluster can sit in the lattice without bending.
 pub proof fn tumbles_reach_every_angle(form: Shape, oranges: [Point]) {
   require form.is_kept_by(oranges)

@@ -3,18 +3,57 @@ import ./angle { Angle }
 import ./lattice { Point }
 import ./shape { Shape }
 
+part proofs/fits
+
 // Where a cluster's oranges would be.
 pub type Spot = List<Point>
 
+pub spec fn are_same_oranges(these: [Point], those: [Point]) -> Bool {
+  (every orange in these { those.has(orange) }) and every orange in those { these.has(orange) }
+}
+
+// Whether the cluster could go at this spot, without bending.
+pub spec fn has_room(form: Shape, spot: [Point], gaps: Set<Point>) -> Bool {
+  form.is_kept_by(spot) and every orange in spot { gaps.has(orange) }
+}
+
 pub fn at_angle(form: Shape, held: Angle, gaps: Set<Point>) -> List<Spot> {
+  claim every spot in result {
+    held.is_angle_of(form, spot) and every orange in spot { gaps.has(orange) }
+  }
+
+  claim every oranges: Spot {
+    if can_fill(form, held, oranges) and every orange in oranges { gaps.has(orange) } {
+      any spot in result { are_same_oranges(spot, oranges) }
+    }
+  }
+
   offsets = held.lay(form.pegs, Point {})
   var spots = List<Spot>()
 
   // A shape's first peg is at its origin, so that has to go in a gap too.
   for gap in gaps {
+    invariant every spot in spots {
+      held.is_angle_of(form, spot) and every orange in spot { gaps.has(orange) }
+    }
+
+    invariant every origin in gaps {
+      _rest.has(origin)
+        or not is_clear(form, held, origin, gaps)
+        or any spot in spots { spot.first() == origin }
+    }
+
     if offsets.all(offset => gaps.has(gap.plus(offset))) {
       spots.push(offsets.map(offset => gap.plus(offset)))
     }
+  }
+
+  prove every oranges: Spot {
+    if can_fill(form, held, oranges) and every orange in oranges { gaps.has(orange) } {
+      any spot in spots { are_same_oranges(spot, oranges) }
+    }
+  } by {
+    finds_spot(form, held, gaps, spots, oranges)
   }
 
   spots
@@ -22,14 +61,69 @@ pub fn at_angle(form: Shape, held: Angle, gaps: Set<Point>) -> List<Spot> {
 
 // Each set of gaps that the cluster can fill, once.
 pub fn anywhere(form: Shape, gaps: Set<Point>) -> List<Spot> {
-  distinct_angles(form).flat_map(held => at_angle(form, held, gaps))
+  // It finds the spots that have room, and no others. That it finds each just once is only tested.
+  claim every spot in result { has_room(form, spot, gaps) }
+  claim every oranges: Spot {
+    if has_room(form, oranges, gaps) {
+      any spot in result { are_same_oranges(spot, oranges) }
+    }
+  }
+
+  prove every oranges: Spot {
+    if form.is_kept_by(oranges) {
+      any held in angle.all(form.grid) { can_fill(form, held, oranges) }
+    }
+  } by {
+    some_angle_fills(form, oranges)
+  }
+
+  angles = distinct_angles(form)
+  var spots = List<Spot>()
+  for at, held in angles {
+    invariant every spot in spots { has_room(form, spot, gaps) }
+    invariant every oranges: Spot {
+      if has_room(form, oranges, gaps)
+          and any done in angles[..at] { can_fill(form, done, oranges) } {
+        any spot in spots { are_same_oranges(spot, oranges) }
+      }
+    }
+
+    found = at_angle(form, held, gaps)
+    prove every spot in found { form.is_kept_by(spot) } by {
+      angle.no_angle_bends(form, held, spot)
+    }
+
+    spots.append(found)
+  }
+
+  spots
 }
 
 // A symmetrical cluster looks the same at several angles, and this keeps the first of those.
 pub fn distinct_angles(form: Shape) -> List<Angle> {
+  claim every kept in result { kept.grid == form.grid }
+  claim every held in angle.all(form.grid) {
+    any kept in result { fills_as_much(form, kept, held) }
+  }
+
   var seen = Set<Spot>(), angles = List<Angle>()
-  for held in angle.all(form.grid) {
+  for at, held in angle.all(form.grid) {
+    invariant every kept in angles { kept.grid == form.grid }
+    invariant every look in seen {
+      any kept in angles { can_fill(form, kept, look) }
+    }
+
+    invariant every done in angle.all(form.grid)[..at] {
+      any kept in angles { fills_as_much(form, kept, done) }
+    }
+
     look = outline(form, held)
+    prove every kept in angles {
+      if can_fill(form, kept, look) { fills_as_much(form, kept, held) }
+    } by {
+      look_alike(form, kept, held, look)
+    }
+
     if seen.has(look) { continue }
     seen.add(look)
     angles.push(held)
@@ -40,8 +134,15 @@ pub fn distinct_angles(form: Shape) -> List<Angle> {
 
 // This is the same for two angles just if the cluster fits the same spots at both.
 pub fn outline(form: Shape, held: Angle) -> Spot {
-  oranges = held.lay(form.pegs, Point {}).sorted()
-  oranges.map(orange => orange.minus(oranges[0]))
+  claim can_fill(form, held, result)
+
+  laid = held.lay(form.pegs, Point {})
+  spec in_order = laid
+  oranges = laid.sorted()
+  look = oranges.map(orange => orange.minus(oranges[0]))
+  proof fills_in_order(form, held, in_order)
+  proof fills_when_sorted(form, held, in_order, oranges, look)
+  look
 }
 
 // The angle of a cluster whose oranges are at this spot.

@@ -126,3 +126,12 @@ proof fn axes_give_angle(form: Shape, oranges: [Point], a: Int, b: Int, c: Int, 
     prove held.is_angle_of(form, oranges)
   }
 }
+
+proof fn keeps_length(held: Angle, a: Peg, b: Peg, way: Offset) {
+  spec from = held.way_to(a)
+  spec to = held.way_to(b)
+
+  require way == Offset { x: to.x - from.x, y: to.y - from.y, z: to.z - from.z }
+
+  claim way.squared_length() == held.grid.dot(a, b, a, b)
+}
