@@ -1,6 +1,8 @@
 // The positions that make up a pyramid. Its top orange is at the lattice's origin.
 import ./lattice { Point }
 
+part proofs/pyramid
+
 // `down` steps to the corner of the layer below, and `row` and `column` step along that layer's
 // edges.
 pub table Base | down: Point      | row: Point      | column: Point {
@@ -13,14 +15,44 @@ pub type Pyramid {
   pub readonly layers: Int,
   pub readonly positions: List<Point>,
 }
+  // The positions are the lattice's points inside the pyramid's faces, once each.
+  claim every point: Point { @positions.has(point) == is_inside(@base, @layers, point) }
+  claim every j in 0..@positions.size {
+    every i in 0..j { @positions[i] != @positions[j] }
+  }
+
+spec fn is_inside(base: Base, layers: Int, point: Point) -> Bool {
+  (x, y, z) = (point.x, point.y, point.z)
+  is_under_slopes = match base {
+    :triangular => x >= y + z and y >= x + z and z >= x + y
+    :square => -z >= x + y and -z >= x - y and -z >= y - x and -z >= -x - y
+  }
+
+  (x + y + z) % 2 == 0 and is_under_slopes and base.height_of(point) > -2 * layers
+}
+
+// How far a point is above the top orange, in halves of a layer.
+pub spec fn Base.height_of(self, point: Point) -> Int {
+  if self == :triangular { point.x + point.y + point.z } else { 2 * point.z }
+}
 
 // The positions are listed from the bottom layer up.
 pub fn Pyramid.new(base: Base, layers: Int) -> Pyramid {
+  claim result.base == base and result.layers == layers
+
   var positions = List<Point>()
   for depth in reverse 0..layers {
-    for row in 0..=depth {
-      last_column = if base == :square { depth } else { depth - row }
-      for column in 0..=last_column { positions.push(position(base, depth, row, column)) }
+    invariant is_listed_up_to(positions, base, layers, depth - 1, 0, 0)
+
+    for row in 0..depth + 1 {
+      invariant is_listed_up_to(positions, base, layers, depth, row, 0)
+
+      columns = if base == :square { depth + 1 } else { depth + 1 - row }
+      for column in 0..columns {
+        invariant is_listed_up_to(positions, base, layers, depth, row, column)
+
+        positions.push(position(base, depth, row, column))
+      }
     }
   }
 
@@ -28,11 +60,15 @@ pub fn Pyramid.new(base: Base, layers: Int) -> Pyramid {
 }
 
 fn position(base: Base, depth: Int, row: Int, column: Int) -> Point {
+  claim place_of(base, result) == (2 * depth, 2 * row, 2 * column)
+
   base.down.times(depth).plus(base.row.times(row)).plus(base.column.times(column))
 }
 
 // The bottom layer is number 0.
 pub fn Pyramid.layer_of(self, point: Point) -> Int {
+  claim if @positions.has(point) { 2 * result == 2 * (@layers - 1) + @base.height_of(point) }
+
   height = match @base {
     :triangular => (point.x + point.y + point.z) / 2
     :square => point.z
@@ -54,5 +90,15 @@ pub fn Pyramid.corners(self, layer: Int) -> List<Point> {
 
 // Whether an orange at `upper` would rest on one at `lower`.
 pub fn Pyramid.rests_on(self, upper: Point, lower: Point) -> Bool {
+  claim if @positions.has(upper) and @positions.has(lower) {
+    result
+      == (upper.to(lower).squared_length() == lattice.touching
+        and @base.height_of(upper) > @base.height_of(lower))
+  }
+
+  prove if upper.to(lower).squared_length() == lattice.touching {
+    @base.height_of(upper) <= @base.height_of(lower) + 2
+  }
+
   @layer_of(upper) == @layer_of(lower) + 1 and upper.squared_distance(lower) == lattice.touching
 }

@@ -37,6 +37,19 @@ test "every display can be finished by following hints, and needs a cluster to l
   }))
 }
 
+test "no display can be packed flat, since only a cluster that leans can fill the top" {
+  empty = Display.all[each(0..7)].empty_stack()
+  stand = empty.pyramid
+  [top] = stand.positions.filter(point => stand.layer_of(point) == stand.layers - 1)
+    else panic("the top layer has one position")
+  options = empty.in_crate().flat_map(cluster => options_for(empty, cluster))
+  reaching = options.filter(option => option.oranges.has(top))
+  expect not reaching.is_empty()
+  for option in reaching {
+    expect option.oranges.any(orange => stand.layer_of(orange) != stand.layer_of(top))
+  }
+}
+
 test "after any first move on the two smallest displays, it agrees with a plain search" {
   // On the counter each cluster has one spot and its mirror images, so no first move is wrong.
   (chosen, has_wrong_moves) = each((Display.counter, false), (Display.basket, true))

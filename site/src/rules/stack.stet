@@ -29,6 +29,25 @@ pub type Stack {
     0 <= cluster < @crate.size and @crate[cluster].is_kept_by(oranges)
   }
 
+// No orange is ever squeezed into another, whichever clusters they're on.
+pub proof fn oranges_never_overlap(pile: Stack, a: Int, i: Int, b: Int, j: Int) {
+  claim if pile.placed.get(a)?.get(i) is some(this) and pile.placed.get(b)?.get(j) is some(that) {
+    (a, i) == (b, j) or this.to(that).squared_length() >= lattice.touching
+  }
+}
+
+// No crate can be packed flat, since the top orange has a layer to itself.
+pub proof fn some_cluster_leans(pile: Stack) {
+  require pile.is_finished(), pile.pyramid.layers > 0
+  claim any _, oranges in pile.placed {
+    any orange in oranges {
+      pile.pyramid.base.height_of(orange) != pile.pyramid.base.height_of(oranges[0])
+    }
+  }
+
+  prove pile.pyramid.positions.has(Point {})
+}
+
 pub fn Stack.new(pyramid: Pyramid, crate: [Shape]) -> Stack {
   Stack { pyramid, crate, placed: Map() }
 }
@@ -59,6 +78,10 @@ fn keeps_shape(form: Shape, oranges: [Point]) -> Bool {
   }
 
   true
+}
+
+pub spec fn Stack.has_gap_at(self, point: Point) -> Bool {
+  @pyramid.positions.has(point) and every _, oranges in @placed { not oranges.has(point) }
 }
 
 pub fn Stack.is_gap(self, point: Point) -> Bool {
@@ -123,7 +146,14 @@ pub fn Stack.is_finished(self) -> Bool {
   @gaps().is_empty() and @in_crate().is_empty()
 }
 
-pub fn Stack.gaps(self) -> List<Point> { @pyramid.positions.filter(point => @is_gap(point)) }
+pub fn Stack.gaps(self) -> List<Point> {
+  claim every point: Point { result.has(point) == @has_gap_at(point) }
+  claim every j in 0..result.size {
+    every i in 0..j { result[i] != result[j] }
+  }
+
+  @pyramid.positions.filter(point => @is_gap(point))
+}
 
 pub fn Stack.in_crate(self) -> List<Int> {
   List.filled_by(@crate.size, cluster => cluster).filter(cluster => not @placed.has(cluster))
@@ -131,6 +161,17 @@ pub fn Stack.in_crate(self) -> List<Int> {
 
 // The gaps that have an orange over them.
 pub fn Stack.buried_gaps(self) -> List<Point> {
+  // A gap is buried just if it touches an orange that's higher up.
+  claim every point: Point {
+    result.has(point)
+      == (@has_gap_at(point) and any _, oranges in @placed {
+        any orange in oranges {
+          orange.to(point).squared_length() == lattice.touching
+            and @pyramid.base.height_of(orange) > @pyramid.base.height_of(point)
+        }
+      })
+  }
+
   @gaps().filter(
     gap => @placed.any((_, oranges) => oranges.any(orange => @pyramid.rests_on(orange, gap)))
   )
