@@ -7,7 +7,9 @@ pub type Solution { pub readonly finished: Stack }
 // Puts these clusters on the stack by its own rules, so a search that's wrong can't make a
 // Solution.
 pub fn Solution.complete(start: Stack, placements: [Placement]) -> Solution? {
-  claim if result is some(solution) { solution.contains(start) }
+  claim if result is some(solution) {
+    solution.contains(start) and solution.finished.finishes(start)
+  }
 
   var finished = copy start
   for placement in placements {

@@ -92,6 +92,35 @@ pub fn Stack.is_in_crate(self, cluster: Int) -> Bool {
   0 <= cluster < @crate.size and not @placed.has(cluster)
 }
 
+// Whether the cluster is in the crate, and these are gaps that it fills without bending.
+pub spec fn Stack.has_room_for(self, placement: Placement) -> Bool {
+  0 <= placement.cluster < @crate.size
+    and not @placed.has(placement.cluster)
+    and @crate[placement.cluster].is_kept_by(placement.oranges)
+    and every orange in placement.oranges { @has_gap_at(orange) }
+}
+
+// Whether this is `start` with the rest of its crate put in, and no gap left.
+pub spec fn Stack.finishes(self, start: Stack) -> Bool {
+  @pyramid == start.pyramid
+    and @crate == start.crate
+    and (every cluster, oranges in start.placed { @placed.get(cluster) == oranges })
+    and (every cluster in 0..@crate.size { @placed.has(cluster) })
+    and every point in @pyramid.positions {
+      any _, oranges in @placed { oranges.has(point) }
+    }
+}
+
+pub spec fn Stack.is_dead_end(self) -> Bool {
+  every finished: Stack { not finished.finishes(self) }
+}
+
+// Whether this is a gap that no cluster in the crate can fill.
+pub spec fn Stack.is_out_of_reach(self, point: Point) -> Bool {
+  @has_gap_at(point)
+    and every move: Placement { not (@has_room_for(move) and move.oranges.has(point)) }
+}
+
 pub fn Stack.accepts(self, placement: Placement) -> Bool {
   // Nothing is refused without one of these reasons.
   spec is_left = 0 <= placement.cluster < @crate.size and not @placed.has(placement.cluster)
@@ -104,6 +133,8 @@ pub fn Stack.accepts(self, placement: Placement) -> Bool {
       and has_room
       and are_distinct(placement.oranges)
       and @crate[placement.cluster].is_kept_by(placement.oranges))
+
+  claim result == @has_room_for(placement)
 
   @is_in_crate(placement.cluster)
     and placement.oranges.all(orange => @is_gap(orange))
@@ -156,6 +187,14 @@ pub fn Stack.gaps(self) -> List<Point> {
 }
 
 pub fn Stack.in_crate(self) -> List<Int> {
+  claim every cluster: Int {
+    result.has(cluster) == (0 <= cluster < @crate.size and not @placed.has(cluster))
+  }
+
+  claim every j in 0..result.size {
+    every i in 0..j { result[i] != result[j] }
+  }
+
   List.filled_by(@crate.size, cluster => cluster).filter(cluster => not @placed.has(cluster))
 }
 
