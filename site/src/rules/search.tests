@@ -1,3 +1,4 @@
+import random
 import ./display { Display }
 
 fn settled(start: Stack) -> Verdict {
@@ -79,6 +80,59 @@ test "in the middle of a larger display, it agrees with a plain search" (a: u8, 
   }
 
   expect (settled(start) is :can_finish(_)) == can_finish_plainly(start)
+}
+
+// Fills the first gap in each way that it can, which is quick enough for any display's endgame.
+fn can_fill_plainly(gaps: [Point], moves: [Placement]) -> Bool {
+  gap = gaps.first() else return true
+  moves.any(
+    move => move.oranges.has(gap)
+      and can_fill_plainly(
+        gaps.filter(other => not move.oranges.has(other)),
+        moves.filter(
+          other => other.cluster != move.cluster
+            and not other.oranges.any(orange => move.oranges.has(orange))
+        ),
+      )
+  )
+}
+
+// Lifts some clusters out of a finished stack, and puts one of them back wherever it fits.
+fn shuffled(finished: Stack, edit rng: random.Rng) -> Stack {
+  var pile = copy finished
+  lifted = rng.sample(finished.placed.keys(), min(finished.placed.size, 3 + rng.below(6)))
+  for cluster in lifted { _ = pile.lift(cluster) }
+  with_placed(pile, rng.choice(options_for(pile, lifted[0])) else panic("it fits where it was"))
+}
+
+test "on every display, a search that's paused and resumed agrees with a plain one" {
+  set_time_limit(2m)
+
+  shown = Display.all[each(0..7)]
+  :can_finish(first) = settled(shown.empty_stack()) else panic("there's no solution")
+  var rng = random.new(Int(shown)), hopeful = 0, hopeless = 0, pauses = 0
+  for _ in 0..60 {
+    start = shuffled(first.finished, edit rng)
+    var search = Search(start)
+    while search.verdict(false) is :checking {
+      expect search.verdict(true) is :unknown
+      search.advance(1 + rng.below(200))
+      pauses += 1
+    }
+
+    moves = start.in_crate().flat_map(cluster => options_for(start, cluster))
+    if can_fill_plainly(start.gaps(), moves) {
+      expect search.verdict(true) is :can_finish(_) and search.verdict(true) == settled(start)
+      hopeful += 1
+    } else {
+      expect search.verdict(true) is :cannot_finish
+
+      // A gap that's out of reach ends a search at once, so that wouldn't show much.
+      if search.unreachable_gaps().is_empty() { hopeless += 1 }
+    }
+  }
+
+  expect hopeful > 0 and (shown == :counter or (hopeless > 0 and pauses > 60))
 }
 
 test "a search that's cut short doesn't know, and can carry on" {
