@@ -2,6 +2,7 @@
 // found.
 import icons { Icon }
 import ./game
+import ./rules/finding { Finding, are_crossed_rightly }
 import ./rules/hand { layers_of }
 import ./rules/lattice { Point }
 import ./rules/search { Search, Verdict }
@@ -13,24 +14,31 @@ const longer_look = 10s
 // This much of the search takes a millisecond or two, which leaves time to draw the frame.
 const effort_per_frame = 30_000
 
-pub var verdict = Verdict.checking
-pub var unreachable_gaps: List<Point> = []
+var latest: Finding? = none
+
+live current = on_screen()
+pub live verdict = @current.0
+pub live unreachable_gaps = @current.1
 
 // Someone who follows a hint keeps the solution that it came from, and needn't wait for another.
 var last_found: Solution? = none
 
+fn on_screen() -> (Verdict, List<Point>) {
+  // Whatever the search is doing, the verdict and the crosses are true of the stack on the screen.
+  claim result.0.is_true_of(game.pile) and are_crossed_rightly(result.1, result.0, game.pile)
+
+  if @latest is some(latest) { latest.on(game.pile) } else { (:checking, []) }
+}
+
 task check {
   restart on game.pile
 
-  @unreachable_gaps = []
-  if @last_found is some(found) and found.contains(game.pile) {
-    @verdict = :can_finish(found)
+  if @last_found is some(found) and Finding.recalled(found, game.pile) is some(known) {
+    @latest = known
     return
   }
 
-  @verdict = :checking
   var looking = Search(game.pile)
-  @unreachable_gaps = looking.unreachable_gaps()
   await look(edit looking, first_look)
   while @verdict is :unknown {
     await until @verdict is :checking
@@ -44,14 +52,14 @@ fn look(edit looking: Search, time: Duration) {
   deadline = Clock.monotonic() + time
   loop {
     looking.advance(effort_per_frame)
-    @verdict = looking.verdict(Clock.monotonic() >= deadline)
+    @latest = Finding.so_far(looking, Clock.monotonic() >= deadline)
     if @verdict is not :checking { return }
     _ = await Window.next_frame()
   }
 }
 
 fn look_longer() {
-  if @verdict is :unknown { @verdict = :checking }
+  if edit @latest is some(latest) { latest.look_longer() }
 }
 
 // The hint is for the cluster in hand, if there is one.

@@ -1,4 +1,4 @@
-import test_tabs { BrowserTab, css, open_tab, wait }
+import test_tabs { BrowserTab, becomes_true, css, open_tab, wait }
 import ./helpers {
   caption, clementine, dot_of, finish_by_hints, gap_count, jaffa, navel, open_display, point_at,
 }
@@ -124,6 +124,21 @@ test "a search that's interrupted says nothing about the next stack" {
   expect advice(tab)
     == ["This can be finished.", "There’s a way to fit the 3 clusters that are left."]
   finish_by_hints(tab)
+}
+
+test "someone who follows the hints is never kept waiting, and Hint keeps the focus" {
+  tab = open_display(:window)
+  expect becomes_true(2s, () => tab.is_enabled("Hint"))
+  always(
+    () => advice(tab)[0] == "This can be finished.",
+    () => for _ in 0..6 {
+      tab.click("Hint")
+      tab.press("down")
+      expect tab.is_focused("Hint")
+    },
+  )
+
+  expect advice(tab)[1] == "The last cluster fits."
 }
 
 test "the mouse doesn't knock a hinted cluster off its spot" {

@@ -15,8 +15,8 @@ pub type Pyramid {
   pub readonly layers: Int,
   pub readonly positions: List<Point>,
 }
-  // The positions are the lattice's points inside the pyramid's faces, once each.
-  claim every point: Point { @positions.has(point) == is_inside(@base, @layers, point) }
+  claim every point in @positions { is_inside(@base, @layers, point) }
+  claim @layers <= 0 or @positions.has(Point {})
   claim every j in 0..@positions.size {
     every i in 0..j { @positions[i] != @positions[j] }
   }
@@ -39,6 +39,11 @@ pub spec fn Base.height_of(self, point: Point) -> Int {
 // The positions are listed from the bottom layer up.
 pub fn Pyramid.new(base: Base, layers: Int) -> Pyramid {
   claim result.base == base and result.layers == layers
+
+  // They're all of the lattice's points that are inside the pyramid's faces.
+  claim every point: Point {
+    result.positions.has(point) == is_inside(base, layers, point)
+  }
 
   var positions = List<Point>()
   for depth in reverse 0..layers {

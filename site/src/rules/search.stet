@@ -9,6 +9,14 @@ part proofs/search
 
 pub type Verdict = checking | can_finish(Solution) | cannot_finish | unknown
 
+pub spec fn Verdict.is_true_of(self, pile: Stack) -> Bool {
+  match self {
+    :can_finish(found) => found.contains(pile)
+    :cannot_finish => pile.is_dead_end()
+    :checking | :unknown => true
+  }
+}
+
 // The cover has a row for each option, and a column for each gap and each cluster in the crate.
 pub type Search { pub readonly start: Stack, options: List<Placement>, cover: Cover }
   claim are_the_moves(@start, @options)

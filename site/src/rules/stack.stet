@@ -48,6 +48,9 @@ pub proof fn some_cluster_leans(pile: Stack) {
   prove pile.pyramid.positions.has(Point {})
 }
 
+// Claims about the page's vars need to know that there's some stack.
+pub spec fn some_stack() -> Stack { Stack(Pyramid(:square, 0), []) }
+
 pub fn Stack.new(pyramid: Pyramid, crate: [Shape]) -> Stack {
   Stack { pyramid, crate, placed: Map() }
 }
