@@ -66,7 +66,7 @@ fn look_longer() {
 pub fn give_hint() {
   :can_finish(found) = @verdict else return
   cluster = game.holding?.cluster else (found.lowest_in_crate(game.pile) else return)
-  if found.hint(game.pile, cluster) is some(hint) { game.hold_for_hint(hint) }
+  if found.hint(game.pile, cluster) is some(hint) { game.hold_for_hint(hint, found) }
 }
 
 fn what_went_wrong() -> Text {

@@ -39,6 +39,15 @@ test "a hint is for the cluster in hand, and goes with the player's own first mo
   expect gap_count(tab) == 0
 }
 
+test "a hint is forgotten once the stack has changed, even if the cluster goes back to its spot" {
+  tab = open_tab("/")
+  tab.click("Hint")
+  hinted = caption(tab)
+  tab.click("Lower in")
+  tab.click(css(".crate .placed"))
+  expect hinted == "Hint: {caption(tab)}"
+}
+
 test "a spot is no longer called a hint once the cluster has been tumbled" {
   tab = open_tab("/")
   tab.click("Hint")

@@ -11,8 +11,10 @@ import ./sound { SoundSwitch }
 import ./stage { Stage }
 import ./tools { History, Tools }
 
-// Whatever asks for a hint, the one that's shown came from a Solution.
-claim before game.hold_for_hint(placement) { Solution.hint returned some(placement) }
+// Whatever asks for a hint, it comes from a full solution that contains the stack on the screen.
+claim before game.hold_for_hint(placement, found) {
+  Solution.hint returned some(placement) and found.recommends(game.pile, placement)
+}
 
 view Page() {
   <main class="shop dark" on.keydown={keys.press(event)}>

@@ -6,6 +6,7 @@ import ./rules/display { Display }
 import ./rules/hand { Direction, Hand }
 import ./rules/lattice { Point }
 import ./rules/progress { Progress }
+import ./rules/solution { Solution }
 import ./rules/stack { Placement, Stack }
 import ./sound
 
@@ -16,8 +17,20 @@ pub var pile = @saved.value.stack_of(@showing)
 pub var holding = first_hand(@pile)
 pub var history = undo.History<Stack>.new()
 
-var hint: Placement? = none
-pub live is_over_hint = @hint is not none and @holding?.placement() == @hint
+// The solution that gave the latest hint, and the cluster that it was for.
+var hint: (Solution, Int)? = none
+pub live is_over_hint = is_holding_hint()
+
+fn is_holding_hint() -> Bool {
+  // A spot is called a hint only while a full solution has it, and all that's on the screen now.
+  claim if result {
+    @holding?.placement() is some(move) and any found: Solution { found.recommends(@pile, move) }
+  }
+
+  (found, cluster) = @hint else return false
+  move = found.hint(@pile, cluster) else return false
+  @holding?.placement() == move
+}
 
 // A fresh display begins with a cluster in hand, which shows what there is to do.
 fn first_hand(start: Stack) -> Hand? {
@@ -60,9 +73,11 @@ pub fn pick_next() {
   pick_up(left.first_where(cluster => cluster > last) else (left.first() else return))
 }
 
-pub fn hold_for_hint(placement: Placement) {
+pub fn hold_for_hint(placement: Placement, found: Solution) {
+  claim @holding?.placement() == placement
+
   @holding = Hand.over(@pile, placement)
-  @hint = placement
+  @hint = (found, placement.cluster)
 }
 
 pub fn put_back() { @holding = none }

@@ -34,6 +34,8 @@ pub fn Hand.pick_up(pile: Stack, cluster: Int) -> Hand {
 
 // Holds a cluster over a spot that the stack would accept.
 pub fn Hand.over(pile: Stack, placement: Placement) -> Hand {
+  claim result.placement() == placement
+
   (form, gaps) = (pile.crate[placement.cluster], Set.of(pile.gaps()))
   held = fits.angle_at(form, placement.oranges) else panic("a rigid cluster is at some angle")
   spots = fits.at_angle(form, held, gaps)

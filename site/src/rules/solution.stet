@@ -39,12 +39,21 @@ pub fn Solution.contains(self, partial: Stack) -> Bool {
     })
 }
 
+// Whether this is a move that the stack has room for, on the way to this solution.
+pub spec fn Solution.recommends(self, partial: Stack, move: Placement) -> Bool {
+  @contains(partial)
+    and partial.has_room_for(move)
+    and @finished.placed.get(move.cluster) == move.oranges
+}
+
 // Where this solution has a cluster that's still in the crate.
 pub fn Solution.hint(self, partial: Stack, cluster: Int) -> Placement? {
   claim (result is not none) == (@contains(partial) and partial.is_in_crate(cluster))
   claim if result is some(hint) {
     hint.cluster == cluster and @finished.placed.get(cluster) == hint.oranges
   }
+
+  claim if result is some(hint) { @recommends(partial, hint) }
 
   if not @contains(partial) or not partial.is_in_crate(cluster) { return none }
   Placement { cluster, oranges: try @finished.placed.get(cluster) }
