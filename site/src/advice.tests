@@ -122,6 +122,61 @@ test "when time runs out the page doesn't know, and gives no hint until it has l
   expect caption(tab).starts_with("Hint: ")
 }
 
+test "the page doesn't know each time that Look longer runs out, and carries on where it stopped" {
+  set_time_limit(2m)
+
+  // This stack takes 137 frames. Each look has about ten, and a few more for the test's own steps.
+  pleat: List<Point> = [Point(-3, -3, -2), Point(-2, -4, -2), Point(-3, -4, -3), Point(-2, -5, -3)]
+  hook: List<Point> = [Point(-2, -3, -1), Point(-2, -2, -2), Point(-2, -1, -3), Point(-1, -2, -3)]
+  tab = open_display(:orangery, placements: [
+    Placement { cluster: 10, oranges: pleat },
+    Placement { cluster: 7, oranges: hook },
+  ])
+  tab.set_frame_rate(1)
+  wait(4s)
+  for _ in 0..3 {
+    expect advice(tab)[0] == "I don’t know." and tab.is_disabled("Hint")
+    tab.click("Look longer")
+    wait(9s)
+    expect advice(tab)[0] == "Let me think…" and not tab.is_visible("Look longer")
+    wait(3s)
+  }
+
+  expect advice(tab)[0] == "I don’t know."
+
+  // A search that began again with each look would never get there.
+  for _ in 0..10 {
+    if tab.is_visible("Look longer") { tab.click("Look longer") }
+    wait(12s)
+  }
+
+  expect advice(tab)[0] == "This can be finished." and tab.is_enabled("Hint")
+}
+
+test "a dead end that takes long to rule out is unknown until it has been" {
+  set_time_limit(2m)
+
+  // Every gap can be reached, and the search takes ten frames to try all the ways.
+  spots: List<List<Point>> = [
+    [Point(0, 1, -1), Point(0, 0, -2), Point(0, -1, -3), Point(0, -2, -4), Point(0, -3, -3)],
+    [Point(1, -1, -4), Point(2, 0, -4), Point(1, 1, -4), Point(2, 2, -4), Point(1, 3, -4)],
+    [Point(-1, -1, -4), Point(-1, -2, -3), Point(-1, -1, -2), Point(-1, 0, -1), Point(-1, 1, -2)],
+    [Point(1, -3, -4), Point(2, -2, -4), Point(3, -1, -4), Point(4, 0, -4), Point(3, 0, -3)],
+  ]
+  tab = open_display(:harvest, placements: List.filled_by(4, cluster => Placement {
+    cluster,
+    oranges: spots[cluster],
+  }))
+
+  tab.set_frame_rate(1)
+  wait(4s)
+  expect gap_count(tab) == 35 and advice(tab)[0] == "I don’t know."
+  tab.click("Look longer")
+  wait(12s)
+  expect advice(tab) == ["This can’t be finished.", "Undo a move, or lift a cluster out."]
+  expect tab.is_disabled("Hint") and not tab.is_visible("Look longer")
+}
+
 test "a search that's interrupted says nothing about the next stack" {
   set_time_limit(2m)
 
