@@ -17,6 +17,11 @@ pub var pile = @saved.value.stack_of(@showing)
 pub var holding = first_hand(@pile)
 pub var history = undo.History<Stack>.new()
 
+// The page's tests check these after every event. What's on the screen is what's saved for its
+// display, and the hand is only ever over a spot that the stack would accept.
+tested claim @saved.value.stack_of(@showing) == @pile
+tested claim if @holding?.placement() is some(move) { @pile.accepts(move) }
+
 // The solution that gave the latest hint, and the cluster that it was for.
 var hint: (Solution, Int)? = none
 pub live is_over_hint = is_holding_hint()
@@ -131,6 +136,6 @@ pub fn start_over() {
 fn settle() {
   @holding = none
   @hint = none
-  (shown, latest) = (@showing, copy @pile)
-  @saved.change(it => it.record(shown, latest))
+  latest = copy @pile
+  @saved.change(it => it.record(latest))
 }

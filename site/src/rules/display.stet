@@ -34,8 +34,20 @@ table crate(display: Display) -> List<Shape> {
 }
 
 pub fn Display.empty_stack(self) -> Stack { Stack(Pyramid(@base, @layers), crate(self)) }
+
+// Whether a stack has this display's pyramid and crate.
+pub fn Display.owns(self, pile: Stack) -> Bool {
+  pile.pyramid == Pyramid(@base, @layers) and pile.crate == crate(self)
+}
+
 pub fn Display.size(self) -> Int { Pyramid(@base, @layers).positions.size }
-pub fn Display.next(self) -> Display? { Display.all.get(Int(self) + 1) }
+
+pub fn Display.next(self) -> Display? {
+  claim (result is none) == (self == :orangery)
+  claim if result is some(larger) { Int(larger) == Int(self) + 1 }
+
+  Display.all.get(Int(self) + 1)
+}
 
 expect Display.all.map(display => display.size()) == [10, 14, 20, 30, 35, 55, 56]
 

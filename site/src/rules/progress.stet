@@ -26,19 +26,73 @@ pub fn Progress.resume_at(self) -> Display {
 
 // Saved text may have been changed by hand, so it's put back through the stack's own rules.
 pub fn Progress.stack_of(self, shown: Display) -> Stack {
-  var pile = shown.empty_stack()
-  for placement in @stacks.get(shown.name) else [] { _ = pile.place(placement) }
+  replay(shown.empty_stack(), @stacks.get(shown.name) else [])
+}
+
+fn replay(empty: Stack, placements: [Placement]) -> Stack {
+  proved require empty.placed.is_empty()
+  claim result.pyramid == empty.pyramid and result.crate == empty.crate
+  claim every saved: Stack {
+    if saved.pyramid == empty.pyramid and saved.crate == empty.crate and lists(placements, saved) {
+      result == saved
+    }
+  }
+
+  var pile = copy empty
+  for at, placement in placements {
+    invariant pile.pyramid == empty.pyramid and pile.crate == empty.crate
+    invariant every saved: Stack {
+      if saved.pyramid == empty.pyramid
+          and saved.crate == empty.crate
+          and lists(placements, saved) {
+        (every cluster, oranges in pile.placed { saved.placed.get(cluster) == oranges })
+          and every done in placements[..at] { pile.placed.has(done.cluster) }
+      }
+    }
+
+    _ = pile.place(placement)
+  }
+
   pile
 }
 
-pub fn Progress.record(edit self, shown: Display, pile: Stack) {
-  // A success brings the next display, and nothing else does. Nothing takes one away.
-  claim if pile.is_finished() and shown.next() is some(larger) { @is_open(larger) }
-  claim @earned == old @earned or (pile.is_finished() and shown.next() == @earned)
-  claim Int(@earned) >= Int(old @earned)
+// Whether these are the stack's placed clusters, and no others.
+spec fn lists(placements: [Placement], pile: Stack) -> Bool {
+  (every placement in placements { pile.placed.get(placement.cluster) == placement.oranges })
+    and every cluster, _ in pile.placed {
+      any placement in placements { placement.cluster == cluster }
+    }
+}
 
+// A stack tells which display it's of, so it can't be saved as another's, or finish another.
+fn display_of(pile: Stack) -> Display {
+  claim result.owns(pile)
+  claim every other: Display { other == result or not other.owns(pile) }
+
+  Display.all.first_where(shown => shown.owns(pile)) else panic("each stack is of some display")
+}
+
+pub fn Progress.record(edit self, pile: Stack) {
+  claim @showing == display_of(pile)
+
+  // A success brings the next display, and nothing else does. Nothing takes one away.
+  claim if pile.is_finished() and @showing.next() is some(larger) { @is_open(larger) }
+  claim @earned == old @earned or (pile.is_finished() and @showing.next() == @earned)
+  claim Int(@earned) >= Int(old @earned)
+  claim @has_finished_all
+    == (old @has_finished_all or (pile.is_finished() and @showing == :orangery))
+
+  // The stack comes back as it was, and every other display's is left alone.
+  claim @stack_of(@showing) == pile
+  claim every other: Display {
+    other == @showing or @stack_of(other) == (old self).stack_of(other)
+  }
+
+  shown = display_of(pile)
   @showing = shown
-  @stacks[shown.name] = pile.placed.map((cluster, oranges) => Placement { cluster, oranges })
+  placements = pile.placed.map((cluster, oranges) => Placement { cluster, oranges })
+  prove lists(placements, pile)
+  @stacks[shown.name] = placements
   if not pile.is_finished() { return }
   match shown.next() {
     some(larger) => if not @is_open(larger) { @earned = larger }
