@@ -66,6 +66,17 @@ test "a move in another tab shows here, and takes the place of what was in hand"
   expect gap_count(here) == 3 and here.is_disabled("Lower in") and here.is_disabled("Undo")
 }
 
+test "the last display stays open once it's finished, even if another tab had wiped the save" {
+  set_time_limit(2m)
+
+  tab = open_display(:orangery)
+  tab.store(:local, "progress", "\{}")
+  expect tab.is_disabled(basket)
+  finish_by_hints(tab)
+  tab.reload()
+  expect tab.is_visible("The orangery is finished!") and tab.is_enabled("{basket}, finished")
+}
+
 test "saved clusters that overlap or are bent go back in the crate" {
   (top, under_top) = (Point(0, 0, 0), Point(-1, -1, 0))
   tab = open_display(:counter, placements: [

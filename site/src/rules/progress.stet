@@ -14,13 +14,22 @@ pub data Progress {
 
 pub Progress is Json
 
-pub fn Progress.is_open(self, shown: Display) -> Bool { Int(shown) <= Int(@earned) }
+pub fn Progress.is_open(self, shown: Display) -> Bool {
+  @has_finished_all or Int(shown) <= Int(@earned)
+}
 
 pub fn Progress.has_finished(self, shown: Display) -> Bool {
+  // A display that's marked as finished is never locked, and nor is the one after it.
+  claim if result {
+    @is_open(shown) and if shown.next() is some(larger) { @is_open(larger) }
+  }
+
   @has_finished_all or Int(shown) < Int(@earned)
 }
 
 pub fn Progress.resume_at(self) -> Display {
+  claim @is_open(result)
+
   if @is_open(@showing) { @showing } else { @earned }
 }
 
@@ -79,6 +88,11 @@ pub fn Progress.record(edit self, pile: Stack) {
   claim if pile.is_finished() and @showing.next() is some(larger) { @is_open(larger) }
   claim @earned == old @earned or (pile.is_finished() and @showing.next() == @earned)
   claim Int(@earned) >= Int(old @earned)
+  claim every other: Display {
+    @is_open(other)
+      == ((old self).is_open(other) or (pile.is_finished() and Int(other) <= Int(@showing) + 1))
+  }
+
   claim @has_finished_all
     == (old @has_finished_all or (pile.is_finished() and @showing == :orangery))
 
