@@ -5,8 +5,12 @@ import ./helpers {
   saved_oranges, point_at, shows_navel, tap_at,
 }
 import ./picture/lens { Camera, Lens }
+import ./rules/display { Display }
+import ./rules/hand { Hand }
 import ./rules/lattice { Point }
 import ./rules/pyramid { Pyramid }
+import ./rules/search { Search }
+import ./rules/stack { Placement }
 
 with test_tabs
 
@@ -68,6 +72,57 @@ test "gaps under an orange are counted, and the exploded view marks them" {
   })
 
   expect marked == [Point(-2, -1, -1), Point(-1, -1, -2), Point(-1, -1, 0), Point(0, -1, -1)]
+}
+
+test "in a square pyramid, each buried gap is painted blue, or red if nothing can reach it" {
+  set_time_limit(2m)
+
+  // Four clusters each go as high as they can, which leaves a dead end under them.
+  var pile = Display.window.empty_stack(), placements = List<Placement>()
+  for cluster in 0..4 {
+    var held = Hand.pick_up(pile, cluster)
+    for gap in reverse pile.gaps() {
+      if held.reach_for(gap) { break }
+    }
+
+    placements.push(held.placement() else panic("it has reached a spot"))
+    expect pile.place(placements[cluster])
+  }
+
+  crossed = Search(pile).unreachable_gaps()
+  blue = pile.buried_gaps().filter(gap => not crossed.has(gap))
+  expect not crossed.is_empty() and not blue.is_empty()
+
+  tab = open_display(:window, placements: placements)
+  tab.click("Exploded view")
+  wait(1500ms)
+  expect tab.texts(css("#buried")) == ["{pile.buried_gaps().size} buried gaps"]
+  box = tab.bounding_box(css(canvas))
+  for point in pile.pyramid.positions {
+    dot = Lens(pile.pyramid, Camera { spread: 1.0 }, box.width, box.height).see(point)
+    color = tab.color_at(css(canvas), dot.x, dot.y)
+    expect ((color.r, color.g, color.b) == (127, 212, 255)) == blue.has(point)
+    expect ((color.r, color.g, color.b) == (255, 95, 82)) == crossed.has(point)
+  }
+}
+
+test "a hint is ringed in green just where the cluster then lands" {
+  tab = open_display(:basket)
+  tab.click("Hint")
+  tab.click("Exploded view")
+  wait(1500ms)
+  (box, stand) = (tab.bounding_box(css(canvas)), Pyramid(:square, 3))
+  seen = Lens(stand, Camera { spread: 1.0 }, box.width, box.height)
+  ringed = stand.positions.filter(point => {
+    dot = seen.see(point)
+    [-1.0, 1.0].all(side => {
+      color = tab.color_at(css(canvas), dot.x + side * seen.radius(), dot.y)
+      (color.r, color.g, color.b) == (200, 245, 154)
+    })
+  })
+
+  tab.click("Lower in")
+  expect saved_oranges(tab, 0)?.sorted() == ringed.sorted()
 }
 
 test "a drag turns the pyramid, and lowers nothing even if it ends on the ghost" {

@@ -1,4 +1,6 @@
+import random
 import ../rules/display { Display }
+import ../rules/search { Search }
 import ../rules/stack { Stack }
 import ./lens { Camera }
 
@@ -50,4 +52,48 @@ test "in the exploded view, just the skewers between layers are drawn as parted"
   (spread, parted): (F64, List<Int>) = each((0.0, []), (1.0, [1]))
   bend: List<Point> = [Point(-2, 0, -2), Point(-2, -1, -1), Point(-1, -1, 0)]
   expect in_pyramid(Lens(stand, Camera { spread }, 900.0, 560.0), 1, bend).parted == parted
+}
+
+// An orange rests on the positions at the corners of one cell of the layer below.
+fn is_under_an_orange(pile: Stack, gap: Point) -> Bool {
+  base = pile.pyramid.base
+  corners: List<Point> = [Point {}, base.row, base.column, base.row.plus(base.column)]
+  corners[..if base == :square { 4 } else { 3 }].any(corner => {
+    above = gap.minus(base.down).minus(corner)
+    pile.placed.any((_, oranges) => oranges.has(above))
+  })
+}
+
+// Whether a click on this gap would work, with any of the crate's clusters in hand.
+fn can_be_reached(pile: Stack, gap: Point) -> Bool {
+  pile.in_crate().any(cluster => {
+    var held = Hand.pick_up(pile, cluster)
+    held.reach_for(gap)
+  })
+}
+
+fn marked_as(wanted: Mark, picture: Scene) -> List<Point> {
+  picture.marked.filter(((mark, _)) => mark == wanted).map(((_, gap)) => gap)
+}
+
+test "all through a careless game on each display, just the right gaps are marked" {
+  set_time_limit(2m)
+
+  var pile = Display.all[each(0..7)].empty_stack(), rng = random.new(each(0..3))
+  for cluster in pile.in_crate() {
+    var held = Hand.pick_up(pile, cluster)
+    _ = held.reach_for(rng.choice(pile.gaps()) else panic("there's a cluster left"))
+    expect pile.place(held.placement() else continue)
+
+    crossed = pile.gaps().filter(gap => not can_be_reached(pile, gap))
+    buried = pile.gaps().filter(gap => is_under_an_orange(pile, gap))
+    expect pile.buried_gaps() == buried
+    setting = Setting { ..setting_of(pile, none), unreachable: Search(pile).unreachable_gaps() }
+    for spread in [0.0, 1.0] {
+      picture = scene_of(Lens(pile.pyramid, Camera { spread }, 900.0, 560.0), Motion { setting })
+      expect marked_as(:unreachable, picture) == crossed
+      expect marked_as(:buried, picture)
+        == buried.filter(gap => spread == 1.0 and not crossed.has(gap))
+    }
+  }
 }
