@@ -32,6 +32,8 @@ pub fn Solution.contains(self, partial: Stack) -> Bool {
     }
   }
 
+  claim if @finished.finishes(partial) { result }
+
   partial.pyramid == @finished.pyramid
     and partial.crate == @finished.crate
     and partial.placed.all((cluster, oranges) => {
