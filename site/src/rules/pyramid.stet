@@ -70,6 +70,11 @@ fn position(base: Base, depth: Int, row: Int, column: Int) -> Point {
   base.down.times(depth).plus(base.row.times(row)).plus(base.column.times(column))
 }
 
+pub proof fn Pyramid.positions_are_apart(self, a: Point, b: Point) {
+  require @positions.has(a), @positions.has(b)
+  claim a == b or a.to(b).squared_length() >= lattice.touching
+}
+
 // The bottom layer is number 0.
 pub fn Pyramid.layer_of(self, point: Point) -> Int {
   claim if @positions.has(point) { 2 * result == 2 * (@layers - 1) + @base.height_of(point) }

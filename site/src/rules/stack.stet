@@ -34,6 +34,10 @@ pub proof fn oranges_never_overlap(pile: Stack, a: Int, i: Int, b: Int, j: Int) 
   claim if pile.placed.get(a)?.get(i) is some(this) and pile.placed.get(b)?.get(j) is some(that) {
     (a, i) == (b, j) or this.to(that).squared_length() >= lattice.touching
   }
+
+  this = pile.placed.get(a)?.get(i) else return
+  that = pile.placed.get(b)?.get(j) else return
+  pile.pyramid.positions_are_apart(this, that)
 }
 
 // No crate can be packed flat, since the top orange has a layer to itself.

@@ -41,6 +41,20 @@ proof fn has_option(start: Stack, finished: Stack, options: [Placement], cluster
   prove is_used_in(option, finished)
 }
 
+// The cluster that ends up on a gap wasn't in the stack at the start.
+proof fn is_filled_from_crate(start: Stack, finished: Stack, clusters: [Int], gap: Point) {
+  require finished.finishes(start), start.has_gap_at(gap)
+  require every cluster in 0..start.crate.size {
+    start.placed.has(cluster) or clusters.has(cluster)
+  }
+
+  claim any cluster in clusters {
+    finished.placed.get(cluster) is some(oranges) and oranges.has(gap)
+  }
+
+  prove every cluster, oranges in finished.placed { not oranges.has(gap) or clusters.has(cluster) }
+}
+
 proof fn a_way_to_finish_is_a_cover(
   start: Stack,
   finished: Stack,
@@ -70,11 +84,12 @@ proof fn a_way_to_finish_is_a_cover(
     has_option(start, finished, options, clusters[at])
   }
 
-  // The cluster that's on a gap wasn't in the stack at the start.
   prove every gap in gaps {
     any cluster in clusters {
       finished.placed.get(cluster) is some(oranges) and oranges.has(gap)
     }
+  } by {
+    is_filled_from_crate(start, finished, clusters, gap)
   }
 
   choices_cover(finished, gaps, clusters, options, rows, chosen)
