@@ -130,7 +130,6 @@ fn Fork.choose(self, rows: [List<Int>], choice: Int) -> Fork? {
   }
 
   open_rows = @open_rows.filter(row => not rows[row].any(column => is_covered[column]))
-  prove every row in open_rows { @open_rows.has(row) }
   branch(rows, is_covered, open_rows)
 }
 

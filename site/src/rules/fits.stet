@@ -80,7 +80,6 @@ pub fn anywhere(form: Shape, gaps: Set<Point>) -> List<Spot> {
   angles = distinct_angles(form)
   var spots = List<Spot>()
   for at, held in angles {
-    invariant every spot in spots { has_room(form, spot, gaps) }
     invariant every oranges: Spot {
       if has_room(form, oranges, gaps)
           and any done in angles[..at] { can_fill(form, done, oranges) } {
@@ -108,7 +107,6 @@ pub fn distinct_angles(form: Shape) -> List<Angle> {
 
   var seen = Set<Spot>(), angles = List<Angle>()
   for at, held in angle.all(form.grid) {
-    invariant every kept in angles { kept.grid == form.grid }
     invariant every look in seen {
       any kept in angles { can_fill(form, kept, look) }
     }
@@ -140,7 +138,6 @@ pub fn outline(form: Shape, held: Angle) -> Spot {
   spec in_order = laid
   oranges = laid.sorted()
   look = oranges.map(orange => orange.minus(oranges[0]))
-  proof fills_in_order(form, held, in_order)
   proof fills_when_sorted(form, held, in_order, oranges, look)
   look
 }

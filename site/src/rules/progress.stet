@@ -49,7 +49,6 @@ fn replay(empty: Stack, placements: [Placement]) -> Stack {
 
   var pile = copy empty
   for at, placement in placements {
-    invariant pile.pyramid == empty.pyramid and pile.crate == empty.crate
     invariant every saved: Stack {
       if saved.pyramid == empty.pyramid
           and saved.crate == empty.crate

@@ -50,6 +50,7 @@ pub fn Pyramid.new(base: Base, layers: Int) -> Pyramid {
     invariant is_listed_up_to(positions, base, layers, depth - 1, 0, 0)
 
     for row in 0..depth + 1 {
+      // The rows before this one are listed in full.
       invariant is_listed_up_to(positions, base, layers, depth, row, 0)
 
       columns = if base == :square { depth + 1 } else { depth + 1 - row }

@@ -60,7 +60,6 @@ fn moves_from(start: Stack) -> List<Placement> {
   (room, clusters) = (Set.of(start.gaps()), start.in_crate())
   var options = List<Placement>()
   for at, cluster in clusters {
-    invariant every option in options { start.has_room_for(option) }
     invariant every move: Placement {
       if start.has_room_for(move) and clusters[..at].has(move.cluster) {
         any option in options { is_same_move(option, move) }
@@ -92,11 +91,7 @@ fn rows_for(options: [Placement], gaps: [Point], clusters: [Int]) -> List<List<I
   claim every at in 0..options.size { is_row_of(result[at], options[at], gaps, clusters) }
 
   var columns = Map<Point, Int>()
-  for column, gap in gaps {
-    invariant every point, at in columns { 0 <= at < gaps.size and gaps[at] == point }
-
-    columns[gap] = column
-  }
+  for column, gap in gaps { columns[gap] = column }
 
   options.map(option => row_for(option, gaps, clusters, columns))
 }

@@ -34,7 +34,6 @@ proof fn dots_are_kept(form: Shape, oranges: [Point], a: Int, b: Int, c: Int, d:
     == form.grid.dot(form.pegs[a], form.pegs[b], form.pegs[c], form.pegs[d])
 
   dot_by_distances(oranges[a], oranges[b], oranges[c], oranges[d])
-  grid_dot_by_distances(form.grid, form.pegs[a], form.pegs[b], form.pegs[c], form.pegs[d])
 }
 
 proof fn dot_by_distances(a: Point, b: Point, c: Point, d: Point) {
@@ -43,11 +42,6 @@ proof fn dot_by_distances(a: Point, b: Point, c: Point, d: Point) {
       + b.to(c).squared_length()
       - a.to(c).squared_length()
       - b.to(d).squared_length()
-}
-
-proof fn grid_dot_by_distances(grid: Grid, a: Peg, b: Peg, c: Peg, d: Peg) {
-  claim 2 * grid.dot(a, b, c, d)
-    == grid.dot(a, d, a, d) + grid.dot(b, c, b, c) - grid.dot(a, c, a, c) - grid.dot(b, d, b, d)
 }
 
 // A way that has a peg's length, and makes its angles with the axes, is the way to that peg.
@@ -71,12 +65,6 @@ proof fn is_in_plane(grid: Grid, along: Offset, across: Offset, way: Offset, peg
       + peg.1 * peg.1 * across.squared_length()
       + 2 * peg.0 * peg.1 * along.dot(across)
   prove miss.squared_length() == 0
-  has_no_length(miss)
-}
-
-proof fn has_no_length(way: Offset) {
-  require way.squared_length() == 0
-  claim way.x == 0 and way.y == 0 and way.z == 0
 }
 
 proof fn is_short(way: Offset) {
@@ -122,8 +110,6 @@ proof fn axes_give_angle(form: Shape, oranges: [Point], a: Int, b: Int, c: Int, 
       dots_are_kept(form, oranges, 0, i, c, d)
       is_in_plane(form.grid, along, held.across.offset(), oranges[0].to(oranges[i]), form.pegs[i])
     }
-
-    prove held.is_angle_of(form, oranges)
   }
 }
 

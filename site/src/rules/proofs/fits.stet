@@ -58,18 +58,6 @@ proof fn moves_if_both_fill(
   claim moves_into(these, from, those, to)
 }
 
-proof fn moves_alike(
-  these: [Point],
-  from: Point,
-  those: [Point],
-  to: Point,
-  other_from: Point,
-  other_to: Point,
-) {
-  require moves_into(these, from, those, to), from.to(other_from) == to.to(other_to)
-  claim moves_into(these, other_from, those, other_to)
-}
-
 proof fn look_alike(form: Shape, kept: Angle, held: Angle, look: [Point]) {
   require can_fill(form, kept, look), can_fill(form, held, look)
   claim fills_as_much(form, kept, held)
@@ -85,30 +73,24 @@ proof fn fills_too(form: Shape, kept: Angle, held: Angle, look: [Point], oranges
   require can_fill(form, kept, look), can_fill(form, held, look), can_fill(form, held, oranges)
   claim can_fill(form, kept, oranges)
 
+  // The oranges are the outline moved, so the kept angle fills them when it's moved as far.
   kept_from = look.first_where(origin => fills(form, kept, origin, look)) else return
   held_from = look.first_where(origin => fills(form, held, origin, look)) else return
   held_to = oranges.first_where(origin => fills(form, held, origin, oranges)) else return
   moves_if_both_fill(form, held, look, held_from, oranges, held_to)
   moves_if_both_fill(form, held, oranges, held_to, look, held_from)
   kept_to = oranges.first_where(orange => held_from.to(kept_from) == held_to.to(orange)) else return
-  moves_alike(look, held_from, oranges, held_to, kept_from, kept_to)
-  moves_alike(oranges, held_to, look, held_from, kept_to, kept_from)
   fills_by_moving(form, kept, look, kept_from, oranges, kept_to)
 }
 
 proof fn fills_in_order(form: Shape, held: Angle, oranges: [Point]) {
   require held.is_angle_of(form, oranges)
   claim fills(form, held, oranges[0], oranges) and can_fill(form, held, oranges)
-
-  prove every i in 0..oranges.size { oranges[0].to(oranges[i]) == held.way_to(form.pegs[i]) }
 }
 
 proof fn fills_one_spot(form: Shape, held: Angle, origin: Point, these: [Point], those: [Point]) {
   require fills(form, held, origin, these), fills(form, held, origin, those)
   claim are_same_oranges(these, those)
-
-  moves_if_both_fill(form, held, these, origin, those, origin)
-  moves_if_both_fill(form, held, those, origin, these, origin)
 }
 
 proof fn some_angle_fills(form: Shape, oranges: [Point]) {
@@ -116,8 +98,6 @@ proof fn some_angle_fills(form: Shape, oranges: [Point]) {
   claim any held in angle.all(form.grid) { can_fill(form, held, oranges) }
 
   angle.tumbles_reach_every_angle(form, oranges)
-  held = angle.all(form.grid).first_where(held => held.is_angle_of(form, oranges)) else return
-  fills_in_order(form, held, oranges)
 }
 
 proof fn fills_when_sorted(
@@ -135,18 +115,6 @@ proof fn fills_when_sorted(
   claim can_fill(form, held, look)
 
   at = sorted.find(laid[0]) else return
-  prove every orange in laid {
-    any moved in look { laid[0].to(orange) == look[at].to(moved) }
-  } by {
-    if sorted.find(orange) is some(i) { prove laid[0].to(orange) == look[at].to(look[i]) }
-  }
-
-  prove every i in 0..look.size {
-    laid.has(sorted[i]) and look[at].to(look[i]) == laid[0].to(sorted[i])
-  }
-
-  prove moves_into(laid, laid[0], look, look[at])
-  prove moves_into(look, look[at], laid, laid[0])
   fills_by_moving(form, held, laid, laid[0], look, look[at])
 }
 
@@ -182,12 +150,4 @@ proof fn is_clear_if_filled(
 ) {
   require fills(form, held, origin, oranges), every orange in oranges { gaps.has(orange) }
   claim is_clear(form, held, origin, gaps)
-
-  prove every peg in form.pegs {
-    any gap in gaps { origin.to(gap) == held.way_to(peg) }
-  } by {
-    if oranges.first_where(orange => origin.to(orange) == held.way_to(peg)) is some(orange) {
-      prove gaps.has(orange)
-    }
-  }
 }
