@@ -239,3 +239,18 @@ test "with reduced motion, a cluster is in place by the next frame" {
   wait(50ms)
   expect is_navel_at(tab, front_right)
 }
+
+test "a tap near the edge of the dashed outline lowers the cluster, and lifts none behind it" {
+  row: List<Point> = [Point(-1, 1, -2), Point(0, 0, -2), Point(1, -1, -2)]
+  tab = open_display(:basket, placements: [Placement { cluster: 1, oranges: row }])
+  tab.click("Navel corner of 4")
+  wait(100ms)
+
+  // This orange of the ghost is in front of the row, which hides a gap that's nearer to the finger.
+  box = tab.bounding_box(css(canvas))
+  seen = Lens(Pyramid(:square, 3), Camera {}, box.width, box.height)
+  dot = seen.see(Point(-1, 0, -1))
+  tab.finger_down(css(canvas), dot.x + 0.6 * seen.radius(), dot.y)
+  tab.finger_up()
+  expect saved_oranges(tab, 1) == row and gap_count(tab) == 7
+}
