@@ -16,6 +16,11 @@ pub fn spot_under(lens: Lens, held: Hand, pointer: Dot) -> Int? {
 // A mouse has already moved the ghost by hovering, so a click anywhere on the ghost means it. A
 // finger hasn't, and may mean another gap that the ghost partly hides.
 pub fn target(lens: Lens, pile: Stack, holding: Hand?, pointer: Dot, is_finger: Bool) -> Target {
+  // Pointing inside the ghost's outline never lifts another cluster, and is never ignored.
+  claim if holding?.spot() is some(spot) and is_over(lens, spot, pointer) {
+    result is :ghost or (is_finger and result is :gap(_))
+  }
+
   ghost = holding?.spot() else []
   gap = if holding is none { none } else { gap_near(lens, pile, pointer) }
   means_other_gap = is_finger and gap is some(point) and not ghost.has(point)
