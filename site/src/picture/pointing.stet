@@ -21,13 +21,14 @@ pub fn target(lens: Lens, pile: Stack, holding: Hand?, pointer: Dot, is_finger: 
     result is :ghost or (is_finger and result is :gap(_))
   }
 
-  ghost = holding?.spot() else []
-  gap = if holding is none { none } else { gap_near(lens, pile, pointer) }
-  means_other_gap = is_finger and gap is some(point) and not ghost.has(point)
-  if not ghost.is_empty() and is_over(lens, ghost, pointer) and not means_other_gap {
-    return :ghost
-  }
+  beneath = target_without_ghost(lens, pile, holding is not none, pointer)
+  ghost = holding?.spot() else return beneath
+  means_other_gap = is_finger and beneath is :gap(point) and not ghost.has(point)
+  if is_over(lens, ghost, pointer) and not means_other_gap { :ghost } else { beneath }
+}
 
+fn target_without_ghost(lens: Lens, pile: Stack, is_holding: Bool, pointer: Dot) -> Target {
+  gap = if is_holding { gap_near(lens, pile, pointer) } else { none }
   match (gap, front_orange(lens, pile, pointer)) {
     (some(point), some((_, orange))) if lens.see(point).nearness > orange.nearness => :gap(point)
     (_, some((cluster, _))) => :cluster(cluster)
