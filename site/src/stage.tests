@@ -254,3 +254,19 @@ test "a tap near the edge of the dashed outline lowers the cluster, and lifts no
   tab.finger_up()
   expect saved_oranges(tab, 1) == row and gap_count(tab) == 7
 }
+
+test "a cluster stays on the gap that was clicked, though the mouse shifts before the next click" {
+  tab = open_display(:barrow)
+  tab.click("Blood bend of 3")
+  wait(100ms)
+  (box, gap) = (tab.bounding_box(css(canvas)), Point(-1, -1, 0))
+  dot = Lens(Pyramid(:triangular, 4), Camera {}, box.width, box.height).see(gap)
+  for (shift, gaps_left) in [(0.0, 20), (1.0, 17)] {
+    tab.point_at(css(canvas), dot.x + shift, dot.y)
+    tab.pointer_down()
+    tab.pointer_up()
+    expect gap_count(tab) == gaps_left
+  }
+
+  expect saved_oranges(tab, 3)?.has(gap) == true
+}
