@@ -22,3 +22,21 @@ test "a finger on the middle of any gap means that gap, or the ghost that's in i
     expect target(lens, pile, none, lens.see(gap), true) == :nothing
   }
 }
+
+test "hovering where a click would reach for a gap keeps the cluster on that gap" (
+  shown: Display,
+  choice: u8,
+  turn: i8,
+  shift: (i8, i8),
+) {
+  pile = shown.empty_stack()
+  lens = Lens(pile.pyramid, Camera { yaw: F64(turn) / 40.0 }, 900.0, 560.0)
+  off_middle = Dot { x: F64(shift.0), y: F64(shift.1) } * (lens.radius() / 200.0)
+  var held = Hand.pick_up(pile, Int(choice) % pile.crate.size)
+  for point in pile.gaps() {
+    pointer = lens.see(point) + off_middle
+    :gap(gap) = target(lens, pile, held, pointer, false) else continue
+    if not held.reach_for(gap) { continue }
+    expect spot_under(lens, held, pointer) is some(index) and held.spots[index].has(gap)
+  }
+}
