@@ -37,7 +37,7 @@ fn hover(event: PointerEvent) {
 
   // A hinted cluster stays put, or the mouse would knock it away on the way to it.
   if game.holding is some(held) and viewer.painted is some(shown) and not game.is_over_hint {
-    under = pointing.spot_under(shown.lens, held, Dot { x: event.x, y: event.y })
+    under = pointing.spot_under(shown.lens, game.pile, held, Dot { x: event.x, y: event.y })
     if under is some(index) { game.aim_at(index) }
   }
 

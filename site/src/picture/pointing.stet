@@ -6,11 +6,15 @@ import ./lens { Dot, Lens }
 
 pub type Target = ghost | cluster(Int) | gap(Point) | nothing
 
-// Of the spots that are under the pointer, the one whose middle orange is nearest to it.
-pub fn spot_under(lens: Lens, held: Hand, pointer: Dot) -> Int? {
+// Of the spots that are under the pointer, the one whose middle orange is nearest to it. Those that
+// fill the gap it's on come first, or a hover would undo the click that reached for that gap.
+pub fn spot_under(lens: Lens, pile: Stack, held: Hand, pointer: Dot) -> Int? {
   indexes = List.filled_by(held.spots.size, index => index)
   under = indexes.filter(index => is_over(lens, held.spots[index], pointer))
-  under.min_by(index => middle(lens, held.spots[index]).distance(pointer))
+  gap = try gap_near(lens, pile, pointer)
+  filling = under.filter(index => held.spots[index].has(gap))
+  choices = if filling.is_empty() { under } else { filling }
+  choices.min_by(index => middle(lens, held.spots[index]).distance(pointer))
 }
 
 // A mouse has already moved the ghost by hovering, so a click anywhere on the ghost means it. A

@@ -6,8 +6,11 @@ test "pointing at the middle orange of any spot chooses it" (shown: Display) {
   lens = Lens(pile.pyramid, Camera { spread: each(0.0, 1.0) }, 900.0, 560.0)
   var held = Hand.pick_up(pile, 1)
   held.find_fit(:forward)
-  for index, spot in held.spots { expect spot_under(lens, held, middle(lens, spot)) == index }
-  expect spot_under(lens, held, Dot { x: 0.0, y: 0.0 }) is none
+  for index, spot in held.spots {
+    expect spot_under(lens, pile, held, middle(lens, spot)) == index
+  }
+
+  expect spot_under(lens, pile, held, Dot { x: 0.0, y: 0.0 }) is none
 }
 
 test "a finger on the middle of any gap means that gap, or the ghost that's in it" (
@@ -37,6 +40,6 @@ test "hovering where a click would reach for a gap keeps the cluster on that gap
     pointer = lens.see(point) + off_middle
     :gap(gap) = target(lens, pile, held, pointer, false) else continue
     if not held.reach_for(gap) { continue }
-    expect spot_under(lens, held, pointer) is some(index) and held.spots[index].has(gap)
+    expect spot_under(lens, pile, held, pointer) is some(index) and held.spots[index].has(gap)
   }
 }
