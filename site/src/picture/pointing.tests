@@ -43,3 +43,11 @@ test "hovering where a click would reach for a gap keeps the cluster on that gap
     expect spot_under(lens, pile, held, pointer) is some(index) and held.spots[index].has(gap)
   }
 }
+
+test "the pointer means nothing while the basket is still drawn, but the barrow has been opened" {
+  lens = Lens(Display.basket.empty_stack().pyramid, Camera {}, 900.0, 560.0)
+  (pile, pointer) = (Display.barrow.empty_stack(), Dot { x: 400.0, y: 300.0 })
+  held = Hand.pick_up(pile, 0)
+  expect spot_under(lens, pile, held, pointer) is none
+  expect target(lens, pile, held, pointer, false) == :nothing
+}
