@@ -51,3 +51,20 @@ test "the pointer means nothing while the basket is still drawn, but the barrow 
   expect spot_under(lens, pile, held, pointer) is none
   expect target(lens, pile, held, pointer, false) == :nothing
 }
+
+test "a picture of one display never points at anything in another" (
+  drawn: Display,
+  opened: Display,
+  is_holding: Bool,
+  is_finger: Bool,
+) {
+  if drawn == opened { return }
+  lens = Lens(drawn.empty_stack().pyramid, Camera {}, 900.0, 560.0)
+  var pile = opened.empty_stack()
+  expect pile.place(Hand.pick_up(pile, 0).placement() else panic("the pyramid is empty"))
+  held = Hand.pick_up(pile, 1)
+  for pointer in lens.stand.positions.map(point => lens.see(point)) {
+    expect target(lens, pile, if is_holding { held } else { none }, pointer, is_finger) == :nothing
+    expect spot_under(lens, pile, held, pointer) is none
+  }
+}
