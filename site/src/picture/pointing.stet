@@ -9,6 +9,7 @@ pub type Target = ghost | cluster(Int) | gap(Point) | nothing
 // Of the spots that are under the pointer, the one whose middle orange is nearest to it. Those that
 // fill the gap it's on come first, or a hover would undo the click that reached for that gap.
 pub fn spot_under(lens: Lens, pile: Stack, held: Hand, pointer: Dot) -> Int? {
+  if not is_view_of(lens, pile) { return none }
   indexes = List.filled_by(held.spots.size, index => index)
   under = indexes.filter(index => is_over(lens, held.spots[index], pointer))
   gap = try gap_near(lens, pile, pointer)
@@ -21,10 +22,13 @@ pub fn spot_under(lens: Lens, pile: Stack, held: Hand, pointer: Dot) -> Int? {
 // finger hasn't, and may mean another gap that the ghost partly hides.
 pub fn target(lens: Lens, pile: Stack, holding: Hand?, pointer: Dot, is_finger: Bool) -> Target {
   // Pointing inside the ghost's outline never lifts another cluster, and is never ignored.
-  claim if holding?.spot() is some(spot) and is_over(lens, spot, pointer) {
+  claim if is_view_of(lens, pile)
+      and holding?.spot() is some(spot)
+      and is_over(lens, spot, pointer) {
     result is :ghost or (is_finger and result is :gap(_))
   }
 
+  if not is_view_of(lens, pile) { return :nothing }
   beneath = target_without_ghost(lens, pile, holding is not none, pointer)
   ghost = holding?.spot() else return beneath
   means_other_gap = is_finger and beneath is :gap(point) and not ghost.has(point)
@@ -40,6 +44,9 @@ fn target_without_ghost(lens: Lens, pile: Stack, is_holding: Bool, pointer: Dot)
     (none, none) => :nothing
   }
 }
+
+// When a display is opened, the last one stays on the canvas until the next frame.
+fn is_view_of(lens: Lens, pile: Stack) -> Bool { lens.stand == pile.pyramid }
 
 fn is_over(lens: Lens, spot: [Point], pointer: Dot) -> Bool {
   spot.any(orange => lens.see(orange).distance(pointer) <= lens.scale / 2.0)
