@@ -221,3 +221,15 @@ test "the mouse doesn't knock a hinted cluster off its spot" {
     }
   }
 }
+
+test "the search doesn't run out of time while the player is in another tab" {
+  set_time_limit(2m)
+
+  tab = open_hard_stack_slowly()
+  tab.hide()
+  wait(20s)
+  tab.set_frame_rate(60)
+  tab.show()
+  wait(1500ms)
+  expect advice(tab)[0] == "This can be finished."
+}
