@@ -122,16 +122,21 @@ test "when time runs out the page doesn't know, and gives no hint until it has l
   expect caption(tab).starts_with("Hint: ")
 }
 
-test "the page doesn't know each time that Look longer runs out, and carries on where it stopped" {
-  set_time_limit(2m)
-
-  // This stack takes 137 frames. Each look has about ten, and a few more for the test's own steps.
+// The search takes 137 frames to find how this stack can be finished.
+fn open_hardest_stack() -> BrowserTab {
   pleat: List<Point> = [Point(-3, -3, -2), Point(-2, -4, -2), Point(-3, -4, -3), Point(-2, -5, -3)]
   hook: List<Point> = [Point(-2, -3, -1), Point(-2, -2, -2), Point(-2, -1, -3), Point(-1, -2, -3)]
-  tab = open_display(:orangery, placements: [
+  open_display(:orangery, placements: [
     Placement { cluster: 10, oranges: pleat },
     Placement { cluster: 7, oranges: hook },
   ])
+}
+
+test "the page doesn't know each time that Look longer runs out, and carries on where it stopped" {
+  set_time_limit(2m)
+
+  // Each look has about ten frames, and a few more for the test's own steps.
+  tab = open_hardest_stack()
   tab.set_frame_rate(1)
   wait(4s)
   for _ in 0..3 {
@@ -232,4 +237,27 @@ test "the search doesn't run out of time while the player is in another tab" {
   tab.show()
   wait(1500ms)
   expect advice(tab)[0] == "This can be finished."
+}
+
+test "each look lasts for its time on the screen, however long and often the tab is hidden" {
+  set_time_limit(3m)
+
+  (spells, away) = each((1, 1h), (3, 5s), (5, 700ms))
+  tab = open_hardest_stack()
+  tab.set_frame_rate(4)
+  for look in [2s, 10s] {
+    if look == 10s { tab.click("Look longer") }
+
+    // The tab shows for a little under the look's time in all, and then for a little over.
+    for _ in 0..spells {
+      tab.hide()
+      wait(away)
+      tab.show()
+      wait((look - 500ms) / spells)
+      expect advice(tab)[0] == "Let me think…"
+    }
+
+    wait(2s)
+    expect advice(tab)[0] == "I don’t know."
+  }
 }
