@@ -1,6 +1,7 @@
 // After each move this searches for a way to finish, a little in each frame, and says what it
 // found.
 import icons { Icon }
+import tab
 import ./game
 import ./rules/finding { Finding, are_crossed_rightly }
 import ./rules/hand { layers_of }
@@ -48,13 +49,25 @@ task check {
   if @verdict is :can_finish(found) { @last_found = found }
 }
 
+var times_shown = 0
+
+task count_showings {
+  run while tab.visible
+
+  @times_shown += 1
+}
+
 fn look(edit looking: Search, time: Duration) {
-  deadline = Clock.monotonic() + time
+  var deadline = Clock.monotonic() + time
   loop {
     looking.advance(effort_per_frame)
     @latest = Finding.so_far(looking, Clock.monotonic() >= deadline)
     if @verdict is not :checking { return }
+
+    // A hidden tab has no frames, so the search stands still there, and its clock has to as well.
+    (paused_at, times_before) = (Clock.monotonic(), @times_shown)
     _ = await Window.next_frame()
+    if @times_shown != times_before { deadline += Clock.monotonic() - paused_at }
   }
 }
 
