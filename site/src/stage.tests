@@ -270,3 +270,14 @@ test "a cluster stays on the gap that was clicked, though the mouse shifts befor
 
   expect saved_oranges(tab, 3)?.has(gap) == true
 }
+
+test "Escape calls off a drag from the crate" {
+  tab = open_shop()
+  tab.hover(jaffa)
+  tab.pointer_down()
+  point_at(tab, Point(-1, -1, -2))
+  tab.press("escape")
+  point_at(tab, front_right)
+  tab.pointer_up()
+  expect gap_count(tab) == 10 and caption(tab) == "Pick a cluster from the crate."
+}
