@@ -281,3 +281,43 @@ test "Escape calls off a drag from the crate" {
   tab.pointer_up()
   expect gap_count(tab) == 10 and caption(tab) == "Pick a cluster from the crate."
 }
+
+// The stack, the cluster in hand, and what Undo and Redo could do.
+fn state_of_play(tab: BrowserTab) -> (Text?, List<Text>, List<Text>) {
+  held = tab.texts(css(`.crate [aria-pressed="true"]`))
+  (tab.stored(:local, "progress"), held, tab.texts(css(".history button:enabled")))
+}
+
+test "whatever the keys do during a drag from the crate, moving the mouse doesn't undo it" {
+  set_time_limit(3m)
+
+  tab = open_display(:basket)
+  tab.click("Lower in")
+  (dragged, key) = each(
+    ("Blood hook of 3", "down"),
+    ("Blood hook of 3", "c"),
+    ("Blood hook of 3", "escape"),
+    ("Navel corner of 4, in the pyramid", "ctrl+z"),
+  )
+
+  tab.hover(dragged)
+  tab.pointer_down()
+  tab.point_at(css(canvas), 20.0, 400.0)
+  tab.press(key)
+  after_key = state_of_play(tab)
+  tab.point_at(css(canvas), 30.0, 400.0)
+  expect state_of_play(tab) == after_key
+}
+
+test "a drag from one display's crate takes nothing from another's" {
+  set_time_limit(2m)
+
+  // The counter has a second cluster of its own, but no fourth.
+  tab = open_display(:basket)
+  tab.hover(each("Clementine row of 3", "Blood hook of 3"))
+  tab.pointer_down()
+  tab.press_in("The counter, 10 oranges, finished", "enter")
+  point_at(tab, front_right)
+  tab.pointer_up()
+  expect gap_count(tab) == 10 and caption(tab) == "The Navel row lies flat in layer 1."
+}
