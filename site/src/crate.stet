@@ -10,13 +10,26 @@ import ./rules/shape { Shape }
 const portrait_width = 160.0
 const portrait_height = 96.0
 
-// The cluster that a mouse was pressed on and is still holding. The stage takes it from there.
-pub var dragged: Int? = none
+// A mouse is pressed on a cluster, and then carries it over the stage until it's let go.
+type Drag = pressed(cluster: Int) | carrying
 
+var drag: Drag? = none
+pub live is_carrying = @drag is some(:carrying)
+
+// The cluster is picked up just once, so that the keys can still lower it or put it back.
+pub fn reach_stage() {
+  some(:pressed(cluster)) = @drag else return
+  @drag = :carrying
+  if game.holding?.cluster != cluster { game.pick_up(cluster) }
+}
+
+// Another display has another crate, so opening one ends a drag too.
 task end_drags {
+  restart on game.showing
+
   loop {
+    @drag = none
     await Window.wait_for(["blur", "pointercancel", "pointerup"])
-    @dragged = none
   }
 }
 
@@ -45,7 +58,7 @@ view Cluster(cluster: Int, form: Shape) {
     class.placed={@is_placed}
     aria-label="{@name} {form.noun} of {form.pegs.size}{if @is_placed { ", in the pyramid" } else { "" }}"
     aria-pressed={@is_held}
-    on.pointerdown={if event.button == 0 and not event.touch { @dragged = cluster }}
+    on.pointerdown={if event.button == 0 and not event.touch { @drag = :pressed(cluster) }}
     on.click={if @is_held { game.put_back() } else { game.pick_up(cluster) }}
   >
     <canvas aria-hidden="true" on.mount={paint_portrait(element, cluster, form)}></canvas>

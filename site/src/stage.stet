@@ -33,7 +33,7 @@ fn move_pointer(event: PointerEvent) {
 }
 
 fn hover(event: PointerEvent) {
-  if crate.dragged is some(cluster) and game.holding?.cluster != cluster { game.pick_up(cluster) }
+  crate.reach_stage()
 
   // A hinted cluster stays put, or the mouse would knock it away on the way to it.
   if game.holding is some(held) and viewer.painted is some(shown) and not game.is_over_hint {
@@ -47,7 +47,7 @@ fn hover(event: PointerEvent) {
 fn release_pointer(event: PointerEvent) {
   is_tap = @pointers.lift(event)
   match target_of(event) {
-    :ghost if is_tap or crate.dragged is not none => lower()
+    :ghost if is_tap or crate.is_carrying => lower()
     :cluster(cluster) if is_tap and not lower.running => game.pick_up(cluster)
     :gap(gap) if is_tap => {
       if not game.reach_for(gap) {
