@@ -40,3 +40,10 @@ test "keys do nothing to the game while the help is open" {
   tab.press("escape")
   expect tab.count(role(:dialog)) == 0 and gap_count(tab) == 10 and tab.is_enabled("Lower in")
 }
+
+test "the help lists the keys in a window that's half a screen wide" {
+  tab = open_tab("/")
+  tab.resize(640, 800)
+  tab.press("?")
+  expect tab.has_text(role(:dialog), "Pick the next cluster")
+}
