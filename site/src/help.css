@@ -25,7 +25,7 @@
 .top { display: flex; align-items: center; justify-content: space-between }
 .help p, .help ul { max-width: none; margin-block: 0.6rem; color: inherit }
 .help b { color: var(--peel) }
-.keys { columns: 3; font-size: 0.85rem }
+.keys { columns: 12.5rem; font-size: 0.85rem }
 
 @media (max-width: 58rem) {
   .first-steps { inset: 0.8rem 0.5rem auto auto; width: 36%; font-size: 0.72rem; text-align: right }

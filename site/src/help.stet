@@ -50,7 +50,7 @@ pub view Help() {
           "and marks buried gaps in blue."
         </li>
       </ul>
-      <shortcuts.Sheet class="keys wide-only" commands={keys.commands}/>
+      <shortcuts.Sheet class="keys" commands={keys.commands}/>
     </dialog.Dialog>
   }
 }
