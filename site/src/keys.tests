@@ -1,4 +1,4 @@
-import test_tabs { css, open_tab, role }
+import test_tabs { BrowserTab, TestColor, css, open_tab, role, wait }
 import ./helpers { caption, gap_count }
 
 with test_tabs
@@ -59,4 +59,21 @@ test "the help says the same at every width, and none of it is cut off" {
     expect tab.texts(role(:dialog)) == in_full
     expect not tab.overflows_horizontally(css(".help, .keys, .keys > *"))
   }
+}
+
+// The colors at a few places across the pyramid and its board, once everything has come to rest.
+fn glance(tab: BrowserTab) -> List<TestColor> {
+  wait(1s)
+  List.filled_by(9, i => {
+    tab.color_at(css("#pyramid"), 300.0 + 170.0 * F64(i % 3), 250.0 + 130.0 * F64(i / 3))
+  })
+}
+
+test "the keyboard can look from higher up" {
+  set_time_limit(2m)
+
+  tab = open_tab("/")
+  before = glance(tab)
+  tab.press("shift+up")
+  expect glance(tab) != before and gap_count(tab) == 10
 }
