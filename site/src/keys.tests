@@ -77,3 +77,26 @@ test "the keyboard can look from higher up" {
   tab.press("shift+up")
   expect glance(tab) != before and gap_count(tab) == 10
 }
+
+test "whichever way a drag moves the view, the keys can do the same" {
+  set_time_limit(3m)
+
+  (key, right, down) = each(
+    ("left", -75.0, 0.0),
+    ("right", 75.0, 0.0),
+    ("shift+up", 0.0, 75.0),
+    ("shift+down", 0.0, -75.0),
+  )
+
+  tab = open_tab("/")
+  before = glance(tab)
+  tab.point_at(css("#pyramid"), 100.0, 400.0)
+  tab.pointer_down()
+  tab.point_at(css("#pyramid"), 100.0 + right, 400.0 + down)
+  tab.pointer_up()
+  dragged = glance(tab)
+
+  tab.reload()
+  for _ in 0..4 { tab.press(key) }
+  expect glance(tab) == dragged and dragged != before
+}
