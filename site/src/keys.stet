@@ -18,6 +18,8 @@ pub type Action =
   | put_back
   | look_left
   | look_right
+  | look_higher
+  | look_lower
   | explode
   | hint
   | undo
@@ -37,6 +39,8 @@ pub live commands: List<Command<Action>> = [
   Command { id: :put_back, label: "Put it back", keys: "escape" },
   Command { id: :look_left, label: "Spin the table left", keys: "left" },
   Command { id: :look_right, label: "Spin the table right", keys: "right" },
+  Command { id: :look_higher, label: "Look from higher", keys: "shift+up" },
+  Command { id: :look_lower, label: "Look from lower", keys: "shift+down" },
   Command { id: :explode, label: "Exploded view", keys: "e" },
   Command { id: :hint, label: "Hint", keys: "h" },
   Command { id: :undo, label: "Undo", keys: "mod+z" },
@@ -61,6 +65,8 @@ pub fn press(event: KeyEvent) {
     :put_back => game.put_back()
     :look_left => viewer.orbit(-0.15, 0.0)
     :look_right => viewer.orbit(0.15, 0.0)
+    :look_higher => viewer.orbit(0.0, 0.15)
+    :look_lower => viewer.orbit(0.0, -0.15)
     :explode => viewer.toggle_exploded()
     :hint => advice.give_hint()
     :undo => game.take_back()
