@@ -18,6 +18,9 @@ pub fn Progress.is_open(self, shown: Display) -> Bool {
   @has_finished_all or Int(shown) <= Int(@earned)
 }
 
+// A new player has only the first display. `record` says just which ones each move adds to that.
+claim every shown: Display { (Progress {}).is_open(shown) == (shown == :counter) }
+
 pub fn Progress.has_finished(self, shown: Display) -> Bool {
   // A display that's marked as finished is never locked, and nor is the one after it.
   claim if result {
