@@ -6,6 +6,7 @@ import ./rules/display { Display }
 import ./rules/lattice { Point }
 import ./rules/progress { Progress }
 import ./rules/pyramid { Pyramid }
+import ./rules/search { Search }
 import ./rules/stack { Placement }
 
 pub const navel = "Navel row of 3"
@@ -71,6 +72,14 @@ pub fn open_display(shown: Display, placements: [Placement] = []) -> BrowserTab 
   tab.store(:local, "progress", json.encode(saved))
   tab.visit("/")
   tab
+}
+
+// Where the crate's first few clusters go, in one way to finish the display.
+pub fn part_of_solution(shown: Display, count: Int) -> List<Placement> {
+  var looking = Search(shown.empty_stack())
+  looking.advance(10_000_000)
+  :can_finish(found) = looking.verdict(true) else panic("every display can be finished")
+  List.filled_by(count, cluster => found.hint(looking.start, cluster) else panic("it's in the crate"))
 }
 
 // Where the page has saved that a cluster is.
