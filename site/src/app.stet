@@ -1,3 +1,4 @@
+import widgets/dialog
 import widgets/toasts
 import widgets/tooltips
 import ./advice { Advice }
@@ -15,6 +16,9 @@ import ./tools { History, Tools }
 claim before game.hold_for_hint(placement, found) {
   Solution.hint returned some(placement) and found.recommends(game.pile, placement)
 }
+
+// Whatever starts over, four or more clusters go back in the crate only once the player has agreed.
+claim before game.start_over() { game.pile.placed.size <= 3 or dialog.confirm returned true }
 
 view Page() {
   <main class="shop dark" on.keydown={keys.press(event)}>
