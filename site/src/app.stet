@@ -17,8 +17,12 @@ claim before game.hold_for_hint(placement, found) {
   Solution.hint returned some(placement) and found.recommends(game.pile, placement)
 }
 
-// Whatever starts over, four or more clusters go back in the crate only once the player has agreed.
-claim before game.start_over() { game.pile.placed.size <= 3 or dialog.confirm returned true }
+// Whatever starts over, four or more clusters go back in the crate only once the player has agreed
+// to clear that very stack.
+claim before game.start_over() {
+  game.pile.placed.size <= 3
+    or any game.agrees_to_clear(asked) returned true { asked == game.pile }
+}
 
 view Page() {
   <main class="shop dark" on.keydown={keys.press(event)}>
@@ -39,6 +43,7 @@ view Page() {
       <Advice/>
       <History/>
     </aside>
+    <dialog.ConfirmDialog/>
     <toasts.ToastList/>
     <tooltips.Tooltips/>
   </main>

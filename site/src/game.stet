@@ -1,6 +1,7 @@
 // The state of play, and the moves that change it.
 import storage
 import extra/undo
+import widgets/dialog
 import ./rules/angle { Tumble }
 import ./rules/display { Display }
 import ./rules/hand { Direction, Hand }
@@ -9,6 +10,8 @@ import ./rules/progress { Progress }
 import ./rules/solution { Solution }
 import ./rules/stack { Placement, Stack }
 import ./sound
+
+const most_cleared_unasked = 3
 
 pub live saved = storage.slot("progress", Progress {}, on.outside_change: follow_other_tab())
 
@@ -59,6 +62,7 @@ fn load() {
   @holding = first_hand(@pile)
   @hint = none
   @history.clear()
+  ask_to_start_over.stop()
 }
 
 // Takes a cluster from the crate, or out of the pyramid at the angle that it had there.
@@ -126,7 +130,30 @@ pub fn redo() {
   if @history.redo(edit @pile) { settle() }
 }
 
-pub fn start_over() {
+pub action ask_to_start_over() {
+  skip if running
+
+  seen = copy @pile
+  if seen.placed.size > most_cleared_unasked and not await agrees_to_clear(seen) { return }
+
+  // Another tab may have made a move that this one hasn't heard of yet.
+  @saved.read_again()
+  if @pile == seen { start_over() }
+}
+
+fn agrees_to_clear(seen: Stack) -> Bool {
+  claim if result { dialog.confirm returned true }
+
+  await dialog.confirm(
+    "Start over?",
+    detail: "All {seen.placed.size} clusters in the pyramid would go back in the crate.",
+    accept: "Start over",
+    decline: "Keep it",
+    is_destructive: true,
+  )
+}
+
+fn start_over() {
   if @pile.placed.is_empty() { return }
   @history.record(replace(edit @pile, @showing.empty_stack()))
   settle()

@@ -1,5 +1,9 @@
-import test_tabs { role }
-import ./helpers { gap_count, open_display, part_of_solution }
+import json
+import test_tabs { BrowserTab, becomes_true, css, open_tab, role, wait }
+import ./helpers {
+  caption, finish_by_hints, gap_count, open_display, part_of_solution, saved_oranges,
+}
+import ./picture/lens { Camera, Lens }
 
 with test_tabs
 
@@ -30,4 +34,143 @@ test "on every display, Start over clears up to three clusters at once, and asks
 
     tab.close()
   }
+}
+
+fn open_six() -> BrowserTab {
+  open_display(:orangery, placements: part_of_solution(:orangery, 6))
+}
+
+fn is_asking(tab: BrowserTab) -> Bool { tab.count(role(:dialog)) == 1 }
+fn agree(tab: BrowserTab) { tab.click(css("dialog button", text: "Start over")) }
+
+test "keeping the stack changes nothing, whatever was pressed while the question was up" {
+  set_time_limit(3m)
+
+  tab = open_six()
+  tab.press("c")
+  held = caption(tab)
+  tab.press("down")
+  spot = saved_oranges(tab, 6) else panic("the seventh has room")
+  tab.click(css(".crate li:nth-child(7) button"))
+  before = tab.stored(:local, "progress")
+
+  tab.click("Start over")
+  expect tab.has_text(role(:dialog), "All 6 clusters in the pyramid would go back in the crate.")
+  expect tab.texts(css("dialog button")) == ["Keep it", "Start over"] and tab.is_focused("Keep it")
+  for key in ["h", "c", "down", "ctrl+z"] { tab.press(key) }
+  if each(true, false) { tab.press("escape") } else { tab.click("Keep it") }
+
+  expect not is_asking(tab) and tab.stored(:local, "progress") == before and caption(tab) == held
+  tab.click("Lower in")
+  expect saved_oranges(tab, 6) == spot
+  tab.click("Undo")
+  tab.reload()
+  expect gap_count(tab) == 26
+}
+
+test "Escape that's held down closes the question, and leaves the cluster in hand" {
+  set_time_limit(2m)
+
+  tab = open_six()
+  tab.press("c")
+  tab.click("Start over")
+  tab.key_down("escape")
+  tab.key_repeat("escape")
+  tab.key_up("escape")
+  expect not is_asking(tab) and tab.is_enabled("Turn")
+}
+
+test "a finger that was already down moves no cluster once the question is up" {
+  set_time_limit(3m)
+
+  // The finger is on the ghost, which it would lower, or on a cluster, which it would lift.
+  tab = open_six()
+  for key in ["c", "down"] { tab.press(key) }
+  spot = saved_oranges(tab, 6) else panic("the seventh has room")
+  if each(true, false) { tab.click(css(".crate li:nth-child(7) button")) }
+  wait(100ms)
+  before = (gap_count(tab), caption(tab))
+  box = tab.bounding_box(css("#pyramid"))
+  dot = Lens(Display.orangery.empty_stack().pyramid, Camera {}, box.width, box.height).see(spot[0])
+  tab.finger_down(css("#pyramid"), dot.x, dot.y)
+  tab.press_in("Start over", "enter")
+  tab.finger_up()
+  tab.click("Keep it")
+  expect (gap_count(tab), caption(tab)) == before
+}
+
+test "a click beside the question doesn't let the keys through to the game" {
+  set_time_limit(2m)
+
+  tab = open_six()
+  tab.press("c")
+  held = caption(tab)
+  tab.point_at(css("#pyramid"), 20.0, 400.0)
+  tab.press_in("Start over", "enter")
+  tab.pointer_down()
+  tab.pointer_up()
+  for key in ["c", "down", "escape"] { tab.press(key) }
+  expect not is_asking(tab) and gap_count(tab) == 26 and caption(tab) == held
+}
+
+test "agreeing empties the pyramid, and Undo brings each cluster back to where it was" {
+  set_time_limit(2m)
+
+  tab = open_six()
+  tab.click("Start over")
+  agree(tab)
+  expect not is_asking(tab) and gap_count(tab) == 56 and saved_oranges(tab, 0) is none
+  tab.click("Undo")
+  expect gap_count(tab) == 26
+  for move in part_of_solution(:orangery, 6) {
+    expect saved_oranges(tab, move.cluster) == move.oranges
+  }
+}
+
+test "the finished basket stays marked, and the barrow open, after agreeing to start over" {
+  set_time_limit(2m)
+
+  tab = open_display(:basket)
+  if each(false, true) { tab.set_storage_full(true) }
+  finish_by_hints(tab)
+  tab.press_in("Start over", "enter")
+  agree(tab)
+  expect gap_count(tab) == 14 and tab.is_visible("The basket, 14 oranges, finished")
+  expect tab.is_enabled("The barrow, 20 oranges") and tab.is_enabled("Undo")
+}
+
+test "the question goes when another tab changes that stack, and nothing is cleared" {
+  set_time_limit(2m)
+
+  (here, there) = (open_six(), open_tab("/"))
+  here.click("Start over")
+  for key in ["c", "down"] { there.press(key) }
+  expect not is_asking(here) and gap_count(here) == 22 and gap_count(there) == 22
+  here.click("Start over")
+  expect here.has_text(role(:dialog), "All 7 clusters")
+}
+
+test "the question stays when another tab changes some other display's stack" {
+  set_time_limit(2m)
+
+  (here, there) = (open_six(), open_tab("/"))
+  here.click("Start over")
+  there.click("The counter, 10 oranges, finished")
+  there.click("Lower in")
+  agree(here)
+  expect gap_count(here) == 56 and gap_count(there) == 7
+}
+
+test "Start over doesn't clear clusters that this tab has never heard of" {
+  set_time_limit(3m)
+
+  tab = open_display(:orangery, placements: part_of_solution(:orangery, each(3, 6)))
+  var newer = Progress { showing: :orangery, earned: :orangery }
+  newer.stacks["orangery"] = part_of_solution(:orangery, 7)
+  tab.store(:local, "progress", json.encode(newer), is_heard: false)
+  tab.click("Start over")
+  if is_asking(tab) { agree(tab) }
+  expect gap_count(tab) == 22
+  tab.reload()
+  expect gap_count(tab) == 22
 }

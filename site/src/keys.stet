@@ -62,7 +62,8 @@ pub fn press(event: KeyEvent) {
     :previous_fit => game.find_fit(:backward)
     :slide => game.slide(:forward)
     :lower => game.lower()
-    :put_back => game.put_back()
+    // An Escape that closed a dialog repeats here if it's held down.
+    :put_back => if not event.repeat { game.put_back() }
     :look_left => viewer.orbit(-0.15, 0.0)
     :look_right => viewer.orbit(0.15, 0.0)
     :look_higher => viewer.orbit(0.0, 0.15)

@@ -18,6 +18,8 @@ var pointers = gestures.Pointers.new()
 var hovered = Target.nothing
 
 fn target_of(event: PointerEvent) -> Target {
+  // The question keeps new pointers off the canvas, but not one that was already down on it.
+  if game.ask_to_start_over.running { return :nothing }
   shown = viewer.painted else return :nothing
   pointer = Dot { x: event.x, y: event.y }
   pointing.target(shown.lens, game.pile, game.holding, pointer, event.touch)

@@ -85,7 +85,7 @@ pub view History() {
       <Icon name={icons.redo_2}/>
       "Redo"
     </button>
-    <button disabled={game.pile.placed.is_empty()} on.click={game.start_over()}>
+    <button disabled={game.pile.placed.is_empty()} on.click={game.ask_to_start_over()}>
       "Start over"
     </button>
   </div>
