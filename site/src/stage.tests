@@ -321,3 +321,23 @@ test "a drag from one display's crate takes nothing from another's" {
   tab.pointer_up()
   expect gap_count(tab) == 10 and caption(tab) == "The Navel row lies flat in layer 1."
 }
+
+test "on a phone, nothing is written across the gaps of the orangery's layer 5" {
+  set_time_limit(3m)
+
+  tab = open_display(:orangery)
+  tab.set_reduced_motion(true)
+  tab.resize(390, 800)
+  tab.click("Exploded view")
+  wait(100ms)
+  (box, stand) = (tab.bounding_box(css(canvas)), Pyramid(:triangular, 6))
+  seen = Lens(stand, Camera { spread: 1.0 }, box.width, box.height)
+
+  // Round its dot, a gap's bubble is much fainter than writing.
+  for dot in stand.corners(4).map(gap => seen.see(gap)) {
+    for step in 0..32 {
+      angle = math.tau * F64(step) / 32.0
+      expect tab.color_at(css(canvas), dot.x + 5.0 * angle.cos(), dot.y + 5.0 * angle.sin()).a < 150
+    }
+  }
+}
