@@ -3,6 +3,7 @@ import ../rules/hand { Hand }
 import ../rules/lattice { Point }
 import ./attitude { Attitude }
 import ./bunch { Bunch }
+import ./labels
 import ./lens { Dot, Lens }
 import ./marks { Mark }
 import ./motion { Motion, Setting, smooth }
@@ -18,6 +19,7 @@ pub fn scene_of(lens: Lens, moment: Motion) -> Scene {
     ghost: holding?.placement().map(spot => in_pyramid(lens, spot.cluster, spot.oranges)),
     hand: holding.map(held => rising(lens, moment, held)),
     marked: marked(lens, moment.setting),
+    labels: labels.place(lens),
     cheered: moment.cheered,
   }
 }

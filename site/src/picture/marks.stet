@@ -1,6 +1,6 @@
 // Paints the marks that go over the oranges, so that they can be seen even when they're buried.
 import browser
-import ./lens { Dot, Lens }
+import ./lens { Dot }
 import ./sketch { Pen, circle, fill, path, stroke }
 
 pub type Mark = aimed | hinted | buried | unreachable
@@ -30,19 +30,5 @@ fn paint_cross(pen: Pen, dot: Dot, reach: F64) {
       path(pen, [dot - arm, dot + arm])
       stroke(pen, color, width * reach)
     }
-  }
-}
-
-// In the exploded view, each layer has its number under its right-hand corner.
-pub fn paint_layer_numbers(pen: Pen, lens: Lens) {
-  pen.font = "italic {(0.36 * lens.scale).clamp(12.0, 19.0)}px Georgia, 'Liberation Serif', serif"
-  pen.fill_style = "rgb(246 239 220 / {0.85 * lens.camera.spread.powi(4)})"
-  pen.text_align = :center
-  pen.text_baseline = :top
-  for layer in 1..lens.stand.layers {
-    corners = lens.stand.corners(layer).map(corner => lens.see(corner))
-    corner = corners.max_by(dot => dot.x + 2.0 * dot.y) else continue
-    x = min(corner.x + 0.3 * lens.scale, lens.width - 30.0)
-    pen.fill_text("Layer {layer + 1}", x, corner.y + 0.9 * lens.scale)
   }
 }

@@ -4,6 +4,7 @@ import ../rules/lattice { Point }
 import ./blossom
 import ./bunch { Bunch, Part }
 import ./furniture
+import ./labels { Label }
 import ./lens { Dot, Lens }
 import ./marks { Mark }
 import ./sketch { Pen, circle, fill, path, stroke }
@@ -17,6 +18,7 @@ pub data Scene {
   ghost: Bunch?,
   hand: Bunch?,
   marked: List<(Mark, Point)>,
+  labels: List<Label>,
   cheered: F64,
 }
 
@@ -32,7 +34,7 @@ pub fn paint(pen: Pen, scene: Scene) {
     marks.paint(pen, mark, scene.lens.see(point), scene.lens.radius())
   }
 
-  marks.paint_layer_numbers(pen, scene.lens)
+  for label in scene.labels { labels.paint(pen, label, scene.lens.camera.spread) }
   if scene.hand is some(hand) { paint_hanging(pen, hand, scene.lens) }
   blossom.paint(pen, scene.lens, scene.cheered)
 }
