@@ -20,8 +20,7 @@ claim before game.hold_for_hint(placement, found) {
 // Whatever starts over, four or more clusters go back in the crate only once the player has agreed
 // to clear that very stack.
 claim before game.start_over() {
-  game.pile.placed.size <= 3
-    or any game.agrees_to_clear(asked) returned true { asked == game.pile }
+  game.pile.placed.size <= 3 or any game.agrees_to_clear(asked) returned true { asked == game.pile }
 }
 
 view Page() {

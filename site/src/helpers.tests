@@ -79,7 +79,10 @@ pub fn part_of_solution(shown: Display, count: Int) -> List<Placement> {
   var looking = Search(shown.empty_stack())
   looking.advance(10_000_000)
   :can_finish(found) = looking.verdict(true) else panic("every display can be finished")
-  List.filled_by(count, cluster => found.hint(looking.start, cluster) else panic("it's in the crate"))
+  List.filled_by(
+    count,
+    cluster => found.hint(looking.start, cluster) else panic("it's in the crate"),
+  )
 }
 
 // Where the page has saved that a cluster is.

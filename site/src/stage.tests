@@ -4,6 +4,7 @@ import ./helpers {
   caption, clementine, click_at, dot_of, gap_count, is_navel_at, jaffa, navel, open_display,
   saved_oranges, point_at, shows_navel, tap_at,
 }
+import ./picture/labels { Area }
 import ./picture/lens { Camera, Lens }
 import ./rules/display { Display }
 import ./rules/hand { Hand }
@@ -339,5 +340,47 @@ test "on a phone, nothing is written across the gaps of the orangery's layer 5" 
       angle = math.tau * F64(step) / 32.0
       expect tab.color_at(css(canvas), dot.x + 5.0 * angle.cos(), dot.y + 5.0 * angle.sin()).a < 150
     }
+  }
+}
+
+// Whether there's chalk somewhere along the middle of this area, between two shares of its width.
+fn has_writing(tab: BrowserTab, area: Area, from: F64, to: F64) -> Bool {
+  List.filled_by(16, i => from + (to - from) * F64(i) / 16.0).any(share => {
+    x = area.left + share * (area.right - area.left)
+    color = tab.color_at(css(canvas), x, (area.top + area.bottom) / 2.0)
+    color.a > 70 and color.b > 120
+  })
+}
+
+test "on a phone, each label is written in its clear place, all through a turn of the table" {
+  set_time_limit(10m)
+
+  (shown, (width, height)) = (each(Display.harvest, Display.orangery), each((390, 800), (360, 640)))
+  tab = open_display(shown)
+  tab.set_reduced_motion(true)
+  tab.resize(width, height)
+  for key in ["n", "n", "t", "n", "down", "e"] { tab.press(key) }
+  expect tab.is_visible(css("#buried"))
+  (box, corner) = (tab.bounding_box(css(canvas)), tab.bounding_box(css(".explode")))
+  (left, top_edge) = (corner.x - box.x, corner.y - box.y)
+  buttons = Area {
+    left,
+    top: top_edge,
+    right: left + corner.width,
+    bottom: top_edge + corner.height,
+  }
+
+  var camera = Camera { spread: 1.0 }
+  for _ in 0..14 {
+    wait(50ms)
+    placed =
+      labels.place(Lens(shown.empty_stack().pyramid, camera, box.width, box.height), [buttons])
+    expect placed.size == shown.layers - 1
+    for label in placed {
+      expect has_writing(tab, label.area, 0.0, 0.25) and has_writing(tab, label.area, 0.75, 1.0)
+    }
+
+    for _ in 0..3 { tab.press("right") }
+    camera.orbit(0.45, 0.0)
   }
 }

@@ -4,6 +4,7 @@ import math { tau }
 import ./advice
 import ./game
 import ./picture/arrange
+import ./picture/labels { Area }
 import ./picture/lens { Camera, Lens }
 import ./picture/motion { Motion, Setting, easing, smooth }
 import ./picture/scene { Scene }
@@ -60,8 +61,21 @@ fn paint(canvas: HTMLCanvasElement, moment: Motion) {
 
   // A cheer takes the turntable once round.
   spun = Camera { ..@camera, yaw: @camera.yaw + (tau * smooth(moment.cheered)) % tau }
-  picture = arrange.scene_of(Lens(game.pile.pyramid, spun, width, height), moment)
+  lens = Lens(game.pile.pyramid, spun, width, height)
+  picture = arrange.scene_of(lens, moment, buttons: [under_buttons()])
   if @painted == picture { return }
   scene.paint(prepare(canvas, width, height) else return, picture)
   @painted = picture
+}
+
+// Exploded view and the count of buried gaps lie over a corner of the canvas.
+fn under_buttons() -> Area {
+  buttons = document.element("div.explode")
+  (left, top) = (F64(buttons.offset_left), F64(buttons.offset_top))
+  Area {
+    left,
+    top,
+    right: left + F64(buttons.offset_width),
+    bottom: top + F64(buttons.offset_height),
+  }
 }

@@ -3,13 +3,14 @@ import ../rules/hand { Hand }
 import ../rules/lattice { Point }
 import ./attitude { Attitude }
 import ./bunch { Bunch }
-import ./labels
+import ./labels { Area }
 import ./lens { Dot, Lens }
 import ./marks { Mark }
 import ./motion { Motion, Setting, smooth }
 import ./scene { Scene }
 
-pub fn scene_of(lens: Lens, moment: Motion) -> Scene {
+// `buttons` are the parts of the canvas that the page covers.
+pub fn scene_of(lens: Lens, moment: Motion, buttons: [Area] = []) -> Scene {
   Setting { pile, holding, .. } = moment.setting
   aimed = holding?.spot() else []
   Scene {
@@ -19,9 +20,15 @@ pub fn scene_of(lens: Lens, moment: Motion) -> Scene {
     ghost: holding?.placement().map(spot => in_pyramid(lens, spot.cluster, spot.oranges)),
     hand: holding.map(held => rising(lens, moment, held)),
     marked: marked(lens, moment.setting),
-    labels: labels.place(lens),
+    labels: labels.place(lens, buttons + taken_by_hand(lens, holding)),
     cheered: moment.cheered,
   }
+}
+
+// Where the cluster in hand comes to rest. The labels don't dodge it while it moves.
+fn taken_by_hand(lens: Lens, holding: Hand?) -> List<Area> {
+  hanging = in_hand(lens, holding else return [], none)
+  hanging.dots.map(dot => labels.around(dot, hanging.scale, hanging.scale))
 }
 
 fn marked(lens: Lens, setting: Setting) -> List<(Mark, Point)> {

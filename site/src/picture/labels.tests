@@ -16,7 +16,7 @@ fn picture_of(shown: Display, camera: Camera, width: F64, height: F64, cluster: 
   holding = Hand.pick_up(pile, cluster % pile.crate.size)
   lens = Lens(pile.pyramid, camera, width, height)
   moment = Motion { setting: Setting { pile, holding, is_hint: false, unreachable: [] } }
-  arrange.scene_of(lens, moment)
+  arrange.scene_of(lens, moment, buttons: [buttons_of(lens)])
 }
 
 // These two measure for themselves, so that they don't share a slip with the code.

@@ -26,6 +26,9 @@ type Figure = gap(Dot) | string(Dot, Dot) | placed(Int, Part) | ghost(Part)
 
 pub fn paint(pen: Pen, scene: Scene) {
   furniture.paint(pen, scene.lens)
+
+  // These come before the oranges, so that a cluster in flight passes in front of them.
+  for label in scene.labels { labels.paint(pen, label, scene.lens.camera.spread) }
   for (_, figure) in figures(scene).sorted_by(((nearness, _)) => nearness) {
     paint_figure(pen, scene, figure)
   }
@@ -34,7 +37,6 @@ pub fn paint(pen: Pen, scene: Scene) {
     marks.paint(pen, mark, scene.lens.see(point), scene.lens.radius())
   }
 
-  for label in scene.labels { labels.paint(pen, label, scene.lens.camera.spread) }
   if scene.hand is some(hand) { paint_hanging(pen, hand, scene.lens) }
   blossom.paint(pen, scene.lens, scene.cheered)
 }
