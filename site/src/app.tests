@@ -19,3 +19,9 @@ test "clicking about at random never breaks the page" {
 
   open_tab("/").run_random_steps(80)
 }
+
+test "on a phone, the caption is clear of Exploded view" {
+  tab = open_tab("/")
+  tab.resize(390, 800)
+  expect not tab.bounding_box(css("#caption")).overlaps(tab.bounding_box("Exploded view"))
+}
