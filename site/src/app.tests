@@ -1,4 +1,4 @@
-import test_tabs { css, open_tab }
+import test_tabs { BrowserTab, css, open_tab }
 import ./helpers { open_display }
 
 with test_tabs
@@ -24,4 +24,27 @@ test "on a phone, the caption is clear of Exploded view" {
   tab = open_tab("/")
   tab.resize(390, 800)
   expect not tab.bounding_box(css("#caption")).overlaps(tab.bounding_box("Exploded view"))
+}
+
+// Every control and every piece of writing, with the crate counted as one since it scrolls.
+const parts =
+  "button:not(.crate *), .crate, #caption, #buried, .finale h2, .finale p, .advice h3, .advice p"
+
+fn expect_no_overlaps(tab: BrowserTab) {
+  boxes = tab.bounding_boxes(css(parts))
+  for i, box in boxes { expect boxes[..i].filter(other => other.overlaps(box)) == [] }
+}
+
+test "no control or writing lies over another, in a window of any shape" {
+  set_time_limit(3m)
+
+  tab = open_tab("/")
+  for key in ["r", "down", "h"] { tab.press(key) }
+  expect tab.is_visible(css("#buried"))
+  for width in [320, 360, 390, 568, 667, 800, 932, 1280] {
+    for height in [375, 540, 640, 800] {
+      tab.resize(width, height)
+      expect_no_overlaps(tab)
+    }
+  }
 }
