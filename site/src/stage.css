@@ -38,6 +38,6 @@ canvas.pointing { cursor: pointer }
 }
 
 @media (max-width: 58rem) {
-  .explode { inset: auto 0.6rem -0.3rem auto; font-size: 0.8rem }
+  .explode { inset: auto 0.6rem 0.15rem auto; font-size: 0.8rem }
   .explode button { min-height: 2rem; font-size: 0.8rem }
 }
