@@ -48,3 +48,11 @@ test "no control or writing lies over another, in a window of any shape" {
     }
   }
 }
+
+test "with a phone on its side, Lower in and Start over are on the screen" {
+  tab = open_tab("/")
+  tab.resize(800, 380)
+  for box in ["Lower in", "Start over"].map(button => tab.bounding_box(button)) {
+    expect box.y + box.height <= 380.0
+  }
+}
