@@ -1,6 +1,6 @@
 import test_tabs { BrowserTab, becomes_true, css, open_tab, wait }
 import ./helpers {
-  caption, clementine, dot_of, finish_by_hints, gap_count, jaffa, navel, open_display, point_at,
+  caption, clementine, dot_of, finish_by_hints, gap_count, jaffa, navel, open_display, open_hardest_stack, point_at,
 }
 import ./rules/stack { Placement }
 
@@ -120,16 +120,6 @@ test "when time runs out the page doesn't know, and gives no hint until it has l
     == ["This can be finished.", "There’s a way to fit the 11 clusters that are left."]
   tab.click("Hint")
   expect caption(tab).starts_with("Hint: ")
-}
-
-// The search takes 137 frames to find how this stack can be finished.
-fn open_hardest_stack() -> BrowserTab {
-  pleat: List<Point> = [Point(-3, -3, -2), Point(-2, -4, -2), Point(-3, -4, -3), Point(-2, -5, -3)]
-  hook: List<Point> = [Point(-2, -3, -1), Point(-2, -2, -2), Point(-2, -1, -3), Point(-1, -2, -3)]
-  open_display(:orangery, placements: [
-    Placement { cluster: 10, oranges: pleat },
-    Placement { cluster: 7, oranges: hook },
-  ])
 }
 
 test "the page doesn't know each time that Look longer runs out, and carries on where it stopped" {

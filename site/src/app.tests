@@ -1,5 +1,5 @@
-import test_tabs { BrowserTab, css, open_tab }
-import ./helpers { open_display }
+import test_tabs { BrowserTab, becomes_true, css, open_tab, wait }
+import ./helpers { caption, finish_by_hints, gap_count, open_display, open_hardest_stack }
 
 with test_tabs
 
@@ -54,5 +54,72 @@ test "with a phone on its side, Lower in and Start over are on the screen" {
   tab.resize(800, 380)
   for box in ["Lower in", "Start over"].map(button => tab.bounding_box(button)) {
     expect box.y + box.height <= 380.0
+  }
+}
+
+const on_its_side = [(800, 380), (667, 375), (932, 430), (640, 340)]
+
+fn expect_one_screen(tab: BrowserTab, width: Int, height: Int) {
+  for box in tab.bounding_boxes(css("html, #pyramid, .advice, {parts}")) {
+    expect 0.0 <= box.x and box.x + box.width <= F64(width)
+    expect 0.0 <= box.y and box.y + box.height <= F64(height)
+  }
+
+  expect_no_overlaps(tab)
+  expect not tab.overflows_horizontally(css("html, button, .advice"))
+
+  // The pyramid has over half of the window, and the crate has room for a whole cluster.
+  canvas = tab.bounding_box(css("#pyramid"))
+  expect canvas.width * canvas.height > F64(width * height) / 2.0
+  expect tab.bounding_box(css(".crate")).height
+    > tab.bounding_box(css(".crate li:first-child")).height
+}
+
+test "with a phone on its side, the orangery is finished with everything on one screen" {
+  set_time_limit(5m)
+
+  (width, height) = on_its_side[each(0, 1)]
+  tab = open_display(:orangery)
+  tab.resize(width, height)
+  while gap_count(tab) > 0 {
+    expect becomes_true(2s, () => tab.is_enabled("Hint"))
+    for button in ["Hint", "Lower in"] {
+      tab.click(button)
+      expect_one_screen(tab, width, height)
+    }
+  }
+}
+
+type Wordy = next | dead_end | unknown
+
+fn open_at(moment: Wordy) -> BrowserTab {
+  tab = if moment == :unknown { open_hardest_stack() } else { open_display(:window) }
+  match moment {
+    :next => {
+      finish_by_hints(tab)
+      expect tab.is_visible("Next: The market stall, 35 oranges")
+    }
+    :dead_end => {
+      for key in ["n", "down", "c", "down", "c", "down", "c", "t"] { tab.press(key) }
+      expect tab.has_text(css(".advice"), "crossed in red")
+        and caption(tab).ends_with("or try Next fit.")
+    }
+    :unknown => {
+      tab.set_frame_rate(1)
+      wait(4s)
+      expect tab.is_visible("Look longer")
+    }
+  }
+
+  tab
+}
+
+test "with a phone on its side, there's room for Next and for the longest verdicts" {
+  set_time_limit(5m)
+
+  tab = open_at(Wordy.all[each(0..3)])
+  for (width, height) in on_its_side {
+    tab.resize(width, height)
+    expect_one_screen(tab, width, height)
   }
 }

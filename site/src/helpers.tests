@@ -74,6 +74,16 @@ pub fn open_display(shown: Display, placements: [Placement] = []) -> BrowserTab 
   tab
 }
 
+// The search takes 137 frames to find how this stack can be finished.
+pub fn open_hardest_stack() -> BrowserTab {
+  pleat: List<Point> = [Point(-3, -3, -2), Point(-2, -4, -2), Point(-3, -4, -3), Point(-2, -5, -3)]
+  hook: List<Point> = [Point(-2, -3, -1), Point(-2, -2, -2), Point(-2, -1, -3), Point(-1, -2, -3)]
+  open_display(:orangery, placements: [
+    Placement { cluster: 10, oranges: pleat },
+    Placement { cluster: 7, oranges: hook },
+  ])
+}
+
 // Where the crate's first few clusters go, in one way to finish the display.
 pub fn part_of_solution(shown: Display, count: Int) -> List<Placement> {
   var looking = Search(shown.empty_stack())
