@@ -83,7 +83,7 @@ h2 {
 
 aside p { margin: 0; color: var(--faint-chalk) }
 
-@media (max-width: 58rem) {
+@media (max-width: 58rem), (max-height: 34rem) {
   .shop {
     grid-template:
       "header" auto "stage" minmax(18.5rem, 1fr) "tools" auto "side" auto / minmax(0, 1fr);
@@ -99,4 +99,31 @@ aside p { margin: 0; color: var(--faint-chalk) }
 @media (max-width: 44rem) {
   .shop > header { flex-wrap: wrap; gap: 0.2rem; padding: 0.35rem 0.6rem }
   h1 { font-size: min(1.25rem, 4.9vw) }
+}
+
+/* On a phone that's on its side, the pyramid has the full height, and all the rest is beside it. */
+@media (min-width: 34rem) and (max-height: 34rem) {
+  .shop {
+    grid-template:
+      "stage header" auto "stage tools" auto "stage side" minmax(0, 1fr)
+      / minmax(0, 1fr) clamp(19rem, 40vw, 24rem);
+    height: 100dvh;
+    min-height: 20rem;
+    background: radial-gradient(ellipse 40% 75% at 29% 52%, #27503c, var(--wall));
+  }
+
+  .shop > header {
+    flex-wrap: nowrap;
+    gap: 0.2rem;
+    min-height: 0;
+    padding: 0.15rem 0.4rem 0.15rem 0.15rem;
+    border-bottom-left-radius: var(--radius);
+  }
+
+  .shop > header::after { display: none }
+
+  /* The title is still there for a screen reader. */
+  h1 { position: absolute; width: 1px; height: 1px; overflow: hidden; clip-path: inset(50%) }
+
+  aside { gap: 0.25rem; padding: 0 0.4rem 0.3rem 0 }
 }

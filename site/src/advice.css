@@ -26,7 +26,7 @@ p { line-height: 1.35 }
 .buttons { display: flex; gap: 0.3rem }
 .buttons button { flex: 1 }
 
-@media (max-width: 58rem) {
+@media (max-width: 58rem), (max-height: 34rem) {
   .advice {
     grid-template-columns: 1fr auto;
     align-content: center;
@@ -38,4 +38,10 @@ p { line-height: 1.35 }
   h3 { font-size: 1.05rem }
   p { font-size: 0.8rem }
   .buttons { flex-direction: column }
+}
+
+@media (min-width: 34rem) and (max-height: 34rem) {
+  .advice { gap: 0.3rem; min-height: 5rem; padding: 0.15rem 0.4rem; border-width: 3px }
+  h3 { gap: 0.3rem; margin-bottom: 0.1rem; font-size: 0.95rem }
+  p { font-size: 0.75rem; line-height: 1.25 }
 }

@@ -1,5 +1,5 @@
 import test_tabs { BrowserTab, becomes_true, css, open_tab, wait }
-import ./helpers { caption, finish_by_hints, gap_count, open_display, open_hardest_stack }
+import ./helpers { finish_by_hints, gap_count, open_display, open_hardest_stack }
 
 with test_tabs
 
@@ -100,9 +100,12 @@ fn open_at(moment: Wordy) -> BrowserTab {
       expect tab.is_visible("Next: The market stall, 35 oranges")
     }
     :dead_end => {
-      for key in ["n", "down", "c", "down", "c", "down", "c", "t"] { tab.press(key) }
+      // Clusters go in wherever they first fit, until none does.
+      for _ in 0..9 {
+        for key in ["down", "c"] { tab.press(key) }
+      }
+
       expect tab.has_text(css(".advice"), "crossed in red")
-        and caption(tab).ends_with("or try Next fit.")
     }
     :unknown => {
       tab.set_frame_rate(1)

@@ -48,7 +48,7 @@ button.plain[aria-pressed="true"] {
 .placed canvas { opacity: 0.22 }
 .placed span { color: #b39d80; text-decoration: line-through }
 
-@media (max-width: 58rem) {
+@media (max-width: 58rem), (max-height: 34rem) {
   .crate { padding: 0.2rem; border-width: 4px }
 
   ul, ul.roomy {
@@ -60,4 +60,10 @@ button.plain[aria-pressed="true"] {
 
   /* Only a few clusters show at once, so those that are left come first. */
   li:has(.placed) { order: 1 }
+}
+
+@media (min-width: 34rem) and (max-height: 34rem) {
+  .crate { flex: 1; padding: 0.1rem; border-width: 3px }
+  ul, ul.roomy { grid-template-columns: repeat(4, minmax(0, 1fr)); grid-auto-flow: row; gap: 0 }
+  button.plain { padding: 0.1rem 0; font-size: 0.7rem }
 }

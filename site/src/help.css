@@ -27,7 +27,7 @@
 .help b { color: var(--peel) }
 .keys { columns: 12.5rem; font-size: 0.85rem }
 
-@media (max-width: 58rem) {
+@media (max-width: 58rem), (max-height: 34rem) {
   .first-steps { inset: 0.8rem 0.5rem auto auto; width: 36%; font-size: 0.72rem; text-align: right }
   .first-steps strong { font-size: 0.9rem }
 }

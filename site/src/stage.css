@@ -37,7 +37,14 @@ canvas.pointing { cursor: pointer }
   color: var(--peel);
 }
 
-@media (max-width: 58rem) {
+@media (max-width: 58rem), (max-height: 34rem) {
   .explode { inset: auto 0.6rem 0.15rem auto; font-size: 0.8rem }
   .explode button { min-height: 2rem; font-size: 0.8rem }
+}
+
+@media (min-width: 34rem) and (max-height: 34rem) {
+  .stage { margin-top: 0 }
+
+  /* Side by side, these stay below the oranges. */
+  .explode { bottom: 0.3rem; grid-auto-flow: column; align-items: center }
 }

@@ -355,7 +355,8 @@ fn has_writing(tab: BrowserTab, area: Area, from: F64, to: F64) -> Bool {
 test "on a phone, each label is written in its clear place, all through a turn of the table" {
   set_time_limit(10m)
 
-  (shown, (width, height)) = (each(Display.harvest, Display.orangery), each((390, 800), (360, 640)))
+  shown = each(Display.harvest, Display.orangery)
+  (width, height) = each((390, 800), (360, 640), (667, 375))
   tab = open_display(shown)
   tab.set_reduced_motion(true)
   tab.resize(width, height)

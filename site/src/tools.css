@@ -43,7 +43,7 @@ kbd {
 
 .history button { flex: 1 }
 
-@media (max-width: 58rem) {
+@media (max-width: 58rem), (max-height: 34rem) {
   .tools { gap: 0.3rem; padding: 0 0.6rem 0.6rem }
 
   /* There's room for two lines, so that a longer sentence doesn't move the pyramid. */
@@ -60,4 +60,11 @@ kbd {
     padding: 0.35rem 0;
     font-size: 0.75rem;
   }
+}
+
+@media (min-width: 34rem) and (max-height: 34rem) {
+  .tools { gap: 0.15rem; padding: 0.15rem 0.4rem 0.25rem 0 }
+  p { font-size: 0.85rem }
+  .buttons { gap: 0.15rem }
+  .buttons button { padding: 0; font-size: 0.7rem }
 }
