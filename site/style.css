@@ -83,6 +83,11 @@ h2 {
 
 aside p { margin: 0; color: var(--faint-chalk) }
 
+dialog.confirm { border: 4px solid #8f6233; background: #1b2020; color: var(--chalk) }
+dialog.confirm p { margin-top: 0.5rem; color: var(--faint-chalk) }
+dialog.confirm button { min-height: 2.75rem }
+dialog.confirm button.danger { color: #ff9d8f }
+
 @media (max-width: 58rem), (max-height: 34rem) {
   .shop {
     grid-template:
