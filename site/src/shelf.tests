@@ -1,4 +1,4 @@
-import test_tabs { css, open_blank_tab, open_tab }
+import test_tabs { BrowserTab, css, open_blank_tab, open_tab }
 import ./helpers { clementine, finish_by_hints, gap_count, jaffa, navel, open_display }
 import ./rules/lattice { Point }
 import ./rules/stack { Placement }
@@ -100,4 +100,18 @@ test "the page can be played when its save can't be read or written" {
   expect gap_count(tab) == 0
   tab.click(basket)
   expect gap_count(tab) == 10
+}
+
+// Where each orange of a display's picture is within it, to a tenth of a pixel.
+fn picture_of(tab: BrowserTab, shown: Display) -> List<(F64, F64)> {
+  picture = "nav button:nth-child({Int(shown) + 1}) svg"
+  frame = tab.bounding_box(css(picture))
+  tab.bounding_boxes(css("{picture} circle")).map(box => {
+    ((10.0 * (box.x - frame.x)).round() / 10.0, (10.0 * (box.y - frame.y)).round() / 10.0)
+  })
+}
+
+test "the counter and the basket have different pictures" {
+  tab = open_tab("/")
+  expect picture_of(tab, :counter) != picture_of(tab, :basket)
 }
