@@ -1,4 +1,4 @@
-import test_tabs { BrowserTab, css, open_blank_tab, open_tab }
+import test_tabs { BrowserTab, css, open_blank_tab, open_tab, role, wait }
 import ./helpers { clementine, finish_by_hints, gap_count, jaffa, navel, open_display }
 import ./rules/lattice { Point }
 import ./rules/stack { Placement }
@@ -114,4 +114,26 @@ fn picture_of(tab: BrowserTab, shown: Display) -> List<(F64, F64)> {
 test "the counter and the basket have different pictures" {
   tab = open_tab("/")
   expect picture_of(tab, :counter) != picture_of(tab, :basket)
+}
+
+test "each display's picture is its own and shows its base, which its label and tooltip name" {
+  set_time_limit(3m)
+
+  tab = open_display(:orangery)
+  pictures = Display.all.map(shown => picture_of(tab, shown))
+  bases = ["triangular", "square", "triangular", "square", "triangular", "square", "triangular"]
+  for i, picture in pictures {
+    expect not pictures[..i].has(picture) and picture.size == Display.all[i].size()
+
+    // A square's far side is as long as its near one, and a triangle comes to a point.
+    (heights, side) = (picture.map(((_, y)) => y).sorted(), Display.all[i].layers)
+    expect heights.count(y => y == heights.last()) == side
+    expect heights.count(y => y == heights[0]) == if bases[i] == "square" { side } else { 1 }
+
+    button = css("nav button:nth-child({i + 1})")
+    expect tab.name_of(button).starts_with("{Display.all[i].title}, {bases[i]}, ")
+    tab.hover(button)
+    wait(400ms)
+    expect tab.texts(role(:tooltip)) == [tab.name_of(button)]
+  }
 }
