@@ -177,7 +177,7 @@ test "a search that's interrupted says nothing about the next stack" {
 
   tab = open_hard_stack_slowly()
   wait(each(1s, 3s))
-  tab.click("The counter, 10 oranges, finished")
+  tab.click("The counter, triangular, 10 oranges, finished")
   tab.set_frame_rate(60)
   wait(3s)
   expect advice(tab)

@@ -135,8 +135,8 @@ test "the finished basket stays marked, and the barrow open, after agreeing to s
   finish_by_hints(tab)
   tab.press_in("Start over", "enter")
   agree(tab)
-  expect gap_count(tab) == 14 and tab.is_visible("The basket, 14 oranges, finished")
-  expect tab.is_enabled("The barrow, 20 oranges") and tab.is_enabled("Undo")
+  expect gap_count(tab) == 14 and tab.is_visible("The basket, square, 14 oranges, finished")
+  expect tab.is_enabled("The barrow, triangular, 20 oranges") and tab.is_enabled("Undo")
 }
 
 test "the question goes when another tab changes that stack, and nothing is cleared" {
@@ -155,7 +155,7 @@ test "the question stays when another tab changes some other display's stack" {
 
   (here, there) = (open_six(), open_tab("/"))
   here.click("Start over")
-  there.click("The counter, 10 oranges, finished")
+  there.click("The counter, triangular, 10 oranges, finished")
   there.click("Lower in")
   agree(here)
   expect gap_count(here) == 56 and gap_count(there) == 7

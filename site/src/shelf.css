@@ -21,6 +21,7 @@ nav button.plain[aria-current="true"] {
 nav button:disabled { opacity: 0.35 }
 
 svg { width: 2rem; height: 1.8rem; fill: var(--faint-chalk) }
+circle { stroke: var(--panel); stroke-width: 0.1 }
 .finished svg { fill: var(--peel) }
 
 .finale {

@@ -1,7 +1,9 @@
 // The row of displays in the header, and the way on from one that's finished.
 import icons { Icon }
 import ./game
+import ./picture/space
 import ./rules/display { Display }
+import ./rules/pyramid { Pyramid }
 
 pub view Shelf() {
   <nav aria-label="Displays">
@@ -11,7 +13,8 @@ pub view Shelf() {
 
 view Miniature(shown: Display) {
   live is_finished = game.saved.value.has_finished(shown)
-  live label = "{shown.title}, {shown.size()} oranges{if @is_finished { ", finished" } else { "" }}"
+  live label = "{shown.title}, {shown.base.name}, {shown.size()} oranges"
+    + (if @is_finished { ", finished" } else { "" })
 
   <button
     class="plain"
@@ -22,15 +25,13 @@ view Miniature(shown: Display) {
     disabled={not game.saved.value.is_open(shown)}
     on.click={game.open(shown)}
   >
+    // It's seen from above, since from the side a square pyramid looks like a triangular one.
     <svg viewBox="-3.1 -5 6.2 5.6" aria-hidden="true">
-      for layer in 0..shown.layers {
-        for place in 0..shown.layers - layer {
-          <circle
-            cx={F64(place) - F64(shown.layers - layer - 1) / 2.0}
-            cy={-0.85 * F64(layer)}
-            r="0.45"
-          />
-        }
+      stand = Pyramid(shown.base, shown.layers)
+      front = space.locate(stand, stand.corners(0)[0]).y
+      for i, point in stand.positions key i {
+        place = space.locate(stand, point)
+        <circle cx={place.x} cy={front - place.y} r="0.5"/>
       }
     </svg>
     <span>"{shown.size()}"</span>

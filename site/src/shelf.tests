@@ -5,7 +5,7 @@ import ./rules/stack { Placement }
 
 with test_tabs
 
-const basket = "The basket, 14 oranges"
+const basket = "The basket, square, 14 oranges"
 
 test "each success brings a larger display, up to the last" {
   set_time_limit(3m)
@@ -32,7 +32,7 @@ test "the grocer counts the clusters that lean" {
   }
 
   expect tab.is_visible("All 3 clusters are flat, and you leaned 2 of them through the layers.")
-  expect tab.is_disabled("Hint") and tab.is_focused("Next: {basket}")
+  expect tab.is_disabled("Hint") and tab.is_focused("Next: The basket, 14 oranges")
 }
 
 test "a display stays earned when the one before it is taken apart" {
@@ -40,14 +40,14 @@ test "a display stays earned when the one before it is taken apart" {
   finish_by_hints(tab)
   tab.click("Start over")
   tab.reload()
-  expect gap_count(tab) == 10 and tab.is_visible("The counter, 10 oranges, finished")
-  expect tab.is_enabled(basket) and tab.is_disabled("The barrow, 20 oranges")
+  expect gap_count(tab) == 10 and tab.is_visible("The counter, triangular, 10 oranges, finished")
+  expect tab.is_enabled(basket) and tab.is_disabled("The barrow, triangular, 20 oranges")
 }
 
 test "each display keeps its own stack, even after a reload, and Undo doesn't cross between them" {
   tab = open_display(:basket)
   tab.click("Lower in")
-  tab.click("The counter, 10 oranges, finished")
+  tab.click("The counter, triangular, 10 oranges, finished")
   expect gap_count(tab) == 10 and tab.is_disabled("Undo")
   tab.click("Lower in")
   tab.reload()
@@ -94,9 +94,9 @@ test "the page can be played when its save can't be read or written" {
   tab.visit("/")
   tab.set_storage_full(true)
   finish_by_hints(tab)
-  tab.click("Next: {basket}")
+  tab.click("Next: The basket, 14 oranges")
   tab.click("Lower in")
-  tab.click("The counter, 10 oranges, finished")
+  tab.click("The counter, triangular, 10 oranges, finished")
   expect gap_count(tab) == 0
   tab.click(basket)
   expect gap_count(tab) == 10

@@ -317,7 +317,7 @@ test "a drag from one display's crate takes nothing from another's" {
   tab = open_display(:basket)
   tab.hover(each("Clementine row of 3", "Blood hook of 3"))
   tab.pointer_down()
-  tab.press_in("The counter, 10 oranges, finished", "enter")
+  tab.press_in("The counter, triangular, 10 oranges, finished", "enter")
   point_at(tab, front_right)
   tab.pointer_up()
   expect gap_count(tab) == 10 and caption(tab) == "The Navel row lies flat in layer 1."
