@@ -69,17 +69,23 @@ fn places_round(lens: Lens, layer: Int) -> List<Area> {
   rightmost = (lens.width - clearance - width / 2.0).floor()
   corners = lens.stand.corners(layer).map(corner => lens.see(corner))
   first = if layer == lens.stand.layers - 1 { -6 } else { 5 }
-  List.filled_by(24, attempt => {
+  var places = List<Area>()
+  for attempt in 0..24 {
     steps = if attempt % 2 == 0 { attempt / 2 } else { -(attempt + 1) / 2 }
     way = compass(F64(first + steps) / 24.0)
-    corner = corners.max_by(dot => dot.x * way.x + dot.y * way.y) else panic("a layer has corners")
+    outermost = corners.sorted_by(dot => -dot.x * way.x - dot.y * way.y)
 
-    // The label's near edge, or on a diagonal its near corner, is just off the orange and the glass
-    // shelf that shows below it.
-    x = corner.x + lens.scale * 0.7 * way.x + width * (0.75 * way.x).clamp(-0.5, 0.5)
-    y = corner.y + lens.scale * (0.15 + 0.7 * way.y) + height * (0.75 * way.y).clamp(-0.5, 0.5)
-    around(Dot { x: min(x, rightmost), y }, width, height)
-  })
+    // A corner may be too near the next layer, so the middle of a side is tried too.
+    for from in [outermost[0], (outermost[0] + outermost[1]) / 2.0] {
+      // The label's near edge, or on a diagonal its near corner, is just off the oranges and the
+      // glass shelf that shows below them.
+      x = from.x + lens.scale * 0.7 * way.x + width * (0.75 * way.x).clamp(-0.5, 0.5)
+      y = from.y + lens.scale * (0.15 + 0.7 * way.y) + height * (0.75 * way.y).clamp(-0.5, 0.5)
+      places.push(around(Dot { x: min(x, rightmost), y }, width, height))
+    }
+  }
+
+  places
 }
 
 fn has_room(lens: Lens, area: Area, obstacles: [Area]) -> Bool {

@@ -52,8 +52,16 @@ fn expect_clear_labels(picture: Scene) {
 test "on a phone, each raised layer has a clear label beside it, however the table is spun" {
   set_time_limit(3m)
 
-  // These are the canvases of windows that are 390 by 800, 360 by 640 and 320 by 640.
-  (width, height) = each((390.0, 371.0), (360.0, 272.0), (320.0, 272.0))
+  // These are the canvases of windows that are 390 by 800, 360 by 640 and 320 by 640, and on their
+  // sides, 800 by 380, 667 by 375 and 568 by 320.
+  (width, height) = each(
+    (390.0, 371.0),
+    (360.0, 272.0),
+    (320.0, 272.0),
+    (480.0, 380.0),
+    (363.0, 375.0),
+    (264.0, 320.0),
+  )
   shown = Display.all[each(0..7)]
   for pitch in [0.15, 0.3, Camera {}.pitch, 0.75, 1.05] {
     for step in 0..72 {
