@@ -1,6 +1,7 @@
 import test_tabs { BrowserTab, becomes_true, css, open_tab, wait }
 import ./helpers {
-  caption, clementine, dot_of, finish_by_hints, gap_count, jaffa, navel, open_display, open_hardest_stack, point_at,
+  caption, clementine, dot_of, finish_by_hints, gap_count, jaffa, navel, open_display,
+  open_hardest_stack, point_at,
 }
 import ./rules/stack { Placement }
 
