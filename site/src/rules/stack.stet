@@ -175,6 +175,18 @@ pub fn Stack.lift(edit self, cluster: Int) -> List<Point>? {
   @placed.swap_remove(cluster)
 }
 
+// This stack with these clusters back in the crate.
+pub fn Stack.without(self, lifted: [Int]) -> Stack {
+  claim result.pyramid == @pyramid and result.crate == @crate
+  claim every cluster: Int {
+    result.placed.get(cluster) == if lifted.has(cluster) { none } else { @placed.get(cluster) }
+  }
+
+  var rest = copy self
+  for cluster in lifted { _ = rest.lift(cluster) }
+  rest
+}
+
 pub fn Stack.is_finished(self) -> Bool {
   claim result
     == ((every point in @pyramid.positions {
