@@ -8,6 +8,7 @@ import ./rules/hand { layers_of }
 import ./rules/lattice { Point }
 import ./rules/search { Search, Verdict }
 import ./rules/solution { Solution }
+import ./way_out
 
 const first_look = 2s
 const longer_look = 10s
@@ -24,7 +25,7 @@ pub live unreachable_gaps = @current.1
 // Someone who follows a hint keeps the solution that it came from, and needn't wait for another.
 var last_found: Solution? = none
 
-fn on_screen() -> (Verdict, List<Point>) {
+pub fn on_screen() -> (Verdict, List<Point>) {
   // Whatever the search is doing, the verdict and the crosses are true of the stack on the screen.
   claim result.0.is_true_of(game.pile) and are_crossed_rightly(result.1, result.0, game.pile)
 
@@ -63,12 +64,15 @@ fn look(edit looking: Search, time: Duration) {
     looking.advance(effort_per_frame)
     @latest = Finding.so_far(looking, Clock.monotonic() >= deadline)
     if @verdict is not :checking { return }
-
-    // A hidden tab has no frames, so the search stands still there, and its clock has to as well.
-    (paused_at, times_before) = (Clock.monotonic(), @times_shown)
-    _ = await Window.next_frame()
-    if @times_shown != times_before { deadline += Clock.monotonic() - paused_at }
+    await wait_for_frame(edit deadline)
   }
+}
+
+// A hidden tab has no frames, so a search stands still there, and its clock has to as well.
+pub fn wait_for_frame(edit deadline: MonotonicTime) {
+  (paused_at, times_before) = (Clock.monotonic(), @times_shown)
+  _ = await Window.next_frame()
+  if @times_shown != times_before { deadline += Clock.monotonic() - paused_at }
 }
 
 fn look_longer() {
@@ -126,7 +130,11 @@ pub view Advice() {
         }
         :cannot_finish => {
           <h3><Icon name={icons.x}/>"This can’t be finished."</h3>
-          <p>{what_went_wrong()}</p>
+          if way_out.answer is some(said) {
+            <way_out.Reply said={said}/>
+          } else {
+            <p>{what_went_wrong()}</p>
+          }
         }
         :unknown => {
           <h3><Icon name={icons.hourglass}/>"I don’t know."</h3>
@@ -139,6 +147,7 @@ pub view Advice() {
         <Icon name={icons.lightbulb}/>
         "Hint"
       </button>
+      if @verdict is :cannot_finish { <way_out.Buttons/> }
       if @verdict is :unknown { <button on.click={look_longer()}>"Look longer"</button> }
     </div>
   </section>

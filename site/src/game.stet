@@ -10,6 +10,7 @@ import ./rules/progress { Progress }
 import ./rules/solution { Solution }
 import ./rules/stack { Placement, Stack }
 import ./sound
+import ./way_out
 
 const most_cleared_unasked = 3
 
@@ -63,6 +64,7 @@ fn load() {
   @hint = none
   @history.clear()
   ask_to_start_over.stop()
+  way_out.put_away()
 }
 
 // Takes a cluster from the crate, or out of the pyramid at the angle that it had there.
@@ -163,6 +165,7 @@ fn start_over() {
 fn settle() {
   @holding = none
   @hint = none
+  way_out.put_away()
   latest = copy @pile
   @saved.change(it => it.record(latest))
 }

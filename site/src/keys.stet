@@ -4,6 +4,7 @@ import ./advice
 import ./game
 import ./help
 import ./viewer
+import ./way_out
 
 pub type Action =
   | next_cluster
@@ -22,6 +23,7 @@ pub type Action =
   | look_lower
   | explode
   | hint
+  | way_out
   | undo
   | redo
   | help
@@ -43,6 +45,7 @@ pub live commands: List<Command<Action>> = [
   Command { id: :look_lower, label: "Look from lower", keys: "shift+down" },
   Command { id: :explode, label: "Exploded view", keys: "e" },
   Command { id: :hint, label: "Hint", keys: "h" },
+  Command { id: :way_out, label: "Way out", keys: "w" },
   Command { id: :undo, label: "Undo", keys: "mod+z" },
   Command { id: :redo, label: "Redo", keys: "mod+shift+z" },
   Command { id: :help, label: "How to play", keys: "?" },
@@ -70,6 +73,7 @@ pub fn press(event: KeyEvent) {
     :look_lower => viewer.orbit(0.0, -0.15)
     :explode => viewer.toggle_exploded()
     :hint => advice.give_hint()
+    :way_out => if not event.repeat { way_out.toggle() }
     :undo => game.take_back()
     :redo => game.redo()
     :help => help.open()

@@ -1,0 +1,31 @@
+// A question about the way out of one dead end, and the answer so far. It says nothing of any
+// other stack.
+import ./escape { Answer, Escape }
+import ./stack { Stack }
+
+pub type Inquiry { pub readonly about: Stack, pub readonly pins: List<Int>, answer: Answer }
+  claim @about.is_dead_end()
+  claim @answer.is_true_of(@about, @pins)
+
+pub fn Inquiry.new(about: Stack) -> Inquiry {
+  proved require about.is_dead_end()
+
+  Inquiry { about, pins: [], answer: :thinking }
+}
+
+// Takes the answer of a search, if that was for this very question.
+pub fn Inquiry.hear(edit self, looking: Escape, is_out_of_time: Bool) {
+  if looking.start == @about and looking.pins == @pins { @answer = looking.answer(is_out_of_time) }
+}
+
+pub fn Inquiry.look_longer(edit self) {
+  if @answer is :unknown { @answer = :thinking }
+}
+
+// The answer for this stack, and the pins that it goes by.
+pub fn Inquiry.on(self, pile: Stack) -> (Answer, List<Int>)? {
+  claim (result is not none) == (pile == @about)
+  claim if result is some((answer, pins)) { pins == @pins and answer.is_true_of(pile, pins) }
+
+  if pile == @about { (@answer, @pins) } else { none }
+}

@@ -1,0 +1,93 @@
+// At a dead end, the grocer can be asked which clusters to lift. He searches a little in each
+// frame.
+import ./advice
+import ./game
+import ./picture/variety
+import ./rules/escape { Answer, Escape }
+import ./rules/inquiry { Inquiry }
+
+const time_for_answer = 10s
+
+// This much of the search takes a few milliseconds, which leaves time to draw the frame.
+const turns_per_frame = 6
+
+var asked: Inquiry? = none
+
+live current = on_screen()
+pub live answer = @current.map(it => it.0)
+
+// The page's tests check this after every event, so no answer waits for its stack to come back.
+tested claim if @asked is some(asked) { asked.about == game.pile }
+
+fn on_screen() -> (Answer, List<Int>)? {
+  // Whatever the search is doing, the answer is true of the stack and the pins on the screen.
+  claim if result is some((answer, pins)) { answer.is_true_of(game.pile, pins) }
+
+  (try @asked).on(game.pile)
+}
+
+pub fn toggle() {
+  if @asked is not none {
+    put_away()
+  } else if advice.on_screen().0 is :cannot_finish {
+    @asked = Inquiry(game.pile)
+    think()
+  }
+}
+
+pub fn put_away() {
+  @asked = none
+  think.stop()
+}
+
+action think() {
+  restart if running
+
+  question = @asked else return
+  var looking = Escape(question.about, question.pins)
+  await look(edit looking)
+  while @answer is some(:unknown) {
+    await until @answer is some(:thinking)
+    await look(edit looking)
+  }
+}
+
+fn look(edit looking: Escape) {
+  var deadline = Clock.monotonic() + time_for_answer
+  loop {
+    looking.advance(turns_per_frame)
+    if edit @asked is some(asked) { asked.hear(looking, Clock.monotonic() >= deadline) }
+    if @answer is not some(:thinking) { return }
+    await advice.wait_for_frame(edit deadline)
+  }
+}
+
+fn look_longer() {
+  if edit @asked is some(asked) { asked.look_longer() }
+}
+
+fn what_to_lift(named: [Int]) -> Text {
+  var names = named.map(cluster => Text(variety.of(cluster).label))
+  last = names.pop() else panic("a dead end needs something lifted")
+  listed = if names.is_empty() { last } else { "{names.join(", ")} and {last}" }
+  "Lift {named.size.with_noun("cluster", "clusters")}: the {listed}."
+}
+
+pub view Reply(said: Answer) {
+  <p>
+    match said {
+      :thinking => {
+        <span class="spinner"></span>
+        "I’m thinking which to lift…"
+      }
+      :lift(named, _) => "{what_to_lift(named)}"
+      :pins_forbid => "No solution has the pinned clusters where they are."
+      :unknown => "I don’t know which to lift. I ran out of time."
+    }
+  </p>
+}
+
+pub view Buttons() {
+  <button aria-pressed={@answer is not none} on.click={toggle()}>"Way out"</button>
+  if @answer is some(:unknown) { <button on.click={look_longer()}>"Look longer"</button> }
+}

@@ -1,0 +1,169 @@
+import test_tabs { BrowserTab, becomes_true, css, open_tab, role, wait }
+import ./helpers { caption, gap_count, open_display, open_hardest_stack }
+import ./rules/dead_ends { DeadEnd }
+
+with test_tabs
+
+const thinking = "I’m thinking which to lift…"
+const out_of_time = "I don’t know which to lift. I ran out of time."
+const for_c = "Lift 3 clusters: the Clementine, Seville and Tarocco."
+
+const for_d: List<Text> = [
+  "Lift 6 clusters: the Blood, Cara Cara, Bergamot, Sudachi, Tarocco and Satsuma.",
+  "Lift 6 clusters: the Seville, Bergamot, Moro, Sudachi, Oroblanco and Tarocco.",
+]
+
+fn open_at(dead_end: DeadEnd) -> BrowserTab {
+  open_display(dead_end.shown, placements: dead_end.placements())
+}
+
+// These read the part of the board that a screen reader is told of.
+fn verdict(tab: BrowserTab) -> Text { tab.texts(css(".advice [role=status] h3")).join("") }
+fn reply(tab: BrowserTab) -> Text { tab.texts(css(".advice [role=status] p")).join("") }
+
+fn await_reply(tab: BrowserTab) -> Text {
+  expect becomes_true(10s, () => reply(tab) != thinking)
+  reply(tab)
+}
+
+fn ask(tab: BrowserTab) -> Text {
+  tab.click("Way out")
+  await_reply(tab)
+}
+
+fn is_put_away(tab: BrowserTab) -> Bool {
+  tab.count(css(".advice [aria-pressed=true], .advice .spinner")) == 0
+    and not reply(tab).starts_with("Lift ")
+}
+
+fn click_in_crate(tab: BrowserTab, name: Str) { tab.click(css(".crate button", text: name)) }
+
+test "asking names the clusters and moves nothing, and asking again puts the answer away" {
+  tab = open_at(:c)
+  click_in_crate(tab, "Oroblanco")
+  before = (tab.stored(:local, "progress"), caption(tab))
+  advice_before = reply(tab)
+  expect ask(tab) == for_c and not is_put_away(tab)
+  expect (tab.stored(:local, "progress"), caption(tab)) == before
+  expect caption(tab).starts_with("The Oroblanco") and tab.is_disabled("Undo")
+  expect verdict(tab) == "This can’t be finished." and tab.is_disabled("Hint")
+
+  tab.click("Way out")
+  expect reply(tab) == advice_before and is_put_away(tab)
+}
+
+test "W asks once, however long it's held down" {
+  tab = open_at(:b)
+  tab.key_down("w")
+  tab.key_repeat("w")
+  tab.key_up("w")
+  expect await_reply(tab) == "Lift 1 cluster: the Jaffa."
+  tab.press("w")
+  expect reply(tab) == "Undo a move, or lift a cluster out."
+}
+
+test "under any other verdict there's no Way out, and W does nothing" {
+  set_time_limit(2m)
+
+  tab = open_hardest_stack()
+  tab.set_frame_rate(1)
+  for expected in ["Let me think…", "I don’t know.", "This can be finished."] {
+    if expected == "This can be finished." {
+      tab.set_frame_rate(60)
+      tab.click("Look longer")
+    }
+
+    expect becomes_true(10s, () => verdict(tab) == expected)
+    before = reply(tab)
+    tab.press("w")
+    expect reply(tab) == before and not tab.is_visible("Way out")
+  }
+}
+
+test "a hard stack needs no Look longer, even at 30 frames a second" {
+  set_time_limit(2m)
+
+  tab = open_at(:d)
+  tab.set_frame_rate(30)
+  expect for_d.has(ask(tab))
+}
+
+test "each look lasts ten seconds on the screen, and Look longer carries on from the last" {
+  set_time_limit(3m)
+
+  tab = open_at(:d)
+  tab.set_frame_rate(4)
+  for button in ["Way out", "Look longer"] {
+    tab.click(button)
+    for away in [1h, 700ms] {
+      tab.hide()
+      wait(away)
+      tab.show()
+      wait(4500ms)
+      expect reply(tab) == thinking and not tab.is_visible("Look longer")
+    }
+
+    wait(2s)
+    expect reply(tab) == out_of_time and verdict(tab) == "This can’t be finished."
+  }
+
+  // A search that began again with each look would never get there.
+  for _ in 0..3 {
+    if tab.is_visible("Look longer") { tab.click("Look longer") }
+    wait(11s)
+  }
+
+  expect for_d.has(reply(tab))
+}
+
+test "a change to the stack, in either tab, drops the answer or the search for good" {
+  set_time_limit(3m)
+
+  (here, there) = (open_at(:c), open_tab("/"))
+  here.set_frame_rate(4)
+  here.click("Way out")
+  if each(true, false) { expect await_reply(here) == for_c } else { expect reply(here) == thinking }
+  mover = if each(true, false) { here } else { there }
+  click_in_crate(mover, "Navel")
+  expect here.count(css(".crate .placed")) == 11 and is_put_away(here)
+  mover.click("Undo")
+  there.close()
+  wait(12s)
+  expect here.count(css(".crate .placed")) == 12 and is_put_away(here)
+}
+
+test "a reload, another display and an agreed Start over each drop the answer" {
+  set_time_limit(3m)
+
+  tab = open_at(:a)
+  expect ask(tab) == "Lift 1 cluster: the Blood."
+  match each(0..3) {
+    0 => tab.reload()
+    1 => {
+      tab.click("The counter, triangular, 10 oranges, finished")
+      tab.click("The barrow, triangular, 20 oranges")
+    }
+    else => {
+      tab.click("Start over")
+      tab.click(css("dialog button", text: "Start over"))
+      tab.click("Undo")
+    }
+  }
+
+  expect is_put_away(tab) and tab.is_visible("Way out") and gap_count(tab) == 4
+}
+
+test "tumbling, looking round and Keep it drop nothing, before or after he has answered" {
+  set_time_limit(3m)
+
+  tab = open_at(:d)
+  tab.click("Way out")
+  for has_answered in [false, true] {
+    before = reply(tab)
+    for key in ["c", "r", "t", "escape", "left", "e"] { tab.press(key) }
+    tab.click("Start over")
+    tab.click("Keep it")
+    expect reply(tab) == before and for_d.has(before) == has_answered
+    expect tab.count(role(:dialog)) == 0 and for_d.has(await_reply(tab))
+  }
+}
