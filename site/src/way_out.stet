@@ -9,7 +9,7 @@ import ./rules/inquiry { Inquiry }
 const time_for_answer = 10s
 
 // This much of the search takes a few milliseconds, which leaves time to draw the frame.
-const turns_per_frame = 6
+const turns_per_frame = 8
 
 var asked: Inquiry? = none
 

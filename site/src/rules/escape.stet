@@ -79,8 +79,9 @@ pub fn Escape.new(start: Stack, pins: [Int]) -> Escape {
     .sorted_by(set => (set.size, set.sum(cluster => start.crate[cluster].pegs.size)))
 
   // The first set is empty, and it may have taken a long search to rule that out already.
-  trying = search_without(start, sets, 1)
-  Escape { start, pins, sets, at: 1, trying, around_pins: Search(start.without(unpinned)) }
+  around_pins = Search(start.without(unpinned))
+  trying = search_without(start, sets, 1, around_pins)
+  Escape { start, pins, sets, at: 1, trying, around_pins }
 }
 
 fn subsets(clusters: [Int]) -> List<List<Int>> {
@@ -89,8 +90,8 @@ fn subsets(clusters: [Int]) -> List<List<Int>> {
   sets
 }
 
-fn search_without(start: Stack, sets: [List<Int>], at: Int) -> Search? {
-  Search(start.without(try sets.get(at)))
+fn search_without(start: Stack, sets: [List<Int>], at: Int, around_pins: Search) -> Search? {
+  if at < sets.size { around_pins.narrowed(start.without(sets[at])) } else { none }
 }
 
 // Each turn rules out one set at most.
@@ -100,7 +101,7 @@ pub fn Escape.advance(edit self, turns: Int) {
     edit trying = @trying else return
     trying.advance(effort_per_turn)
     if trying.verdict(false) is :cannot_finish {
-      @trying = search_without(@start, @sets, @at + 1)
+      @trying = search_without(@start, @sets, @at + 1, @around_pins)
       @at += 1
     }
   }

@@ -40,8 +40,27 @@ spec fn is_same_move(a: Placement, b: Placement) -> Bool {
 pub fn Search.new(start: Stack) -> Search {
   claim identical(result.start, start)
 
+  among(start, moves_from(start))
+}
+
+// A search of a stack that has all of this one's clusters where they are, and perhaps more. Its
+// moves are among this one's, and picking them out is quicker than finding them afresh.
+pub fn Search.narrowed(self, fuller: Stack) -> Search {
+  proved require fuller.pyramid == @start.pyramid and fuller.crate == @start.crate
+  proved require every cluster, oranges in @start.placed { fuller.placed.get(cluster) == oranges }
+  claim identical(result.start, fuller)
+
+  room = Set.of(fuller.gaps())
+  among(fuller, @options.filter(option => {
+    not fuller.placed.has(option.cluster) and option.oranges.all(orange => room.has(orange))
+  }))
+}
+
+fn among(start: Stack, take options: List<Placement>) -> Search {
+  proved require are_the_moves(start, options)
+  claim identical(result.start, start)
+
   (gaps, clusters) = (start.gaps(), start.in_crate())
-  options = moves_from(start)
   rows = rows_for(options, gaps, clusters)
   prove every finished: Stack {
     if finished.finishes(start) {

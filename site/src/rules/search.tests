@@ -135,6 +135,20 @@ test "on every display, a search that's paused and resumed agrees with a plain o
   expect hopeful > 0 and (shown == :counter or (hopeless > 0 and pauses > 60))
 }
 
+test "a search that's narrowed to a fuller stack agrees with a fresh one" {
+  shown = Display.all[each(0..7)]
+  widest = Search(shown.empty_stack())
+  :can_finish(first) = settled(widest.start) else panic("there's no solution")
+  var rng = random.new(Int(shown))
+  for _ in 0..10 {
+    start = shuffled(first.finished, edit rng)
+    var search = widest.narrowed(start)
+    search.advance(10_000_000)
+    expect search.verdict(true) == settled(start)
+    expect search.unreachable_gaps() == Search(start).unreachable_gaps()
+  }
+}
+
 test "a search that's cut short doesn't know, and can carry on" {
   var search = Search(Display.harvest.empty_stack())
   search.advance(100)
