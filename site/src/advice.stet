@@ -25,6 +25,11 @@ pub live unreachable_gaps = @current.1
 // Someone who follows a hint keeps the solution that it came from, and needn't wait for another.
 var last_found: Solution? = none
 
+// A solution from elsewhere saves a search too, if it contains the stack on the screen.
+pub fn offer(found: Solution) {
+  if found.contains(game.pile) { @last_found = found }
+}
+
 pub fn on_screen() -> (Verdict, List<Point>) {
   // Whatever the search is doing, the verdict and the crosses are true of the stack on the screen.
   claim result.0.is_true_of(game.pile) and are_crossed_rightly(result.1, result.0, game.pile)
@@ -36,6 +41,11 @@ task check {
   restart on game.pile
 
   if @last_found is some(found) and Finding.recalled(found, game.pile) is some(known) {
+    @latest = known
+    return
+  }
+
+  if way_out.finding() is some(known) {
     @latest = known
     return
   }
@@ -109,6 +119,7 @@ pub view Advice() {
     class.good={@verdict is :can_finish(_)}
     class.bad={@verdict is :cannot_finish}
     aria-label="The grocer’s advice"
+    tabindex="-1"
   >
     <div role="status">
       match @verdict {

@@ -6,6 +6,7 @@ import ./crate { Crate }
 import ./game
 import ./help { Help }
 import ./keys
+import ./rules/escape
 import ./rules/solution { Solution }
 import ./shelf { Finale, Shelf }
 import ./sound { SoundSwitch }
@@ -22,6 +23,9 @@ claim before game.hold_for_hint(placement, found) {
 claim before game.start_over() {
   game.pile.placed.size <= 3 or any game.agrees_to_clear(asked) returned true { asked == game.pile }
 }
+
+// Whatever lifts several clusters at once, it leaves a stack that can be finished.
+claim before game.lift_all(named) { escape.is_way_out(game.pile, [], named) }
 
 view Page() {
   <main class="shop dark" on.keydown={keys.press(event)}>

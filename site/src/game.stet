@@ -72,11 +72,18 @@ pub fn pick_up(cluster: Int) {
   before = copy @pile
   if @pile.lift(cluster) is some(oranges) {
     @history.record(before)
-    settle()
+    settle(lifted: cluster)
     @holding = Hand.over(@pile, Placement { cluster, oranges })
   } else {
     @holding = Hand.pick_up(@pile, cluster)
   }
+}
+
+// Puts these clusters back in the crate, as one move.
+pub fn lift_all(clusters: [Int]) {
+  rest = @pile.without(clusters)
+  @history.record(replace(edit @pile, rest))
+  settle()
 }
 
 pub fn pick_next() {
@@ -162,10 +169,11 @@ fn start_over() {
 }
 
 // This follows every change to the stack. A hand remembers the gaps, so it can't outlast one.
-fn settle() {
+// `lifted` is the cluster that the player took out by hand, if that was the change.
+fn settle(lifted: Int? = none) {
   @holding = none
   @hint = none
-  way_out.put_away()
+  way_out.follow_move(lifted)
   latest = copy @pile
   @saved.change(it => it.record(latest))
 }

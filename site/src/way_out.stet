@@ -4,6 +4,7 @@ import ./advice
 import ./game
 import ./picture/variety
 import ./rules/escape { Answer, Escape }
+import ./rules/finding { Finding }
 import ./rules/inquiry { Inquiry }
 
 const time_for_answer = 10s
@@ -38,6 +39,21 @@ pub fn toggle() {
 pub fn put_away() {
   @asked = none
   think.stop()
+}
+
+// Every change to the stack ends the question, unless it only lifted one of the named clusters.
+pub fn follow_move(lifted: Int?) {
+  question = @asked else return
+  if question.answer is :lift(_, found) { advice.offer(found) }
+  put_away()
+  if lifted is some(cluster) { @asked = question.after_lifting(cluster) }
+}
+
+// While there's a question, its stack is known to be a dead end.
+pub fn finding() -> Finding? { Finding.of_dead_end((try @asked).about) }
+
+fn lift_them() {
+  if on_screen() is some((:lift(named, _), _)) { game.lift_all(named) }
 }
 
 action think() {
@@ -89,5 +105,8 @@ pub view Reply(said: Answer) {
 
 pub view Buttons() {
   <button aria-pressed={@answer is not none} on.click={toggle()}>"Way out"</button>
+  if @answer is some(:lift(_, _)) {
+    <button class="primary" on.click={lift_them()}>"Lift them"</button>
+  }
   if @answer is some(:unknown) { <button on.click={look_longer()}>"Look longer"</button> }
 }

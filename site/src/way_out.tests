@@ -1,5 +1,5 @@
 import test_tabs { BrowserTab, becomes_true, css, open_tab, role, wait }
-import ./helpers { caption, gap_count, open_display, open_hardest_stack }
+import ./helpers { caption, gap_count, open_display, open_hardest_stack, saved_oranges }
 import ./rules/dead_ends { DeadEnd }
 
 with test_tabs
@@ -34,6 +34,7 @@ fn ask(tab: BrowserTab) -> Text {
 fn is_put_away(tab: BrowserTab) -> Bool {
   tab.count(css(".advice [aria-pressed=true], .advice .spinner")) == 0
     and not reply(tab).starts_with("Lift ")
+    and not tab.is_visible("Lift them")
 }
 
 fn click_in_crate(tab: BrowserTab, name: Str) { tab.click(css(".crate button", text: name)) }
@@ -166,4 +167,89 @@ test "tumbling, looking round and Keep it drop nothing, before or after he has a
     expect reply(tab) == before and for_d.has(before) == has_answered
     expect tab.count(role(:dialog)) == 0 and for_d.has(await_reply(tab))
   }
+}
+
+// Whether the save has the dead end's clusters where they were, apart from these.
+fn has_all_but(tab: BrowserTab, dead_end: DeadEnd, lifted: [Int]) -> Bool {
+  dead_end.placements().all(move => {
+    saved_oranges(tab, move.cluster) == if lifted.has(move.cluster) { none } else { move.oranges }
+  })
+}
+
+fn without_thinking(tab: BrowserTab, steps: fn()) {
+  always(() => tab.count(css(".spinner")) == 0, () => steps())
+}
+
+test "Lift them leaves a stack that two hints finish, and Way out is no longer offered" {
+  tab = open_at(:a)
+  expect ask(tab) == "Lift 1 cluster: the Blood." and has_all_but(tab, :a, [])
+  tab.click("Lift them")
+  expect has_all_but(tab, :a, [3]) and gap_count(tab) == 7
+  tab.press("w")
+  expect verdict(tab) == "This can be finished." and not tab.is_visible("Way out")
+  expect is_put_away(tab)
+  for button in ["Hint", "Lower in", "Hint", "Lower in"] { tab.click(button) }
+  expect verdict(tab) == "Not a gap left."
+}
+
+test "when I lift one myself the rest stay named, and one Undo takes back Lift them" {
+  set_time_limit(2m)
+
+  tab = open_at(:c)
+  click_in_crate(tab, "Oroblanco")
+  expect ask(tab) == for_c
+  without_thinking(tab, () => {
+    click_in_crate(tab, "Seville")
+    expect reply(tab) == "Lift 2 clusters: the Clementine and Tarocco."
+    expect verdict(tab) == "This can’t be finished." and caption(tab).starts_with("The Seville")
+    tab.click("Lift them")
+  })
+
+  expect has_all_but(tab, :c, [1, 6, 11]) and gap_count(tab) == 16 and tab.is_disabled("Turn")
+  expect verdict(tab) == "This can be finished."
+  tab.click("Undo")
+  expect has_all_but(tab, :c, [6]) and is_put_away(tab)
+}
+
+test "however the six come out of a hard stack, there's no wait for a verdict or a hint" {
+  set_time_limit(2m)
+
+  tab = open_at(:d)
+  names: List<Text> = if ask(tab) == for_d[0] {
+    ["Satsuma", "Blood", "Tarocco", "Cara Cara", "Sudachi", "Bergamot"]
+  } else {
+    ["Tarocco", "Seville", "Oroblanco", "Bergamot", "Sudachi", "Moro"]
+  }
+
+  by_hand = each(0, 6)
+  without_thinking(tab, () => {
+    for at, name in names[..by_hand] {
+      expect verdict(tab) == "This can’t be finished." and reply(tab).starts_with("Lift {6 - at} ")
+      expect reply(tab).contains(name)
+      click_in_crate(tab, name)
+      expect not reply(tab).contains(name)
+    }
+
+    if by_hand == 0 { tab.click("Lift them") }
+    expect verdict(tab) == "This can be finished." and gap_count(tab) == 10 + 23
+    tab.click("Hint")
+  })
+
+  expect caption(tab).starts_with("Hint: ") and is_put_away(tab)
+}
+
+test "putting a named cluster back, or lifting one in another tab, drops the answer" {
+  set_time_limit(2m)
+
+  tab = open_at(:c)
+  expect ask(tab) == for_c
+  match each(0..3) {
+    0 => click_in_crate(open_tab("/"), "Seville")
+    way => {
+      click_in_crate(tab, "Seville")
+      tab.click(if way == 1 { "Undo" } else { "Lower in" })
+    }
+  }
+
+  expect is_put_away(tab) and verdict(tab) == "This can’t be finished."
 }

@@ -33,6 +33,13 @@ pub fn Finding.recalled(found: Solution, pile: Stack) -> Finding? {
   Finding { about: pile, verdict: :can_finish(found), unreachable_gaps: [] }
 }
 
+// A stack that's known to be a dead end needs no search either.
+pub fn Finding.of_dead_end(pile: Stack) -> Finding {
+  proved require pile.is_dead_end()
+
+  Finding { about: pile, verdict: :cannot_finish, unreachable_gaps: Search(pile).unreachable_gaps() }
+}
+
 pub fn Finding.look_longer(edit self) {
   if @verdict is :unknown { @verdict = :checking }
 }

@@ -3,7 +3,11 @@
 import ./escape { Answer, Escape }
 import ./stack { Stack }
 
-pub type Inquiry { pub readonly about: Stack, pub readonly pins: List<Int>, answer: Answer }
+pub type Inquiry {
+  pub readonly about: Stack,
+  pub readonly pins: List<Int>,
+  pub readonly answer: Answer,
+}
   claim @about.is_dead_end()
   claim @answer.is_true_of(@about, @pins)
 
@@ -20,6 +24,19 @@ pub fn Inquiry.hear(edit self, looking: Escape, is_out_of_time: Bool) {
 
 pub fn Inquiry.look_longer(edit self) {
   if @answer is :unknown { @answer = :thinking }
+}
+
+// With one named cluster out, the others are the best way out of what's left. There's no question
+// left once the last is out, or a cluster that wasn't named.
+pub fn Inquiry.after_lifting(self, cluster: Int) -> Inquiry? {
+  claim (result is not none)
+    == (@answer is :lift(named, _) and named.has(cluster) and named.size > 1)
+
+  :lift(named, found) = @answer else return none
+  var others = copy named
+  _ = others.remove(try named.find(cluster))
+  if others.is_empty() { return none }
+  Inquiry { about: @about.without([cluster]), pins: @pins, answer: :lift(others, found) }
 }
 
 // The answer for this stack, and the pins that it goes by.
