@@ -161,5 +161,6 @@ pub view Advice() {
       if @verdict is :cannot_finish { <way_out.Buttons/> }
       if @verdict is :unknown { <button on.click={look_longer()}>"Look longer"</button> }
     </div>
+    if way_out.answer is not none { <way_out.Pins/> }
   </section>
 }

@@ -1,5 +1,6 @@
 // At a dead end, the grocer can be asked which clusters to lift. He searches a little in each
 // frame.
+import icons { Icon }
 import ./advice
 import ./game
 import ./picture/variety
@@ -16,6 +17,8 @@ var asked: Inquiry? = none
 
 live current = on_screen()
 pub live answer = @current.map(it => it.0)
+pub live pins = @current.map(it => it.1) else []
+pub live named: List<Int> = if @answer is some(:lift(named, _)) { named } else { [] }
 
 // The page's tests check this after every event, so no answer waits for its stack to come back.
 tested claim if @asked is some(asked) { asked.about == game.pile }
@@ -56,6 +59,10 @@ fn lift_them() {
   if on_screen() is some((:lift(named, _), _)) { game.lift_all(named) }
 }
 
+fn toggle_pin(cluster: Int) {
+  if edit @asked is some(asked) and asked.toggle_pin(cluster) { think() }
+}
+
 action think() {
   restart if running
 
@@ -82,6 +89,12 @@ fn look_longer() {
   if edit @asked is some(asked) { asked.look_longer() }
 }
 
+table why_not(pin_count: Int) -> Text {
+  1    => "No solution has the pinned cluster where it is."
+  2    => "No solution has both pinned clusters where they are."
+  else => "No solution has all {pin_count} pinned clusters where they are."
+}
+
 fn what_to_lift(named: [Int]) -> Text {
   var names = named.map(cluster => Text(variety.of(cluster).label))
   last = names.pop() else panic("a dead end needs something lifted")
@@ -97,7 +110,7 @@ pub view Reply(said: Answer) {
         "I’m thinking which to lift…"
       }
       :lift(named, _) => "{what_to_lift(named)}"
-      :pins_forbid => "No solution has the pinned clusters where they are."
+      :pins_forbid => "{why_not(@pins.size)}"
       :unknown => "I don’t know which to lift. I ran out of time."
     }
   </p>
@@ -109,4 +122,19 @@ pub view Buttons() {
     <button class="primary" on.click={lift_them()}>"Lift them"</button>
   }
   if @answer is some(:unknown) { <button on.click={look_longer()}>"Look longer"</button> }
+}
+
+// The list is there while he thinks too, so that it can keep the focus, and the board its size.
+pub view Pins() {
+  <ul class="pins" aria-label="Clusters to pin" tabindex="-1">
+    for cluster in @pins + @named {
+      is_pinned = @pins.has(cluster)
+      <li>
+        <button class.pinned={is_pinned} on.click={toggle_pin(cluster)}>
+          if is_pinned { <Icon name={icons.pin}/> }
+          "{if is_pinned { "Unpin" } else { "Pin" }} {variety.of(cluster).label}"
+        </button>
+      </li>
+    }
+  </ul>
 }

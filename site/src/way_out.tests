@@ -32,7 +32,7 @@ fn ask(tab: BrowserTab) -> Text {
 }
 
 fn is_put_away(tab: BrowserTab) -> Bool {
-  tab.count(css(".advice [aria-pressed=true], .advice .spinner")) == 0
+  tab.count(css(".advice [aria-pressed=true], .advice .spinner, .pins button")) == 0
     and not reply(tab).starts_with("Lift ")
     and not tab.is_visible("Lift them")
 }
@@ -252,4 +252,85 @@ test "putting a named cluster back, or lifting one in another tab, drops the ans
   }
 
   expect is_put_away(tab) and verdict(tab) == "This can’t be finished."
+}
+
+fn pin_buttons(tab: BrowserTab) -> List<Text> { tab.texts(css(".pins button")) }
+
+fn reply_to(tab: BrowserTab, button: Str) -> Text {
+  tab.click(button)
+  await_reply(tab)
+}
+
+test "pins add up, can each be taken off, and go with a reload" {
+  tab = open_at(:a)
+  _ = ask(tab)
+  expect reply_to(tab, "Pin Blood") == "Lift 2 clusters: the Navel and King."
+  expect pin_buttons(tab) == ["Unpin Blood", "Pin Navel", "Pin King"]
+  expect reply_to(tab, "Pin King") == "No solution has both pinned clusters where they are."
+  expect pin_buttons(tab) == ["Unpin Blood", "Unpin King"] and not tab.is_visible("Lift them")
+  expect reply_to(tab, "Unpin Blood") == "Lift 1 cluster: the Blood."
+  expect pin_buttons(tab) == ["Unpin King", "Pin Blood"]
+  tab.reload()
+  expect is_put_away(tab) and has_all_but(tab, :a, [])
+}
+
+test "with the Jaffa pinned he names the Clementine, until the answer is put away" {
+  tab = open_at(:b)
+  expect ask(tab) == "Lift 1 cluster: the Jaffa."
+  expect reply_to(tab, "Pin Jaffa") == "Lift 1 cluster: the Clementine."
+  tab.click("Way out")
+  expect ask(tab) == "Lift 1 cluster: the Jaffa." and pin_buttons(tab) == ["Pin Jaffa"]
+}
+
+test "Lift them asks no question about four clusters, and one Undo brings them all back" {
+  set_time_limit(2m)
+
+  tab = open_at(:c)
+  _ = ask(tab)
+  expect reply_to(tab, "Pin Clementine")
+    == "Lift 4 clusters: the Blood, Bergamot, Tarocco and Satsuma."
+  tab.click("Lift them")
+  expect tab.count(role(:dialog)) == 0 and has_all_but(tab, :c, [3, 7, 11, 12])
+  tab.click("Undo")
+  expect has_all_but(tab, :c, []) and is_put_away(tab) and tab.is_disabled("Undo")
+}
+
+test "a pin outlasts lifting a named cluster, but not lifting the pinned one" {
+  tab = open_at(:a)
+  _ = ask(tab)
+  _ = reply_to(tab, "Pin Blood")
+  click_in_crate(tab, "King")
+  expect pin_buttons(tab) == ["Unpin Blood", "Pin Navel"]
+  click_in_crate(tab, "Blood")
+  expect has_all_but(tab, :a, [3, 4]) and is_put_away(tab)
+}
+
+test "a pin that's taken off while he thinks gets ten seconds of its own, and the right answer" {
+  set_time_limit(2m)
+
+  tab = open_at(:d)
+  _ = ask(tab)
+  tab.set_frame_rate(2)
+  tab.click("Pin Bergamot")
+  wait(8s)
+  expect reply(tab) == thinking and pin_buttons(tab) == ["Unpin Bergamot"]
+  tab.click("Unpin Bergamot")
+  wait(9s)
+  expect reply(tab) == thinking and pin_buttons(tab) == []
+  wait(2s)
+  expect reply(tab) == out_of_time and pin_buttons(tab) == [] and not tab.is_visible("Lift them")
+  tab.set_frame_rate(60)
+  expect for_d.has(reply_to(tab, "Look longer"))
+}
+
+test "the keyboard can ask, pin, unpin and lift, and never loses its place" {
+  tab = open_at(:a)
+  tab.press_in("Way out", "enter")
+  for key in ["tab", "tab", "space"] { tab.press(key) }
+  expect await_reply(tab) == "Lift 2 clusters: the Navel and King."
+    and tab.is_focused("Unpin Blood")
+  tab.press("enter")
+  expect await_reply(tab) == "Lift 1 cluster: the Blood."
+  for key in ["shift+tab", "enter", "tab"] { tab.press(key) }
+  expect has_all_but(tab, :a, [3]) and tab.is_focused("Hint")
 }

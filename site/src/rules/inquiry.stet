@@ -26,6 +26,25 @@ pub fn Inquiry.look_longer(edit self) {
   if @answer is :unknown { @answer = :thinking }
 }
 
+// Pins a named cluster, or takes a pin off. Either way, he has to answer again.
+pub fn Inquiry.toggle_pin(edit self, cluster: Int) -> Bool {
+  spec is_named = old @answer is :lift(named, _) and named.has(cluster)
+  claim result == (is_named or (old @pins).has(cluster))
+  claim every other: Int { @pins.has(other) == ((old @pins).has(other) != (result and other == cluster)) }
+  claim if result { @answer is :thinking } else { identical(self, old self) }
+
+  if @pins.has(cluster) {
+    @pins.retain(pin => pin != cluster)
+  } else if @answer is :lift(named, _) and named.has(cluster) {
+    @pins.push(cluster)
+  } else {
+    return false
+  }
+
+  @answer = :thinking
+  true
+}
+
 // With one named cluster out, the others are the best way out of what's left. There's no question
 // left once the last is out, or a cluster that wasn't named.
 pub fn Inquiry.after_lifting(self, cluster: Int) -> Inquiry? {
