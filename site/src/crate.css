@@ -22,6 +22,7 @@ ul.roomy { grid-template-columns: repeat(2, 1fr) }
 li { margin: 0 }
 
 button.plain {
+  position: relative;
   display: grid;
   justify-items: center;
   gap: 0;
@@ -48,6 +49,22 @@ button.plain[aria-pressed="true"] {
 .placed canvas { opacity: 0.22 }
 .placed span { color: #b39d80; text-decoration: line-through }
 
+.named canvas { opacity: 0.8 }
+.named span, .pinned span { color: inherit }
+
+.mark {
+  position: absolute;
+  inset: 0 0 auto auto;
+  display: grid;
+  padding: 0.15rem;
+  border-radius: 50%;
+  background: #14202b;
+  color: #fff;
+  font-size: 0.9rem;
+}
+
+.named .mark :global(svg) { fill: currentColor }
+
 @media (max-width: 58rem), (max-height: 34rem) {
   .crate { padding: 0.2rem; border-width: 4px }
 
@@ -60,6 +77,7 @@ button.plain[aria-pressed="true"] {
 
   /* Only a few clusters show at once, so those that are left come first. */
   li:has(.placed) { order: 1 }
+  li:has(.named, .pinned) { order: -1 }
 }
 
 @media (min-width: 34rem) and (max-height: 34rem) {

@@ -1,11 +1,13 @@
 // The crate, which has a button for each cluster.
 import browser
+import icons { Icon }
 import ./game
 import ./picture/bunch
 import ./picture/lens { Camera }
 import ./picture/sketch { prepare }
 import ./picture/variety
 import ./rules/shape { Shape }
+import ./way_out
 
 const portrait_width = 160.0
 const portrait_height = 96.0
@@ -52,16 +54,26 @@ view Cluster(cluster: Int, form: Shape) {
   live name = variety.of(cluster).label
   live is_held = game.holding?.cluster == cluster
   live is_placed = game.pile.placed.has(cluster)
+  live is_named = way_out.named.has(cluster)
+  live is_pinned = way_out.pins.has(cluster)
 
   <button
     class="plain"
     class.placed={@is_placed}
+    class.named={@is_named}
+    class.pinned={@is_pinned}
     aria-label="{@name} {form.noun} of {form.pegs.size}{if @is_placed { ", in the pyramid" } else { "" }}"
+    aria-description={if @is_named { "To lift" } else if @is_pinned { "Pinned" } else { none }}
     aria-pressed={@is_held}
     on.pointerdown={if event.button == 0 and not event.touch { @drag = :pressed(cluster) }}
     on.click={if @is_held { game.put_back() } else { game.pick_up(cluster) }}
   >
     <canvas aria-hidden="true" on.mount={paint_portrait(element, cluster, form)}></canvas>
     <span>{@name}</span>
+    if @is_named or @is_pinned {
+      <i class="mark">
+        <Icon name={if @is_named { icons.arrow_big_up } else { icons.pin }}/>
+      </i>
+    }
   </button>
 }

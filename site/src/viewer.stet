@@ -9,6 +9,7 @@ import ./picture/lens { Camera, Lens }
 import ./picture/motion { Motion, Setting, easing, smooth }
 import ./picture/scene { Scene }
 import ./picture/sketch { prepare }
+import ./way_out
 
 var camera = Camera {}
 pub var is_exploded = false
@@ -21,6 +22,7 @@ live setting = Setting {
   holding: game.holding,
   is_hint: game.is_over_hint,
   unreachable: advice.unreachable_gaps,
+  named: way_out.named,
 }
 
 pub fn orbit(right: F64, down: F64) { @camera.orbit(right, down) }

@@ -1,6 +1,9 @@
 import test_tabs { BrowserTab, becomes_true, css, open_tab, role, wait }
 import ./helpers { caption, gap_count, open_display, open_hardest_stack, saved_oranges }
+import ./picture/lens { Camera, Lens }
 import ./rules/dead_ends { DeadEnd }
+import ./rules/lattice { Point }
+import ./rules/search { Search }
 
 with test_tabs
 
@@ -32,7 +35,7 @@ fn ask(tab: BrowserTab) -> Text {
 }
 
 fn is_put_away(tab: BrowserTab) -> Bool {
-  tab.count(css(".advice [aria-pressed=true], .advice .spinner, .pins button")) == 0
+  tab.count(css(".advice [aria-pressed=true], .advice .spinner, .pins button, .mark")) == 0
     and not reply(tab).starts_with("Lift ")
     and not tab.is_visible("Lift them")
 }
@@ -106,6 +109,7 @@ test "each look lasts ten seconds on the screen, and Look longer carries on from
 
     wait(2s)
     expect reply(tab) == out_of_time and verdict(tab) == "This can’t be finished."
+    expect arrows(tab, :d, 0.0) == [] and tab.count(css(".mark")) == 0
   }
 
   // A search that began again with each look would never get there.
@@ -333,4 +337,61 @@ test "the keyboard can ask, pin, unpin and lift, and never loses its place" {
   expect await_reply(tab) == "Lift 1 cluster: the Blood."
   for key in ["shift+tab", "enter", "tab"] { tab.press(key) }
   expect has_all_but(tab, :a, [3]) and tab.is_focused("Hint")
+}
+
+// The positions that have an arrow painted on them, once everything has come to rest.
+fn arrows(tab: BrowserTab, dead_end: DeadEnd, spread: F64) -> List<Point> {
+  wait(1500ms)
+  (stand, box) = (dead_end.pile().pyramid, tab.bounding_box(css("#pyramid")))
+  lens = Lens(stand, Camera { spread }, box.width, box.height)
+  stand.positions.sorted().filter(point => {
+    color = tab.color_at(css("#pyramid"), lens.see(point).x, lens.see(point).y)
+    (color.r, color.g, color.b) == (255, 255, 255)
+  })
+}
+
+fn oranges_of(dead_end: DeadEnd, clusters: [Int]) -> List<Point> {
+  chosen = dead_end.placements().filter(move => clusters.has(move.cluster))
+  chosen.flat_map(move => move.oranges).sorted()
+}
+
+test "just the named clusters are marked, in the crate and on every orange in both views" {
+  set_time_limit(3m)
+
+  tab = open_at(:c)
+  (width, height) = each((1280, 800), (360, 640))
+  tab.resize(width, height)
+  _ = ask(tab)
+  _ = reply_to(tab, "Pin Clementine")
+  expect tab.texts(css(".crate [aria-description='To lift']:has(.mark)"))
+    == ["Blood", "Bergamot", "Tarocco", "Satsuma"]
+  expect tab.texts(css(".crate [aria-description='Pinned']:has(.mark)")) == ["Clementine"]
+  expect arrows(tab, :c, 0.0) == oranges_of(:c, [3, 7, 11, 12])
+  tab.press("e")
+  expect arrows(tab, :c, 1.0) == oranges_of(:c, [3, 7, 11, 12])
+  click_in_crate(tab, "Tarocco")
+  expect arrows(tab, :c, 1.0) == oranges_of(:c, [3, 7, 12])
+  tab.press("w")
+  expect arrows(tab, :c, 1.0) == [] and is_put_away(tab)
+}
+
+test "the crosses stay while he thinks or names, and after a named cluster is lifted" {
+  set_time_limit(2m)
+
+  tab = open_at(:c)
+  tab.press("w")
+  for lifted in [List<Int>(), [], [6]] {
+    if lifted == [6] { click_in_crate(tab, "Seville") }
+    pile = DeadEnd.c.pile().without(lifted)
+    box = tab.bounding_box(css("#pyramid"))
+    lens = Lens(pile.pyramid, Camera {}, box.width, box.height)
+    wait(50ms)
+    crossed = pile.gaps().filter(gap => {
+      color = tab.color_at(css("#pyramid"), lens.see(gap).x, lens.see(gap).y)
+      (color.r, color.g, color.b) == (255, 95, 82)
+    })
+
+    expect crossed == Search(pile).unreachable_gaps() and not crossed.is_empty()
+    _ = await_reply(tab)
+  }
 }

@@ -34,7 +34,13 @@ fn taken_by_hand(lens: Lens, holding: Hand?) -> List<Area> {
 fn marked(lens: Lens, setting: Setting) -> List<(Mark, Point)> {
   buried = if lens.camera.spread > 0.5 { setting.pile.buried_gaps() } else { [] }
   aim: Mark = if setting.is_hint { :hinted } else { :aimed }
-  buried.filter(gap => not setting.unreachable.has(gap)).map(gap => (Mark.buried, gap))
+  to_lift = setting.named.flat_map(cluster => {
+    oranges = setting.pile.placed.get(cluster) else panic("only a placed cluster is named")
+    oranges.map(orange => (Mark.to_lift(cluster), orange))
+  })
+
+  to_lift.sorted_by(((_, orange)) => lens.see(orange).nearness)
+    + buried.filter(gap => not setting.unreachable.has(gap)).map(gap => (Mark.buried, gap))
     + setting.unreachable.map(gap => (Mark.unreachable, gap))
     + (setting.holding?.spot() else []).map(gap => (aim, gap))
 }

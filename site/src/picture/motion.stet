@@ -8,8 +8,14 @@ import ./attitude { Attitude }
 const flight_seconds = 0.45
 const cheer_seconds = 3.2
 
-// What there is to show, apart from where it's seen from.
-pub data Setting { pile: Stack, holding: Hand?, is_hint: Bool, unreachable: List<Point> }
+// What there is to show, apart from where it's seen from. `named` are the clusters to lift.
+pub data Setting {
+  pile: Stack,
+  holding: Hand?,
+  is_hint: Bool,
+  unreachable: List<Point>,
+  named: List<Int> = [],
+}
 
 // A cluster on its way into the pyramid from the hand, out of it to the hand, or out of the crate.
 pub type Flight = landing(Hand) | rising(List<Point>) | fetching

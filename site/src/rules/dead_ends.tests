@@ -4,10 +4,10 @@ import ./lattice { Point }
 import ./stack { Placement, Stack }
 
 pub table DeadEnd | shown: Display {
-  a | :barrow
-  b | :window
-  c | :orangery
-  d | :harvest
+  a               | :barrow
+  b               | :window
+  c               | :orangery
+  d               | :harvest
 }
 
 // Each row has a cluster's index in the crate, and its oranges.

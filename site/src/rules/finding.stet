@@ -37,7 +37,11 @@ pub fn Finding.recalled(found: Solution, pile: Stack) -> Finding? {
 pub fn Finding.of_dead_end(pile: Stack) -> Finding {
   proved require pile.is_dead_end()
 
-  Finding { about: pile, verdict: :cannot_finish, unreachable_gaps: Search(pile).unreachable_gaps() }
+  Finding {
+    about: pile,
+    verdict: :cannot_finish,
+    unreachable_gaps: Search(pile).unreachable_gaps(),
+  }
 }
 
 pub fn Finding.look_longer(edit self) {

@@ -30,7 +30,10 @@ pub fn Inquiry.look_longer(edit self) {
 pub fn Inquiry.toggle_pin(edit self, cluster: Int) -> Bool {
   spec is_named = old @answer is :lift(named, _) and named.has(cluster)
   claim result == (is_named or (old @pins).has(cluster))
-  claim every other: Int { @pins.has(other) == ((old @pins).has(other) != (result and other == cluster)) }
+  claim every other: Int {
+    @pins.has(other) == ((old @pins).has(other) != (result and other == cluster))
+  }
+
   claim if result { @answer is :thinking } else { identical(self, old self) }
 
   if @pins.has(cluster) {
