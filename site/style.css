@@ -117,18 +117,27 @@ dialog.confirm button.danger { color: #ff9d8f }
     background: radial-gradient(ellipse 40% 75% at 29% 52%, #27503c, var(--wall));
   }
 
+  .shop > header { border-bottom-left-radius: var(--radius) }
+  aside { gap: 0.25rem; padding: 0 0.4rem 0.3rem 0 }
+}
+
+/* On a short phone that's upright, the pyramid has what height the rest can spare. */
+@media (width < 34rem) and (max-height: 47rem) {
+  .shop { grid-template-rows: auto minmax(15rem, 1fr) auto auto }
+  aside { gap: 0.25rem; padding: 0 0.4rem 0.3rem }
+}
+
+/* Neither has room for the title or the awning. */
+@media (min-width: 34rem) and (max-height: 34rem), (width < 34rem) and (max-height: 47rem) {
   .shop > header {
     flex-wrap: nowrap;
     gap: 0.2rem;
     min-height: 0;
     padding: 0.15rem 0.4rem 0.15rem 0.15rem;
-    border-bottom-left-radius: var(--radius);
   }
 
   .shop > header::after { display: none }
 
   /* The title is still there for a screen reader. */
   h1 { position: absolute; width: 1px; height: 1px; overflow: hidden; clip-path: inset(50%) }
-
-  aside { gap: 0.25rem; padding: 0 0.4rem 0.3rem 0 }
 }

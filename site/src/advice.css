@@ -24,7 +24,7 @@ h3 {
 p { line-height: 1.35 }
 
 .buttons { display: flex; gap: 0.3rem }
-.buttons button { flex: 1 }
+.buttons :global(button) { flex: 1 }
 
 @media (max-width: 58rem), (max-height: 34rem) {
   .advice {
@@ -37,11 +37,22 @@ p { line-height: 1.35 }
 
   h3 { font-size: 1.05rem }
   p { font-size: 0.8rem }
-  .buttons { flex-direction: column }
+  .buttons { flex-direction: column; gap: 0.2rem }
+
+  .bad .buttons { align-self: end }
+  .bad .buttons :global(button) { min-height: 2.1rem; font-size: 0.875rem }
+
+  /* There's room for an answer, so that it doesn't move the pyramid when it comes. */
+  .asked { gap: 0.1rem 0.4rem; grid-template: 1fr auto / minmax(0, 1fr) auto; min-height: 7rem }
+  .asked .buttons { grid-area: 1 / 2 / 3 }
+
+  /* Lift them takes the place of Hint, which is no use at a dead end. */
+  .asked button:disabled { display: none }
 }
 
-@media (min-width: 34rem) and (max-height: 34rem) {
-  .advice { gap: 0.3rem; min-height: 5rem; padding: 0.15rem 0.4rem; border-width: 3px }
+@media (min-width: 34rem) and (max-height: 34rem), (width < 34rem) and (max-height: 47rem) {
+  .advice { column-gap: 0.3rem; min-height: 5rem; padding: 0.15rem 0.4rem; border-width: 3px }
+  .asked { min-height: 6rem }
   h3 { gap: 0.3rem; margin-bottom: 0.1rem; font-size: 0.95rem }
   p { font-size: 0.75rem; line-height: 1.25 }
 }

@@ -118,6 +118,7 @@ pub view Advice() {
     class="advice"
     class.good={@verdict is :can_finish(_)}
     class.bad={@verdict is :cannot_finish}
+    class.asked={way_out.answer is not none}
     aria-label="The grocer’s advice"
     tabindex="-1"
   >

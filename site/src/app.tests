@@ -1,5 +1,6 @@
 import test_tabs { BrowserTab, becomes_true, css, open_tab, wait }
 import ./helpers { finish_by_hints, gap_count, open_display, open_hardest_stack }
+import ./rules/dead_ends { DeadEnd }
 
 with test_tabs
 
@@ -26,9 +27,9 @@ test "on a phone, the caption is clear of Exploded view" {
   expect not tab.bounding_box(css("#caption")).overlaps(tab.bounding_box("Exploded view"))
 }
 
-// Every control and every piece of writing, with the crate counted as one since it scrolls.
-const parts =
-  "button:not(.crate *), .crate, #caption, #buried, .finale h2, .finale p, .advice h3, .advice p"
+// Every control and every piece of writing, with the crate and the pins each counted as one since
+// they scroll.
+const parts = "button:not(.crate *, .pins *), .crate, .pins, #caption, #buried, .finale h2, .finale p, .advice h3, .advice p"
 
 fn expect_no_overlaps(tab: BrowserTab) {
   boxes = tab.bounding_boxes(css(parts))
@@ -58,6 +59,7 @@ test "with a phone on its side, Lower in and Start over are on the screen" {
 }
 
 const on_its_side = [(800, 380), (667, 375), (932, 430), (640, 340)]
+const upright = [(360, 640), (375, 667), (390, 753), (390, 800)]
 
 fn expect_one_screen(tab: BrowserTab, width: Int, height: Int) {
   for box in tab.bounding_boxes(css("html, #pyramid, .advice, {parts}")) {
@@ -68,9 +70,14 @@ fn expect_one_screen(tab: BrowserTab, width: Int, height: Int) {
   expect_no_overlaps(tab)
   expect not tab.overflows_horizontally(css("html, button, .advice"))
 
-  // The pyramid has over half of the window, and the crate has room for a whole cluster.
+  // On its side, the pyramid has over half of the window. The crate has room for a whole cluster.
   canvas = tab.bounding_box(css("#pyramid"))
-  expect canvas.width * canvas.height > F64(width * height) / 2.0
+  if width > height {
+    expect canvas.width * canvas.height > F64(width * height) / 2.0
+  } else {
+    expect canvas.width == F64(width) and canvas.height >= 270.0
+  }
+
   expect tab.bounding_box(css(".crate")).height
     > tab.bounding_box(css(".crate li:first-child")).height
 }
@@ -90,7 +97,7 @@ test "with a phone on its side, the orangery is finished with everything on one 
   }
 }
 
-type Wordy = next | dead_end | unknown
+type Wordy = next | dead_end | way_out | unknown
 
 fn open_at(moment: Wordy) -> BrowserTab {
   tab = if moment == :unknown { open_hardest_stack() } else { open_display(:window) }
@@ -99,13 +106,17 @@ fn open_at(moment: Wordy) -> BrowserTab {
       finish_by_hints(tab)
       expect tab.is_visible("Next: The market stall, 35 oranges")
     }
-    :dead_end => {
+    :dead_end | :way_out => {
       // Clusters go in wherever they first fit, until none does.
       for _ in 0..9 {
         for key in ["down", "c"] { tab.press(key) }
       }
 
       expect tab.has_text(css(".advice"), "crossed in red")
+      if moment == :way_out {
+        tab.click("Way out")
+        expect becomes_true(10s, () => tab.is_visible("Lift them"))
+      }
     }
     :unknown => {
       tab.set_frame_rate(1)
@@ -117,11 +128,47 @@ fn open_at(moment: Wordy) -> BrowserTab {
   tab
 }
 
-test "with a phone on its side, there's room for Next and for the longest verdicts" {
+test "on a phone, either way up, there's room for Next and for the longest verdicts" {
   set_time_limit(5m)
 
-  tab = open_at(Wordy.all[each(0..3)])
-  for (width, height) in on_its_side {
+  tab = open_at(Wordy.all[each(0..4)])
+  for (width, height) in on_its_side[..] + upright {
+    tab.resize(width, height)
+    expect_one_screen(tab, width, height)
+  }
+}
+
+test "on a phone, a finger can ask, pin, unpin and lift, with everything on one screen" {
+  set_time_limit(5m)
+
+  (width, height) = each((800, 380), (667, 375), (390, 800), (360, 640))
+  tab = open_display(:harvest, placements: DeadEnd.d.placements(), is_touch: true)
+  tab.resize(width, height)
+  expect_one_screen(tab, width, height)
+
+  // Both of the best answers have the Tarocco, which is far enough along to need scrolling to.
+  for button in ["Way out", "Pin Tarocco", "Unpin Tarocco"] {
+    tab.tap(button)
+    expect tab.is_visible(css(".spinner"))
+    expect_one_screen(tab, width, height)
+    expect becomes_true(10s, () => tab.is_visible("Lift them"))
+    expect_one_screen(tab, width, height)
+  }
+
+  tab.tap("Lift them")
+  expect tab.is_visible("This can be finished.") and gap_count(tab) == 33
+  expect_one_screen(tab, width, height)
+}
+
+test "on a phone, there's room for a way out that has run out of time" {
+  set_time_limit(3m)
+
+  tab = open_display(:harvest, placements: DeadEnd.d.placements(), is_touch: true)
+  tab.set_frame_rate(1)
+  tab.tap("Way out")
+  wait(12s)
+  expect tab.is_visible("Look longer")
+  for (width, height) in on_its_side[..2] + upright {
     tab.resize(width, height)
     expect_one_screen(tab, width, height)
   }

@@ -21,6 +21,10 @@ ul {
 ul.roomy { grid-template-columns: repeat(2, 1fr) }
 li { margin: 0 }
 
+/* The grocer's answer takes some of the crate's height, and every mark should still show. */
+ul.crowded { grid-template-columns: repeat(4, minmax(0, 1fr)) }
+.crowded button.plain { padding-inline: 0 }
+
 button.plain {
   position: relative;
   display: grid;
@@ -68,7 +72,7 @@ button.plain[aria-pressed="true"] {
 @media (max-width: 58rem), (max-height: 34rem) {
   .crate { padding: 0.2rem; border-width: 4px }
 
-  ul, ul.roomy {
+  ul, ul.roomy, ul.crowded {
     grid-template-columns: none;
     grid-auto-flow: column;
     grid-auto-columns: 5.1rem;
@@ -82,6 +86,16 @@ button.plain[aria-pressed="true"] {
 
 @media (min-width: 34rem) and (max-height: 34rem) {
   .crate { flex: 1; padding: 0.1rem; border-width: 3px }
-  ul, ul.roomy { grid-template-columns: repeat(4, minmax(0, 1fr)); grid-auto-flow: row; gap: 0 }
+  ul, ul.roomy, ul.crowded { grid-template-columns: repeat(4, minmax(0, 1fr)); grid-auto-flow: row; gap: 0 }
   button.plain { padding: 0.1rem 0; font-size: 0.7rem }
+}
+
+@media (width < 34rem) and (max-height: 47rem) {
+  .crate { padding: 0.1rem; border-width: 3px }
+  ul, ul.roomy, ul.crowded { grid-auto-columns: 4.4rem }
+  button.plain { padding: 0.1rem 0; font-size: 0.7rem }
+}
+
+@media (min-width: 34rem) and (max-height: 22.5rem) {
+  ul:has(.mark) canvas { width: 60% }
 }

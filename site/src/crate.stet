@@ -42,7 +42,11 @@ fn paint_portrait(canvas: HTMLCanvasElement, cluster: Int, form: Shape) {
 
 pub view Crate() {
   <section class="crate" aria-label="The crate">
-    <ul key={game.showing} class.roomy={game.pile.crate.size <= 5}>
+    <ul
+      key={game.showing}
+      class.roomy={game.pile.crate.size <= 5}
+      class.crowded={game.pile.crate.size > 9 and way_out.answer is not none}
+    >
       for cluster, form in game.pile.crate key cluster {
         <li><Cluster cluster={cluster} form={form}/></li>
       }

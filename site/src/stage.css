@@ -42,7 +42,7 @@ canvas.pointing { cursor: pointer }
   .explode button { min-height: 2rem; font-size: 0.8rem }
 }
 
-@media (min-width: 34rem) and (max-height: 34rem) {
+@media (min-width: 34rem) and (max-height: 34rem), (width < 34rem) and (max-height: 47rem) {
   .stage { margin-top: 0 }
 
   /* Side by side, these stay below the oranges. */

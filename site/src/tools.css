@@ -62,9 +62,13 @@ kbd {
   }
 }
 
-@media (min-width: 34rem) and (max-height: 34rem) {
+@media (min-width: 34rem) and (max-height: 34rem), (width < 34rem) and (max-height: 47rem) {
   .tools { gap: 0.15rem; padding: 0.15rem 0.4rem 0.25rem 0 }
   p { font-size: 0.85rem }
   .buttons { gap: 0.15rem }
   .buttons button { padding: 0; font-size: 0.7rem }
+}
+
+@media (width < 34rem) and (max-height: 47rem) {
+  .tools { padding-left: 0.4rem }
 }

@@ -1,6 +1,7 @@
+p { line-height: 1.35 }
 p .spinner { margin-right: 0.4rem; vertical-align: -0.15em }
 
-button[aria-pressed="true"] { border-color: var(--peel); color: var(--peel) }
+button.ask[aria-pressed="true"] { border-color: var(--peel); color: var(--peel) }
 
 .pins {
   display: flex;
@@ -12,5 +13,36 @@ button[aria-pressed="true"] { border-color: var(--peel); color: var(--peel) }
 }
 
 li { flex: none; margin: 0 }
-.pins button { gap: 0.25rem; min-height: 2rem; padding: 0 0.55rem; border-radius: 1rem; font-size: 0.78rem }
+
+.pins button {
+  gap: 0.25rem;
+  min-height: 2rem;
+  padding: 0 0.55rem;
+  border-radius: 1rem;
+  font-size: 0.78rem;
+}
+
 .pins button.pinned { border-color: var(--chalk); font-weight: 700 }
+
+@media (max-width: 58rem), (max-height: 34rem) {
+  p { font-size: 0.8rem }
+
+  /* Way out stays at the foot of the column, so that a second tap can't land on Lift them. */
+  .ask { order: 1 }
+
+  /* The row fades at its end, which shows that it scrolls. */
+  .pins {
+    flex-wrap: nowrap;
+    min-height: 2rem;
+    padding-right: 1.25rem;
+    overflow-x: auto;
+    scrollbar-width: thin;
+    mask: linear-gradient(to left, transparent, #000 1.25rem);
+  }
+
+  .pins button { outline-offset: -2px }
+}
+
+@media (min-width: 34rem) and (max-height: 34rem), (width < 34rem) and (max-height: 47rem) {
+  p { font-size: 0.75rem; line-height: 1.25 }
+}

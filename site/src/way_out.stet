@@ -117,7 +117,7 @@ pub view Reply(said: Answer) {
 }
 
 pub view Buttons() {
-  <button aria-pressed={@answer is not none} on.click={toggle()}>"Way out"</button>
+  <button class="ask" aria-pressed={@answer is not none} on.click={toggle()}>"Way out"</button>
   if @answer is some(:lift(_, _)) {
     <button class="primary" on.click={lift_them()}>"Lift them"</button>
   }
