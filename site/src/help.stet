@@ -49,6 +49,12 @@ pub view Help() {
           <b>"Look"</b>" from another side by dragging. The exploded view draws the layers apart, "
           "and marks buried gaps in blue."
         </li>
+        <li>
+          <b>"Way out"</b>" is offered when a stack can’t be finished. The grocer names the fewest "
+          "clusters to lift, and marks their oranges with arrows. Lift them takes them all out, or "
+          "you can lift them one by one. Pin one that you want to keep, and he’ll answer again. Press "
+          "Way out again to put his answer away."
+        </li>
       </ul>
       <shortcuts.Sheet class="keys" commands={keys.commands}/>
     </dialog.Dialog>

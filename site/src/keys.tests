@@ -41,6 +41,16 @@ test "keys do nothing to the game while the help is open" {
   expect tab.count(role(:dialog)) == 0 and gap_count(tab) == 10 and tab.is_enabled("Lower in")
 }
 
+test "the help explains the way out, and lists its key" {
+  tab = open_tab("/")
+  tab.press("?")
+  for words in ["Way out is offered", "Lift them", "Pin one"] {
+    expect tab.has_text(role(:dialog), words)
+  }
+
+  expect tab.has_text(css(".keys"), "Way out")
+}
+
 test "the help lists the keys in a window that's half a screen wide" {
   tab = open_tab("/")
   tab.resize(640, 800)
