@@ -65,7 +65,11 @@ pub fn finish_by_hints(tab: BrowserTab) {
 }
 
 // Opens the page for someone who has come as far as this display, and placed these clusters in it.
-pub fn open_display(shown: Display, placements: [Placement] = [], is_touch: Bool = false) -> BrowserTab {
+pub fn open_display(
+  shown: Display,
+  placements: [Placement] = [],
+  is_touch: Bool = false,
+) -> BrowserTab {
   var saved = Progress { showing: shown, earned: shown }
   saved.stacks[shown.name] = placements
   tab = open_blank_tab()

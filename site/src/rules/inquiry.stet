@@ -19,7 +19,10 @@ pub fn Inquiry.new(about: Stack) -> Inquiry {
 
 // Takes the answer of a search, if that was for this very question.
 pub fn Inquiry.hear(edit self, looking: Escape, is_out_of_time: Bool) {
-  if looking.start == @about and looking.pins == @pins { @answer = looking.answer(is_out_of_time) }
+  if looking.start != @about or looking.pins != @pins { return }
+  heard = looking.answer(is_out_of_time)
+  proof escape.is_true_of_equal(heard, looking.start, @about, @pins)
+  @answer = heard
 }
 
 pub fn Inquiry.look_longer(edit self) {
@@ -55,10 +58,11 @@ pub fn Inquiry.after_lifting(self, cluster: Int) -> Inquiry? {
     == (@answer is :lift(named, _) and named.has(cluster) and named.size > 1)
 
   :lift(named, found) = @answer else return none
-  var others = copy named
-  _ = others.remove(try named.find(cluster))
+  at = try named.find(cluster)
+  (rest, others) = (@about.without([cluster]), named[..at] + named[at + 1..])
   if others.is_empty() { return none }
-  Inquiry { about: @about.without([cluster]), pins: @pins, answer: :lift(others, found) }
+  proof escape.the_rest_are_best(@about, @pins, named, found, at, rest, others)
+  Inquiry { about: rest, pins: @pins, answer: :lift(others, found) }
 }
 
 // The answer for this stack, and the pins that it goes by.
@@ -66,5 +70,6 @@ pub fn Inquiry.on(self, pile: Stack) -> (Answer, List<Int>)? {
   claim (result is not none) == (pile == @about)
   claim if result is some((answer, pins)) { pins == @pins and answer.is_true_of(pile, pins) }
 
+  proof escape.is_true_of_equal(@answer, @about, pile, @pins)
   if pile == @about { (@answer, @pins) } else { none }
 }

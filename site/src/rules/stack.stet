@@ -175,12 +175,15 @@ pub fn Stack.lift(edit self, cluster: Int) -> List<Point>? {
   @placed.swap_remove(cluster)
 }
 
-// This stack with these clusters back in the crate.
-pub fn Stack.without(self, lifted: [Int]) -> Stack {
-  claim result.pyramid == @pyramid and result.crate == @crate
-  claim every cluster: Int {
-    result.placed.get(cluster) == if lifted.has(cluster) { none } else { @placed.get(cluster) }
+// Whether this is `pile` with these clusters back in the crate, and the others where they were.
+pub spec fn Stack.is_left_of(self, pile: Stack, lifted: [Int]) -> Bool {
+  @pyramid == pile.pyramid and @crate == pile.crate and every cluster: Int {
+    @placed.get(cluster) == if lifted.has(cluster) { none } else { pile.placed.get(cluster) }
   }
+}
+
+pub fn Stack.without(self, lifted: [Int]) -> Stack {
+  claim result.is_left_of(self, lifted)
 
   var rest = copy self
   for cluster in lifted { _ = rest.lift(cluster) }
