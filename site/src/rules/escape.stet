@@ -48,11 +48,10 @@ pub proof fn an_answer_can_be_trusted(
 
   claim if answer is :pins_forbid and are_unpinned(pile, pins, lifted) { rest.is_dead_end() }
 
+  // To finish what's left is just to solve the stack without those clusters.
   prove every finished: Stack {
     finished.finishes(rest) == solves_without(finished, pile, lifted)
   }
-
-  prove rest.is_dead_end() or not are_unpinned(pile, pins, lifted) or is_way_out(pile, pins, lifted)
 }
 
 pub spec fn are_unpinned(pile: Stack, pins: [Int], lifted: [Int]) -> Bool {
@@ -135,11 +134,8 @@ fn least_first(start: Stack, pins: [Int], unpinned: [Int]) -> List<List<Int>> {
   claim are_the_choices(start, pins, result) and are_in_order(start, result)
 
   sets = subsets(unpinned)
-  spec unsorted = sets
-  prove are_the_choices(start, pins, unsorted)
-  sorted = sets.sorted_by(set => (set.size, orange_count(start, set)))
-  prove every set in unsorted { sorted.has(set) }
-  sorted
+  prove are_the_choices(start, pins, sets)
+  sets.sorted_by(set => (set.size, orange_count(start, set)))
 }
 
 fn orange_count(pile: Stack, clusters: [Int]) -> Int {
