@@ -144,11 +144,12 @@ pub action ask_to_start_over() {
 
   seen = copy @pile
   if seen.placed.size > most_cleared_unasked and not await agrees_to_clear(seen) { return }
-
-  // Another tab may have made a move that this one hasn't heard of yet.
-  @saved.read_again()
+  catch_up()
   if @pile == seen { start_over() }
 }
+
+// Another tab may have made a move that this one hasn't heard of yet.
+pub fn catch_up() { @saved.read_again() }
 
 fn agrees_to_clear(seen: Stack) -> Bool {
   claim if result { dialog.confirm returned true }

@@ -56,6 +56,7 @@ pub fn follow_move(lifted: Int?) {
 pub fn finding() -> Finding? { Finding.of_dead_end((try @asked).about) }
 
 fn lift_them() {
+  game.catch_up()
   if on_screen() is some((:lift(named, _), _)) { game.lift_all(named) }
 }
 

@@ -1,8 +1,10 @@
+import json
 import test_tabs { BrowserTab, becomes_true, css, open_tab, role, wait }
 import ./helpers { caption, gap_count, open_display, open_hardest_stack, saved_oranges }
 import ./picture/lens { Camera, Lens }
 import ./rules/dead_ends { DeadEnd }
 import ./rules/lattice { Point }
+import ./rules/progress { Progress }
 import ./rules/search { Search }
 
 with test_tabs
@@ -54,6 +56,17 @@ test "asking names the clusters and moves nothing, and asking again puts the ans
 
   tab.click("Way out")
   expect reply(tab) == advice_before and is_put_away(tab)
+}
+
+test "asking again while he thinks stops him for good" {
+  set_time_limit(2m)
+
+  tab = open_at(:c)
+  tab.click("Way out")
+  expect reply(tab) == thinking
+  tab.click("Way out")
+  wait(2s)
+  expect is_put_away(tab) and ask(tab) == for_c
 }
 
 test "W asks once, however long it's held down" {
@@ -256,6 +269,16 @@ test "putting a named cluster back, or lifting one in another tab, drops the ans
   }
 
   expect is_put_away(tab) and verdict(tab) == "This can’t be finished."
+}
+
+test "Lift them doesn't undo another tab's move that this one has never heard of" {
+  tab = open_at(:a)
+  _ = ask(tab)
+  var newer = Progress { showing: :barrow, earned: :barrow }
+  newer.stacks["barrow"] = DeadEnd.a.placements().filter(move => move.cluster != 1)
+  tab.store(:local, "progress", json.encode(newer), is_heard: false)
+  tab.click("Lift them")
+  expect has_all_but(tab, :a, [1]) and gap_count(tab) == 8 and is_put_away(tab)
 }
 
 fn pin_buttons(tab: BrowserTab) -> List<Text> { tab.texts(css(".pins button")) }
