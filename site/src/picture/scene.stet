@@ -1,6 +1,7 @@
 // Paints the pyramid and all that's in it, from back to front.
 import browser
 import ../rules/lattice { Point }
+import ./arrow { Arrow }
 import ./blossom
 import ./bunch { Bunch, Part }
 import ./furniture
@@ -20,6 +21,14 @@ pub data Scene {
   marked: List<(Mark, Point)>,
   labels: List<Label>,
   cheered: F64,
+}
+
+// In the order that they're painted.
+pub fn Scene.arrows(self) -> List<Arrow> {
+  @marked.filter_map(((mark, point)) => {
+    :to_lift(cluster) = mark else return none
+    Arrow { cluster, dot: @lens.see(point), radius: @lens.radius() }
+  })
 }
 
 type Figure = gap(Dot) | string(Dot, Dot) | placed(Int, Part) | ghost(Part)
