@@ -6,10 +6,12 @@ import widgets/toasts
 import ./crate
 import ./game
 import ./help { FirstSteps }
+import ./picture/arrow
 import ./picture/lens { Dot }
 import ./picture/pointing { Target }
 import ./rules/hand { Direction }
 import ./viewer
+import ./way_out
 
 const radians_per_pixel = 0.008
 const double_click_time = 400ms
@@ -17,12 +19,26 @@ const double_click_time = 400ms
 var pointers = gestures.Pointers.new()
 var hovered = Target.nothing
 
-fn target_of(event: PointerEvent) -> Target {
+// The cluster whose arrow the pointer went down on. A click may slip off it before it's let go.
+var pressed: Int? = none
+
+// The cluster whose arrow is painted under the pointer.
+fn marked_at(event: PointerEvent) -> Int? {
+  shown = try viewer.painted
+  arrow.under(shown.arrows(), Dot { x: event.x, y: event.y }, event.touch)?.cluster
+}
+
+fn target_of(event: PointerEvent, marked: Int?) -> Target {
   // The question keeps new pointers off the canvas, but not one that was already down on it.
   if game.ask_to_start_over.running { return :nothing }
   shown = viewer.painted else return :nothing
   pointer = Dot { x: event.x, y: event.y }
-  pointing.target(shown.lens, game.pile, game.holding, pointer, event.touch)
+  pointing.target(shown.lens, game.pile, game.holding, pointer, event.touch, marked: marked)
+}
+
+fn press_pointer(event: PointerEvent) {
+  @pointers.press(event)
+  @pressed = marked_at(event)
 }
 
 fn move_pointer(event: PointerEvent) {
@@ -37,19 +53,26 @@ fn move_pointer(event: PointerEvent) {
 fn hover(event: PointerEvent) {
   crate.reach_stage()
 
+  // Aiming at the gap behind an arrow would put the ghost in the way of the click.
+  marked = if crate.is_carrying { none } else { marked_at(event) }
+  @hovered = target_of(event, marked)
+  if @hovered is :arrow(_) { return }
+
   // A hinted cluster stays put, or the mouse would knock it away on the way to it.
   if game.holding is some(held) and viewer.painted is some(shown) and not game.is_over_hint {
     under = pointing.spot_under(shown.lens, game.pile, held, Dot { x: event.x, y: event.y })
     if under is some(index) { game.aim_at(index) }
   }
 
-  @hovered = target_of(event)
+  @hovered = target_of(event, marked)
 }
 
 fn release_pointer(event: PointerEvent) {
   is_tap = @pointers.lift(event)
-  match target_of(event) {
+  match target_of(event, @pressed.take() else marked_at(event)) {
     :ghost if is_tap or crate.is_carrying => lower()
+    // The answer may have gone since that arrow was painted or pressed.
+    :arrow(cluster) if is_tap and way_out.named.has(cluster) => game.pick_up(cluster)
     :cluster(cluster) if is_tap and not lower.running => game.pick_up(cluster)
     :gap(gap) if is_tap => {
       if not game.reach_for(gap) {
@@ -95,7 +118,7 @@ pub view Stage() {
       aria-label="A {@shape}, with {game.pile.gaps().size.with_noun("gap", "gaps")}"
       on.mount={await viewer.keep_painted(element)}
       class.pointing={@hovered != :nothing}
-      on.pointerdown={if event.button == 0 { @pointers.press(event) }}
+      on.pointerdown={if event.button == 0 { press_pointer(event) }}
       on.pointermove={move_pointer(event)}
       on.pointerup={release_pointer(event)}
       on.wheel={turn_wheel(event)}

@@ -1,11 +1,12 @@
 import json
 import test_tabs { BrowserTab, becomes_true, css, open_tab, role, wait }
 import ./helpers { caption, gap_count, open_display, open_hardest_stack, saved_oranges }
-import ./picture/lens { Camera, Lens }
+import ./picture/lens { Camera, Dot, Lens }
 import ./rules/dead_ends { DeadEnd }
 import ./rules/lattice { Point }
 import ./rules/progress { Progress }
 import ./rules/search { Search }
+import ./rules/stack { Placement }
 
 with test_tabs
 
@@ -416,5 +417,188 @@ test "the crosses stay while he thinks or names, and after a named cluster is li
 
     expect crossed == Search(pile).unreachable_gaps() and not crossed.is_empty()
     _ = await_reply(tab)
+  }
+}
+
+// Where a position is on the canvas.
+fn dot_in(tab: BrowserTab, dead_end: DeadEnd, point: Point, camera: Camera = Camera {}) -> Dot {
+  lens_of(tab, dead_end, camera).see(point)
+}
+
+fn lens_of(tab: BrowserTab, dead_end: DeadEnd, camera: Camera) -> Lens {
+  box = tab.bounding_box(css("#pyramid"))
+  Lens(dead_end.pile().pyramid, camera, box.width, box.height)
+}
+
+fn press_at(tab: BrowserTab, dot: Dot, is_finger: Bool = false) {
+  if is_finger {
+    tab.finger_down(css("#pyramid"), dot.x, dot.y)
+    tab.finger_up()
+  } else {
+    tab.point_at(css("#pyramid"), dot.x, dot.y)
+    tab.pointer_down()
+    tab.pointer_up()
+  }
+}
+
+fn in_hand(tab: BrowserTab) -> List<Text> { tab.texts(css(".crate [aria-pressed=true]")) }
+fn to_lift(tab: BrowserTab) -> List<Text> { tab.texts(css(".crate [aria-description='To lift']")) }
+
+// Asks, and waits until the arrows have been painted.
+fn open_with_arrows(dead_end: DeadEnd) -> BrowserTab {
+  tab = open_at(dead_end)
+  tab.resize(1280, 800)
+  _ = ask(tab)
+  wait(50ms)
+  tab
+}
+
+// The middle one of the Blood's oranges in stack A, which is hidden behind the Navel.
+const behind_navel = Point(-2, 0, -2)
+
+// This many pixels to the left of that orange's patch.
+fn left_of_patch(tab: BrowserTab, pixels: F64) -> Dot {
+  lens = lens_of(tab, :a, Camera {})
+  lens.see(behind_navel) - Dot { x: 0.42 * lens.radius() + pixels, y: 0.0 }
+}
+
+test "a click on an arrow lifts its cluster and not the one in front, and one Undo puts it back" {
+  tab = open_with_arrows(:a)
+  without_thinking(tab, () => press_at(tab, dot_in(tab, :a, behind_navel)))
+  expect in_hand(tab) == ["Blood"] and has_all_but(tab, :a, [3])
+  expect verdict(tab) == "This can be finished."
+  tab.click("Undo")
+  expect has_all_but(tab, :a, []) and tab.is_disabled("Undo")
+}
+
+test "a finger may miss an arrow by four pixels but not by ten, and a mouse may not" {
+  set_time_limit(2m)
+
+  (is_finger, pixels, name, cluster) = each(
+    (true, 4.0, "Blood", 3),
+    (false, 4.0, "Navel", 0),
+    (true, 10.0, "Navel", 0),
+    (false, -1.0, "Blood", 3),
+  )
+  tab = open_with_arrows(:a)
+  press_at(tab, left_of_patch(tab, pixels), is_finger: is_finger)
+  expect in_hand(tab) == [name] and has_all_but(tab, :a, [cluster]) and is_put_away(tab)
+}
+
+test "a drag from an arrow only turns the table, and the arrow can be clicked where it ends up" {
+  tab = open_with_arrows(:a)
+  start = dot_in(tab, :a, behind_navel)
+  tab.point_at(css("#pyramid"), start.x, start.y)
+  tab.pointer_down()
+  tab.point_at(css("#pyramid"), start.x + 100.0, start.y)
+  tab.pointer_up()
+  expect arrows(tab, :a, 0.0) != oranges_of(:a, [3])
+  expect has_all_but(tab, :a, []) and in_hand(tab) == [] and to_lift(tab) == ["Blood"]
+  press_at(tab, dot_in(tab, :a, behind_navel, camera: Camera { yaw: Camera {}.yaw + 0.8 }))
+  expect in_hand(tab) == ["Blood"] and has_all_but(tab, :a, [3])
+}
+
+test "once the answer is put away, there's no arrow to click" {
+  tab = open_with_arrows(:a)
+  tab.click("Way out")
+  wait(50ms)
+  press_at(tab, dot_in(tab, :a, behind_navel))
+  expect in_hand(tab) == ["Navel"] and has_all_but(tab, :a, [0])
+}
+
+test "while he thinks again, there's no arrow to click" {
+  set_time_limit(2m)
+
+  // Both of the best answers have the Bergamot, and this orange of it is behind the Cara Cara.
+  tab = open_with_arrows(:d)
+  tab.click("Pin Tarocco")
+  wait(50ms)
+  expect reply(tab) == thinking
+  press_at(tab, dot_in(tab, :d, Point(0, 1, -3)))
+  expect in_hand(tab) == ["Cara Cara"] and has_all_but(tab, :d, [5])
+}
+
+test "an arrow swaps the cluster in hand, and keeps the pins and the rest of the answer" {
+  set_time_limit(5m)
+
+  (spread, orange) = (each(0.0, 1.0), oranges_of(:c, [7])[each(0..4)])
+  tab = open_at(:c)
+  tab.resize(1280, 800)
+  tab.set_reduced_motion(true)
+  click_in_crate(tab, "Oroblanco")
+  _ = ask(tab)
+  _ = reply_to(tab, "Pin Clementine")
+  if spread == 1.0 { tab.click("Exploded view") }
+  wait(50ms)
+  without_thinking(tab, () => press_at(tab, dot_in(tab, :c, orange, camera: Camera { spread })))
+  expect in_hand(tab) == ["Bergamot"] and has_all_but(tab, :c, [7])
+  expect saved_oranges(tab, 10) is none and to_lift(tab) == ["Blood", "Tarocco", "Satsuma"]
+  expect pin_buttons(tab) == ["Unpin Clementine", "Pin Blood", "Pin Tarocco", "Pin Satsuma"]
+}
+
+fn name_of(cluster: Int) -> Text { variety.of(cluster).label }
+
+fn named_in(tab: BrowserTab, dead_end: DeadEnd) -> List<Placement> {
+  names = to_lift(tab)
+  dead_end.placements().filter(move => names.has(name_of(move.cluster)))
+}
+
+test "six arrows, each followed by Escape, clear the way out of a hard stack" {
+  set_time_limit(3m)
+
+  tab = open_with_arrows(:d)
+  moves = named_in(tab, :d)
+  for at, move in moves {
+    press_at(tab, dot_in(tab, :d, move.oranges[0]))
+    expect in_hand(tab) == [name_of(move.cluster)]
+    expect to_lift(tab) == moves[at + 1..].map(other => name_of(other.cluster))
+    tab.press("escape")
+    wait(50ms)
+  }
+
+  expect moves.size == 6 and has_all_but(tab, :d, moves.map(move => move.cluster))
+  expect gap_count(tab) == 33 and verdict(tab) == "This can be finished."
+}
+
+test "each of a hard stack's 23 arrows lifts its own cluster, by mouse or on a phone" {
+  set_time_limit(10m)
+
+  (width, height, is_finger) = each((1280, 800, false), (360, 640, true))
+  tab = open_display(:harvest, placements: DeadEnd.d.placements(), is_touch: is_finger)
+  tab.resize(width, height)
+  tab.set_reduced_motion(true)
+  _ = ask(tab)
+  moves = named_in(tab, :d)
+  expect moves.size == 6 and moves.sum(move => move.oranges.size) == 23
+  for move in moves {
+    others = moves.filter(other => other != move).map(other => name_of(other.cluster))
+    for orange in move.oranges {
+      wait(50ms)
+      press_at(tab, dot_in(tab, :d, orange), is_finger: is_finger)
+      expect in_hand(tab) == [name_of(move.cluster)] and has_all_but(tab, :d, [move.cluster])
+      expect to_lift(tab) == others
+      tab.click("Undo")
+      expect becomes_true(10s, () => tab.is_visible("Way out"))
+      _ = ask(tab)
+    }
+  }
+}
+
+test "inside the dashed outline an arrow lifts nothing, until the cluster in hand is put back" {
+  set_time_limit(2m)
+
+  (is_finger, is_put_back) = (each(false, true), each(false, true))
+  tab = open_with_arrows(:a)
+  _ = reply_to(tab, "Pin Blood")
+  click_in_crate(tab, "King")
+  if is_put_back { tab.press("escape") }
+  wait(50ms)
+
+  // The King's outline is still where it was lifted from, round this one of the Navel's arrows.
+  press_at(tab, dot_in(tab, :a, Point(-1, -2, -1)), is_finger: is_finger)
+  if is_put_back {
+    expect in_hand(tab) == ["Navel"] and has_all_but(tab, :a, [0, 4])
+  } else {
+    expect in_hand(tab) == [] and has_all_but(tab, :a, [])
   }
 }

@@ -4,7 +4,7 @@ import ../rules/lattice { Point }
 import ../rules/stack { Stack }
 import ./lens { Dot, Lens }
 
-pub type Target = ghost | cluster(Int) | gap(Point) | nothing
+pub type Target = ghost | arrow(Int) | cluster(Int) | gap(Point) | nothing
 
 // Of the spots that are under the pointer, the one whose middle orange is nearest to it. Those that
 // fill the gap it's on come first, or a hover would undo the click that reached for that gap.
@@ -19,8 +19,9 @@ pub fn spot_under(lens: Lens, pile: Stack, held: Hand, pointer: Dot) -> Int? {
 }
 
 // A mouse has already moved the ghost by hovering, so a click anywhere on the ghost means it. A
-// finger hasn't, and may mean another gap that the ghost partly hides.
-pub fn target(lens: Lens, pile: Stack, holding: Hand?, pointer: Dot, is_finger: Bool) -> Target {
+// finger hasn't, and may mean another gap that the ghost partly hides. `marked` is the cluster
+// whose arrow the pointer is on. That comes before any orange or gap, but not before the ghost.
+pub fn target(lens: Lens, pile: Stack, holding: Hand?, pointer: Dot, is_finger: Bool, marked: Int? = none) -> Target {
   // Pointing inside the ghost's outline never lifts another cluster, and is never ignored.
   claim if is_view_of(lens, pile)
       and holding?.spot() is some(spot)
@@ -30,9 +31,12 @@ pub fn target(lens: Lens, pile: Stack, holding: Hand?, pointer: Dot, is_finger: 
 
   if not is_view_of(lens, pile) { return :nothing }
   beneath = target_without_ghost(lens, pile, holding is not none, pointer)
-  ghost = holding?.spot() else return beneath
-  means_other_gap = is_finger and beneath is :gap(point) and not ghost.has(point)
-  if is_over(lens, ghost, pointer) and not means_other_gap { :ghost } else { beneath }
+  if holding?.spot() is some(ghost) and is_over(lens, ghost, pointer) {
+    means_other_gap = is_finger and beneath is :gap(point) and not ghost.has(point)
+    return if means_other_gap { beneath } else { :ghost }
+  }
+
+  if marked is some(cluster) { :arrow(cluster) } else { beneath }
 }
 
 fn target_without_ghost(lens: Lens, pile: Stack, is_holding: Bool, pointer: Dot) -> Target {
