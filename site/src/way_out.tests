@@ -602,3 +602,59 @@ test "inside the dashed outline an arrow lifts nothing, until the cluster in han
     expect in_hand(tab) == [] and has_all_but(tab, :a, [])
   }
 }
+
+// This arrow of stack B's Jaffa is drawn over a gap, which the King can fill as it's picked
+// up.
+const over_gap = Point(0, 1, -3)
+
+test "an arrow wins over a gap in the same place, and hovering on it brings no outline there" {
+  tab = open_with_arrows(:b)
+  click_in_crate(tab, "King")
+  wait(50ms)
+  press_at(tab, dot_in(tab, :b, over_gap), is_finger: each(false, true))
+  expect in_hand(tab) == ["Jaffa"] and has_all_but(tab, :b, [2]) and saved_oranges(tab, 4) is none
+}
+
+test "a cluster that's dragged from the crate still drops into the gap at an arrow" {
+  tab = open_with_arrows(:b)
+  tab.hover(css(".crate button", text: "King"))
+  tab.pointer_down()
+  dot = dot_in(tab, :b, over_gap)
+  tab.point_at(css("#pyramid"), dot.x, dot.y)
+  tab.pointer_up()
+  back_row: List<Point> = [Point(0, 3, -3), Point(1, 2, -3), Point(2, 1, -3), Point(3, 0, -3)]
+  expect saved_oranges(tab, 4) == back_row and has_all_but(tab, :b, [])
+}
+
+test "a click that slips off an arrow, or onto one, lifts that arrow's cluster" {
+  tab = open_with_arrows(:a)
+  (down, up) = each((-0.5, 1.5), (1.5, -0.5))
+  (from, to) = (left_of_patch(tab, down), left_of_patch(tab, up))
+  tab.point_at(css("#pyramid"), from.x, from.y)
+  tab.pointer_down()
+  tab.point_at(css("#pyramid"), to.x, to.y)
+  tab.pointer_up()
+  expect in_hand(tab) == ["Blood"] and has_all_but(tab, :a, [3])
+}
+
+test "an arrow lifts nothing if its answer goes during the click" {
+  tab = open_with_arrows(:a)
+  dot = dot_in(tab, :a, behind_navel)
+  tab.point_at(css("#pyramid"), dot.x, dot.y)
+  tab.pointer_down()
+  tab.press("w")
+  wait(50ms)
+  tab.pointer_up()
+  expect in_hand(tab) == [] and has_all_but(tab, :a, []) and is_put_away(tab)
+}
+
+test "an arrow can be clicked straight after a cluster is lowered" {
+  tab = open_at(:a)
+  click_in_crate(tab, "King")
+  wait(50ms)
+  press_at(tab, dot_in(tab, :a, Point(-2, -2, -2)))
+  expect has_all_but(tab, :a, []) and ask(tab) == "Lift 1 cluster: the Blood."
+  wait(50ms)
+  press_at(tab, dot_in(tab, :a, behind_navel))
+  expect in_hand(tab) == ["Blood"] and has_all_but(tab, :a, [3])
+}
