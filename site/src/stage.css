@@ -22,6 +22,10 @@ canvas.pointing { cursor: pointer }
   gap: 0.3rem;
 }
 
+/* On a phone, an arrow can be turned under this corner. Only the button may keep a tap from it. */
+.explode.over-arrows { pointer-events: none }
+.explode button { pointer-events: auto }
+
 #buried {
   margin: 0;
   padding: 0.1rem 0.5rem;

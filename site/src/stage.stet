@@ -125,7 +125,7 @@ pub view Stage() {
       on.pointercancel={@pointers.cancel(event)}
     ></canvas>
     if game.saved.value.earned == :counter and not viewer.is_exploded { <FirstSteps/> }
-    <div class="explode">
+    <div class="explode" class.over-arrows={not way_out.named.is_empty()}>
       if @buried > 0 {
         <p id="buried">{@buried.with_noun("buried gap", "buried gaps")}</p>
       }

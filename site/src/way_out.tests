@@ -658,3 +658,23 @@ test "an arrow can be clicked straight after a cluster is lowered" {
   press_at(tab, dot_in(tab, :a, behind_navel))
   expect in_hand(tab) == ["Blood"] and has_all_but(tab, :a, [3])
 }
+
+test "on a phone, an arrow can be tapped when it's turned into the corner with Exploded view" {
+  set_time_limit(2m)
+
+  tab = open_display(:orangery, placements: DeadEnd.c.placements(), is_touch: true)
+  tab.resize(390, 800)
+  _ = ask(tab)
+  for _ in 0..3 { tab.press("shift+down") }
+  for _ in 0..10 { tab.press("right") }
+  wait(50ms)
+  corner =
+    dot_in(tab, :c, Point(-5, -5, 0), camera: Camera { yaw: Camera {}.yaw + 1.5, pitch: 0.15 })
+  dot = corner + Dot { x: 4.0, y: 4.0 }
+  (canvas, box) = (tab.bounding_box(css("#pyramid")), tab.bounding_box(css(".explode")))
+  expect canvas.x + dot.x > box.x and canvas.y + dot.y > box.y
+  press_at(tab, dot, is_finger: true)
+  expect in_hand(tab) == ["Clementine"] and has_all_but(tab, :c, [1])
+  tab.tap("Exploded view")
+  expect tab.attribute("Exploded view", "aria-pressed") == "true"
+}
