@@ -55,6 +55,10 @@ pub view Help() {
           "you can lift them one by one. Pin one that you want to keep, and he’ll answer again. Press "
           "Way out again to put his answer away."
         </li>
+        <li>
+          <b>"Click or tap an arrow"</b>" to lift the cluster that it marks, even a hidden one. If "
+          "it’s inside the dashed outline, put back the cluster in hand first."
+        </li>
       </ul>
       <shortcuts.Sheet class="keys" commands={keys.commands}/>
     </dialog.Dialog>

@@ -44,7 +44,7 @@ test "keys do nothing to the game while the help is open" {
 test "the help explains the way out, and lists its key" {
   tab = open_tab("/")
   tab.press("?")
-  for words in ["Way out is offered", "Lift them", "Pin one"] {
+  for words in ["Way out is offered", "Lift them", "Pin one", "Click or tap an arrow"] {
     expect tab.has_text(role(:dialog), words)
   }
 
