@@ -33,6 +33,26 @@ fn Arrow.outline(self) -> List<Dot> {
 
 // The arrow that the pointer is on, of these in the order that they're painted.
 pub fn under(arrows: [Arrow], pointer: Dot, is_finger: Bool) -> Arrow? {
+  // A pointer that's on several is on the one that's painted last.
+  claim every i, arrow in arrows {
+    if arrow.covers(pointer) and arrows[i + 1..].all(later => not later.covers(pointer)) {
+      identical(result, some(arrow))
+    }
+  }
+
+  // Off them all, only a finger counts as on one, and then on the nearest within six pixels.
+  claim if not arrows.any(arrow => arrow.covers(pointer)) {
+    match result {
+      some(found) => is_finger
+        and found.pixels_off_patch(pointer) <= 6.0
+        and arrows.any(arrow => identical(arrow, found))
+        and not arrows.any(
+          other => other.pixels_off_patch(pointer) < found.pixels_off_patch(pointer)
+        )
+      none => not (is_finger and arrows.any(arrow => arrow.pixels_off_patch(pointer) <= 6.0))
+    }
+  }
+
   if arrows.last_where(arrow => arrow.covers(pointer)) is some(top) { return top }
   if not is_finger { return none }
   near = arrows.filter(arrow => arrow.pixels_off_patch(pointer) <= finger_margin)

@@ -21,12 +21,28 @@ pub fn spot_under(lens: Lens, pile: Stack, held: Hand, pointer: Dot) -> Int? {
 // A mouse has already moved the ghost by hovering, so a click anywhere on the ghost means it. A
 // finger hasn't, and may mean another gap that the ghost partly hides. `marked` is the cluster
 // whose arrow the pointer is on. That comes before any orange or gap, but not before the ghost.
-pub fn target(lens: Lens, pile: Stack, holding: Hand?, pointer: Dot, is_finger: Bool, marked: Int? = none) -> Target {
+pub fn target(
+  lens: Lens,
+  pile: Stack,
+  holding: Hand?,
+  pointer: Dot,
+  is_finger: Bool,
+  marked: Int? = none,
+) -> Target {
   // Pointing inside the ghost's outline never lifts another cluster, and is never ignored.
   claim if is_view_of(lens, pile)
       and holding?.spot() is some(spot)
       and is_over(lens, spot, pointer) {
     result is :ghost or (is_finger and result is :gap(_))
+  }
+
+  // Pointing at an arrow never lifts any cluster but the one that it marks.
+  claim if marked is not none { result is not :cluster(_) }
+  claim if result is :arrow(cluster) { marked == cluster }
+
+  // Outside the outline it does lift that one, whichever orange or gap is there.
+  claim if is_view_of(lens, pile) and marked is some(cluster) {
+    result == :arrow(cluster) or (holding?.spot() is some(spot) and is_over(lens, spot, pointer))
   }
 
   if not is_view_of(lens, pile) { return :nothing }
