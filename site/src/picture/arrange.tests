@@ -1,7 +1,9 @@
 import random
+import ../rules/dead_ends { DeadEnd }
 import ../rules/display { Display }
 import ../rules/search { Search }
 import ../rules/stack { Stack }
+import ./arrow
 import ./lens { Camera }
 
 fn setting_of(pile: Stack, holding: Hand?) -> Setting {
@@ -95,5 +97,31 @@ test "all through a careless game on each display, just the right gaps are marke
       expect marked_as(:buried, picture)
         == buried.filter(gap => spread == 1.0 and not crossed.has(gap))
     }
+  }
+}
+
+test "at any angle, a pointer on an arrow is on the one for the nearest orange there" (
+  turn: i8,
+  tilt: u8,
+  shift: (i8, i8),
+  is_exploded: Bool,
+  is_finger: Bool,
+) {
+  pile = DeadEnd.d.pile()
+  named: List<Int> = [6, 7, 8, 9, 10, 11]
+  spread = if is_exploded { 1.0 } else { 0.0 }
+  camera = Camera { yaw: F64(turn) / 40.0, pitch: 0.15 + 0.9 * F64(tilt) / 255.0, spread }
+  lens = Lens(pile.pyramid, camera, 928.0, 613.0)
+  arrows = scene_of(lens, Motion { setting: Setting { ..setting_of(pile, none), named } }).arrows()
+  oranges = DeadEnd.d.placements()
+    .filter(move => named.has(move.cluster))
+    .flat_map(move => { move.oranges.map(orange => (move.cluster, lens.see(orange))) })
+
+  patch = 0.42 * lens.radius() + 0.5
+  for (_, middle) in oranges {
+    pointer = middle + Dot { x: F64(shift.0), y: F64(shift.1) } * (patch / 182.0)
+    there = oranges.filter(((_, dot)) => (dot.x - pointer.x).hypot(dot.y - pointer.y) <= patch)
+    (cluster, _) = there.max_by(((_, dot)) => dot.nearness) else panic("it's on one of them")
+    expect arrow.under(arrows, pointer, is_finger)?.cluster == cluster
   }
 }
