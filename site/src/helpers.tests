@@ -44,6 +44,27 @@ pub fn tap_at(tab: BrowserTab, point: Point) {
   tab.finger_up()
 }
 
+pub fn press_at(tab: BrowserTab, dot: Dot, is_finger: Bool = false) {
+  if is_finger {
+    tab.finger_down(css("#pyramid"), dot.x, dot.y)
+    tab.finger_up()
+  } else {
+    tab.point_at(css("#pyramid"), dot.x, dot.y)
+    tab.pointer_down()
+    tab.pointer_up()
+  }
+}
+
+pub fn click_in_crate(tab: BrowserTab, name: Str) { tab.click(css(".crate button", text: name)) }
+
+pub fn in_hand(tab: BrowserTab) -> List<Text> { tab.texts(css(".crate [aria-pressed=true]")) }
+
+// How this display is drawn, before the camera has been turned.
+pub fn first_lens(tab: BrowserTab, shown: Display) -> Lens {
+  box = tab.bounding_box(css("#pyramid"))
+  Lens(shown.empty_stack().pyramid, Camera {}, box.width, box.height)
+}
+
 // Whether a solid Navel orange is painted there, once everything has come to rest.
 pub fn shows_navel(tab: BrowserTab, point: Point, spread: F64 = 0.0) -> Bool {
   wait(1500ms)

@@ -1,6 +1,9 @@
 import json
 import test_tabs { BrowserTab, becomes_true, css, open_tab, role, wait }
-import ./helpers { caption, gap_count, open_display, open_hardest_stack, saved_oranges }
+import ./helpers {
+  caption, click_in_crate, gap_count, in_hand, open_display, open_hardest_stack, press_at,
+  saved_oranges,
+}
 import ./picture/lens { Camera, Dot, Lens }
 import ./rules/dead_ends { DeadEnd }
 import ./rules/lattice { Point }
@@ -42,8 +45,6 @@ fn is_put_away(tab: BrowserTab) -> Bool {
     and not reply(tab).starts_with("Lift ")
     and not tab.is_visible("Lift them")
 }
-
-fn click_in_crate(tab: BrowserTab, name: Str) { tab.click(css(".crate button", text: name)) }
 
 test "asking names the clusters and moves nothing, and asking again puts the answer away" {
   tab = open_at(:c)
@@ -430,18 +431,6 @@ fn lens_of(tab: BrowserTab, dead_end: DeadEnd, camera: Camera) -> Lens {
   Lens(dead_end.pile().pyramid, camera, box.width, box.height)
 }
 
-fn press_at(tab: BrowserTab, dot: Dot, is_finger: Bool = false) {
-  if is_finger {
-    tab.finger_down(css("#pyramid"), dot.x, dot.y)
-    tab.finger_up()
-  } else {
-    tab.point_at(css("#pyramid"), dot.x, dot.y)
-    tab.pointer_down()
-    tab.pointer_up()
-  }
-}
-
-fn in_hand(tab: BrowserTab) -> List<Text> { tab.texts(css(".crate [aria-pressed=true]")) }
 fn to_lift(tab: BrowserTab) -> List<Text> { tab.texts(css(".crate [aria-description='To lift']")) }
 
 // Asks, and waits until the arrows have been painted.
