@@ -1,11 +1,11 @@
 import math
 import test_tabs { BrowserTab, TestColor, css, open_tab, wait }
 import ./helpers {
-  caption, clementine, click_at, dot_of, gap_count, is_navel_at, jaffa, navel, open_display,
-  saved_oranges, point_at, shows_navel, tap_at,
+  caption, clementine, click_at, click_in_crate, dot_of, first_lens, gap_count, press_at,
+  is_navel_at, jaffa, navel, open_display, saved_oranges, point_at, shows_navel, tap_at,
 }
 import ./picture/labels { Area }
-import ./picture/lens { Camera, Lens }
+import ./picture/lens { Camera, Dot, Lens }
 import ./rules/display { Display }
 import ./rules/hand { Hand }
 import ./rules/lattice { Point }
@@ -270,6 +270,34 @@ test "a cluster stays on the gap that was clicked, though the mouse shifts befor
   }
 
   expect saved_oranges(tab, 3)?.has(gap) == true
+}
+
+// The Blood is picked up flat, so it has to tumble to reach the top gap.
+fn open_with_blood_at_top() -> BrowserTab {
+  tab = open_display(:barrow)
+  tab.set_reduced_motion(true)
+  click_in_crate(tab, "Blood")
+  wait(100ms)
+  press_at(tab, first_lens(tab, :barrow).see(top))
+  expect caption(tab) == "The Blood bend leans through layers 2 to 4."
+  tab
+}
+
+test "an aim that's set by a click stays put while the mouse goes to Lower in" {
+  set_time_limit(2m)
+
+  tab = open_with_blood_at_top()
+  (box, button) = (tab.bounding_box(css(canvas)), tab.bounding_box("Lower in"))
+  from = first_lens(tab, :barrow).see(top)
+  to = Dot { x: button.x + button.width / 2.0 - box.x, y: button.y + button.height / 2.0 - box.y }
+  for step in 1..30 {
+    dot = from + (to - from) * (F64(step) / 30.0)
+    if dot.y < box.height { tab.point_at(css(canvas), dot.x, dot.y) }
+  }
+
+  expect caption(tab) == "The Blood bend leans through layers 2 to 4."
+  tab.click("Lower in")
+  expect saved_oranges(tab, 3)?.has(top) == true
 }
 
 test "Escape calls off a drag from the crate" {
