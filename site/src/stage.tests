@@ -6,6 +6,7 @@ import ./helpers {
 }
 import ./picture/labels { Area }
 import ./picture/lens { Camera, Dot, Lens }
+import ./picture/variety
 import ./rules/display { Display }
 import ./rules/hand { Hand }
 import ./rules/lattice { Point }
@@ -298,6 +299,39 @@ test "an aim that's set by a click stays put while the mouse goes to Lower in" {
   expect caption(tab) == "The Blood bend leans through layers 2 to 4."
   tab.click("Lower in")
   expect saved_oranges(tab, 3)?.has(top) == true
+}
+
+test "wherever the mouse goes, a cluster lands just where the last click on a gap aimed it" {
+  set_time_limit(5m)
+
+  (shown, cluster) = each((Display.basket, 3), (Display.barrow, 4))
+  (tab, pile) = (open_display(shown), shown.empty_stack())
+  tab.set_reduced_motion(true)
+  seen = first_lens(tab, shown)
+  var aims = 0
+  for gap in pile.gaps() {
+    // A click where a hover has brought the outline would lower the cluster, so a finger does
+    // those.
+    var held = Hand.pick_up(pile, cluster)
+    is_finger = held.spots
+      .flat_map(spot => spot)
+      .any(orange => { seen.see(orange).distance(seen.see(gap)) <= seen.scale / 2.0 })
+
+    if held.spot()?.has(gap) == true or not held.reach_for(gap) { continue }
+    click_in_crate(tab, variety.of(cluster).label)
+    wait(50ms)
+    press_at(tab, seen.see(gap), is_finger: is_finger)
+    for dot in pile.pyramid.corners(1).map(other => seen.see(other)) {
+      tab.point_at(css(canvas), dot.x, dot.y)
+    }
+
+    tab.click("Lower in")
+    expect saved_oranges(tab, cluster) == held.spot()
+    tab.click("Undo")
+    aims += 1
+  }
+
+  expect aims >= 5
 }
 
 test "Escape calls off a drag from the crate" {
