@@ -18,11 +18,12 @@ type Drag = pressed(cluster: Int) | carrying
 var drag: Drag? = none
 pub live is_carrying = @drag is some(:carrying)
 
-// The cluster is picked up just once, so that the keys can still lower it or put it back.
+// The cluster is picked up just once, so that the keys can still lower it or put it back. One
+// that was in hand already keeps its angle, and follows the mouse.
 pub fn reach_stage() {
   some(:pressed(cluster)) = @drag else return
   @drag = :carrying
-  if game.holding?.cluster != cluster { game.pick_up(cluster) }
+  if game.holding?.cluster == cluster { game.free_aim() } else { game.pick_up(cluster) }
 }
 
 // Another display has another crate, so opening one ends a drag too.

@@ -112,8 +112,12 @@ pub fn slide(direction: Direction) {
   if edit @holding is some(held) { held.slide(direction) }
 }
 
-pub fn aim_at(index: Int) {
-  if edit @holding is some(held) { held.aim_at(index) }
+pub fn hover_over(index: Int) {
+  if edit @holding is some(held) { held.hover_over(index) }
+}
+
+pub fn free_aim() {
+  if edit @holding is some(held) { held.free_aim() }
 }
 
 // Returns false if the cluster in hand can't fill that gap at any angle.

@@ -39,7 +39,7 @@ pub view Help() {
         </li>
         <li>
           <b>"Aim"</b>" by hovering, or with Slide. Click or tap a gap, and the cluster tumbles to "
-          "reach it."
+          "reach it. It then stays there, until you tumble it, slide it or click another gap."
         </li>
         <li>
           <b>"Lower"</b>" it in by clicking its outline. The grocer will hold it steady, even if "

@@ -46,12 +46,14 @@ fn move_pointer(event: PointerEvent) {
     viewer.orbit(drag.dx * radians_per_pixel, drag.dy * radians_per_pixel)
     @hovered = :nothing
   } else if @pointers.count() == 0 {
+    crate.reach_stage()
     hover(event)
   }
 }
 
 fn hover(event: PointerEvent) {
-  crate.reach_stage()
+  // The mouse never changes an aim that was set by a click.
+  claim if (old game.holding)?.is_aim_set == true { identical(game.holding, old game.holding) }
 
   // Aiming at the gap behind an arrow would put the ghost in the way of the click.
   marked = if crate.is_carrying { none } else { marked_at(event) }
@@ -61,7 +63,7 @@ fn hover(event: PointerEvent) {
   // A hinted cluster stays put, or the mouse would knock it away on the way to it.
   if game.holding is some(held) and viewer.painted is some(shown) and not game.is_over_hint {
     under = pointing.spot_under(shown.lens, game.pile, held, Dot { x: event.x, y: event.y })
-    if under is some(index) { game.aim_at(index) }
+    if under is some(index) { game.hover_over(index) }
   }
 
   @hovered = target_of(event, marked)

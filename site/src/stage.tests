@@ -301,6 +301,46 @@ test "an aim that's set by a click stays put while the mouse goes to Lower in" {
   expect saved_oranges(tab, 3)?.has(top) == true
 }
 
+// Whether the outline goes to another spot as the mouse passes over the barrow's gaps.
+fn follows_mouse(tab: BrowserTab) -> Bool {
+  (seen, before) = (first_lens(tab, :barrow), caption(tab))
+  seen.stand.positions.any(gap => {
+    tab.point_at(css(canvas), seen.see(gap).x, seen.see(gap).y)
+    caption(tab) != before
+  })
+}
+
+test "hovering aims again after a tumble, a slide or a fresh pick" {
+  set_time_limit(3m)
+
+  tab = open_with_blood_at_top()
+  keys: List<Text> = each(["n"], ["r", "shift+r"], ["s"], ["escape", "c", "c", "c", "c"])
+  for key in keys { tab.press(key) }
+  expect caption(tab).starts_with("The Blood") and follows_mouse(tab)
+}
+
+test "a click on another gap sets a new aim, which stays put too" {
+  set_time_limit(2m)
+
+  tab = open_with_blood_at_top()
+  corner = Point(0, -3, -3)
+  press_at(tab, first_lens(tab, :barrow).see(corner))
+  expect gap_count(tab) == 20 and not follows_mouse(tab)
+  tab.click("Lower in")
+  expect saved_oranges(tab, 3)?.has(corner) == true
+}
+
+test "dragging the cluster in hand from the crate picks it up afresh" {
+  set_time_limit(2m)
+
+  tab = open_with_blood_at_top()
+  tab.hover("Blood bend of 3")
+  tab.pointer_down()
+  expect follows_mouse(tab)
+  tab.pointer_up()
+  expect gap_count(tab) == 17
+}
+
 test "wherever the mouse goes, a cluster lands just where the last click on a gap aimed it" {
   set_time_limit(5m)
 

@@ -7,7 +7,7 @@ import ./lens { Dot, Lens }
 pub type Target = ghost | arrow(Int) | cluster(Int) | gap(Point) | nothing
 
 // Of the spots that are under the pointer, the one whose middle orange is nearest to it. Those that
-// fill the gap it's on come first, or a hover would undo the click that reached for that gap.
+// fill the gap it's on come first, so that a click there fills it.
 pub fn spot_under(lens: Lens, pile: Stack, held: Hand, pointer: Dot) -> Int? {
   if not is_view_of(lens, pile) { return none }
   indexes = List.filled_by(held.spots.size, index => index)

@@ -9,12 +9,14 @@ import ./stack { Placement, Stack }
 pub type Direction = forward | backward
 
 // `spots` are where it fits at this angle, and `aim` is the index of the one that it's held over.
+// An aim that was set by reaching for a gap is kept until the cluster is tumbled or slid.
 pub type Hand {
   pub readonly cluster: Int,
   pub readonly form: Shape,
   pub readonly held: Angle,
   pub readonly spots: List<Spot>,
   pub readonly aim: Int,
+  pub readonly is_aim_set: Bool = false,
   gaps: Set<Point>,
 }
 
@@ -70,22 +72,28 @@ pub fn Hand.next_fit(self, direction: Direction) -> Angle? {
 }
 
 pub fn Hand.slide(edit self, direction: Direction) {
+  @free_aim()
   if @spots.is_empty() { return }
   @aim = (@aim + (if direction == :forward { 1 } else { -1 })).floor_mod(@spots.size)
 }
 
-pub fn Hand.aim_at(edit self, index: Int) {
+pub fn Hand.hover_over(edit self, index: Int) {
   require 0 <= index < @spots.size
+  claim if old @is_aim_set { identical(self, old self) } else { @aim == index }
 
-  @aim = index
+  if not @is_aim_set { @aim = index }
 }
+
+pub fn Hand.free_aim(edit self) { @is_aim_set = false }
 
 // Moves to a spot that fills this gap, and tumbles only if it has to. Returns false if it can't.
 pub fn Hand.reach_for(edit self, gap: Point) -> Bool {
+  claim if result { @is_aim_set } else { identical(self, old self) }
+
   for held in [@held] + @angles_from_here() {
     spots = fits.at_angle(@form, held, @gaps)
     aim = nearest(spots, @spot(), spot => spot.has(gap)) else continue
-    self = Hand { ..self, held, spots, aim }
+    self = Hand { ..self, held, spots, aim, is_aim_set: true }
     return true
   }
 
@@ -96,7 +104,7 @@ pub fn Hand.reach_for(edit self, gap: Point) -> Bool {
 fn Hand.hold_at(edit self, take held: Angle) {
   spots = fits.at_angle(@form, held, @gaps)
   aim = nearest(spots, @spot(), _ => true) else 0
-  self = Hand { ..self, held, spots, aim }
+  self = Hand { ..self, held, spots, aim, is_aim_set: false }
 }
 
 // Each distinct angle, going round from the one that looks like the hand's.
