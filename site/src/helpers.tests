@@ -44,15 +44,42 @@ pub fn tap_at(tab: BrowserTab, point: Point) {
   tab.finger_up()
 }
 
-pub fn press_at(tab: BrowserTab, dot: Dot, is_finger: Bool = false) {
+// Clicks or taps this far from the top left corner of an element.
+pub fn press_at(tab: BrowserTab, dot: Dot, is_finger: Bool = false, on: Str = "#pyramid") {
   if is_finger {
-    tab.finger_down(css("#pyramid"), dot.x, dot.y)
+    tab.finger_down(css(on), dot.x, dot.y)
     tab.finger_up()
   } else {
-    tab.point_at(css("#pyramid"), dot.x, dot.y)
+    tab.point_at(css(on), dot.x, dot.y)
     tab.pointer_down()
     tab.pointer_up()
   }
+}
+
+// Clicks or taps whatever is at this point of the window.
+pub fn press_in_window(tab: BrowserTab, dot: Dot, is_finger: Bool = false) {
+  on_top = if tab.count(css("dialog")) > 0 { "dialog" } else { "html" }
+  press_at(tab, dot - corner_of(tab, css(on_top)), is_finger: is_finger, on: on_top)
+}
+
+// The pointer shifts by a pixel between the two halves.
+pub fn double_press(tab: BrowserTab, in_window: Dot, is_finger: Bool = false) {
+  press_in_window(tab, in_window, is_finger: is_finger)
+  wait(120ms)
+  press_in_window(tab, in_window + Dot { x: 1.0, y: 0.0 }, is_finger: is_finger)
+}
+
+// These three give a point of the window.
+pub fn on_canvas(tab: BrowserTab, dot: Dot) -> Dot { corner_of(tab, css("#pyramid")) + dot }
+
+pub fn middle_of(tab: BrowserTab, target: Str) -> Dot {
+  box = tab.bounding_box(target)
+  Dot { x: box.x + box.width / 2.0, y: box.y + box.height / 2.0 }
+}
+
+fn corner_of(tab: BrowserTab, target: Str) -> Dot {
+  box = tab.bounding_box(target)
+  Dot { x: box.x, y: box.y }
 }
 
 pub fn click_in_crate(tab: BrowserTab, name: Str) { tab.click(css(".crate button", text: name)) }

@@ -1,8 +1,8 @@
 import json
 import test_tabs { BrowserTab, becomes_true, css, open_tab, role, wait }
 import ./helpers {
-  caption, click_in_crate, gap_count, in_hand, open_display, open_hardest_stack, press_at,
-  saved_oranges,
+  caption, click_in_crate, double_press, gap_count, middle_of, on_canvas, in_hand, open_display,
+  open_hardest_stack, press_at, saved_oranges,
 }
 import ./picture/lens { Camera, Dot, Lens }
 import ./rules/dead_ends { DeadEnd }
@@ -666,4 +666,49 @@ test "on a phone, an arrow can be tapped when it's turned into the corner with E
   expect in_hand(tab) == ["Clementine"] and has_all_but(tab, :c, [1])
   tab.tap("Exploded view")
   expect tab.attribute("Exploded view", "aria-pressed") == "true"
+}
+
+test "a double click on Keep it keeps the stack and the answer" {
+  set_time_limit(3m)
+
+  (dead_end, width, height, is_finger) = each(
+    (DeadEnd.d, 1280, 800, false),
+    (DeadEnd.d, 1280, 800, true),
+    (DeadEnd.c, 1920, 1000, false),
+  )
+
+  tab = open_at(dead_end)
+  tab.resize(width, height)
+  said = ask(tab)
+  tab.click("Start over")
+  double_press(tab, middle_of(tab, "Keep it"), is_finger: is_finger)
+  expect tab.count(role(:dialog)) == 0 and has_all_but(tab, dead_end, [])
+  expect in_hand(tab) == [] and reply(tab) == said
+}
+
+test "a double click on an arrow lifts its cluster, as one move" {
+  tab = open_with_arrows(:a)
+  double_press(tab, on_canvas(tab, dot_in(tab, :a, Point(-1, 0, -1))))
+  expect in_hand(tab) == ["Blood"] and has_all_but(tab, :a, [3])
+  expect verdict(tab) == "This can be finished."
+  tab.click("Undo")
+  expect has_all_but(tab, :a, []) and tab.is_disabled("Undo")
+}
+
+test "a double click on an orange leaves its cluster in hand" {
+  tab = open_at(:a)
+  wait(50ms)
+  double_press(tab, on_canvas(tab, dot_in(tab, :a, Point(-3, -3, 0))))
+  expect in_hand(tab) == ["King"] and has_all_but(tab, :a, [4])
+}
+
+test "a double tap on an arrow keeps the pins and the rest of the answer" {
+  set_time_limit(2m)
+
+  tab = open_with_arrows(:c)
+  _ = reply_to(tab, "Pin Clementine")
+  wait(50ms)
+  double_press(tab, on_canvas(tab, dot_in(tab, :c, Point(-2, -3, -3))), is_finger: true)
+  expect in_hand(tab) == ["Bergamot"] and has_all_but(tab, :c, [7])
+  expect pin_buttons(tab) == ["Unpin Clementine", "Pin Blood", "Pin Tarocco", "Pin Satsuma"]
 }
