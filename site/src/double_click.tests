@@ -1,6 +1,7 @@
 import test_tabs { BrowserTab, becomes_true, css, wait }
 import ./helpers {
-  click_in_crate, first_lens, in_hand, middle_of, on_canvas, open_display, press_in_window,
+  click_in_crate, double_press, first_lens, gap_count, in_hand, middle_of, on_canvas, open_display,
+  press_in_window, saved_oranges,
 }
 import ./picture/lens { Dot }
 import ./rules/dead_ends { DeadEnd }
@@ -70,8 +71,47 @@ test "once a click has lifted, lowered or closed something, its second half chan
   at_first = tab.screen()
   press_in_window(tab, dot, is_finger: is_finger)
   wait(380ms)
+
+  // The mouse aims as it shifts, as it would with no second click.
+  shifted = dot + Dot { x: 5.0, y: -5.0 }
+  if not is_finger { tab.point_at(css("html"), shifted.x, shifted.y) }
   after_one = (tab.screen(), tab.stored(:local, "progress"))
   expect after_one.0 != at_first
-  press_in_window(tab, dot + Dot { x: 5.0, y: -5.0 }, is_finger: is_finger)
+  press_in_window(tab, shifted, is_finger: is_finger)
   expect (tab.screen(), tab.stored(:local, "progress")) == after_one
+}
+
+test "a click counts if it comes after 400 milliseconds, or somewhere else" {
+  tab = open_stack_a()
+  press_in_window(tab, on_orange(tab, kings_orange))
+  if each(true, false) {
+    wait(420ms)
+    press_in_window(tab, on_orange(tab, kings_orange))
+    expect in_hand(tab) == [] and gap_count(tab) == 4
+  } else {
+    wait(120ms)
+    press_in_window(tab, on_orange(tab, Point(0, -3, -3)))
+    expect in_hand(tab) == ["Clementine"] and gap_count(tab) == 12
+  }
+}
+
+test "a double click on a gap aims and lowers" {
+  tab = open_display(:barrow)
+  click_in_crate(tab, "Blood")
+  wait(50ms)
+  double_press(tab, on_orange(tab, Point(0, 0, 0)), is_finger: each(false, true))
+  expect saved_oranges(tab, 3)?.has(Point(0, 0, 0)) == true
+}
+
+test "quick presses of Turn and of Undo all count" {
+  is_finger = each(false, true)
+  tab = open_display(:barrow)
+  for key in ["down", "c", "down", "c"] { tab.press(key) }
+  for key in ["r", "r"] { tab.press(key) }
+  turned_twice = tab.screen()
+  for key in ["shift+r", "shift+r"] { tab.press(key) }
+  double_press(tab, middle_of(tab, "Turn"), is_finger: is_finger)
+  expect tab.screen() == turned_twice and gap_count(tab) == 11
+  double_press(tab, middle_of(tab, "Undo"), is_finger: is_finger)
+  expect gap_count(tab) == 20
 }

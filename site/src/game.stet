@@ -2,6 +2,7 @@
 import storage
 import extra/undo
 import widgets/dialog
+import ./double_click
 import ./rules/angle { Tumble }
 import ./rules/display { Display }
 import ./rules/hand { Direction, Hand }
@@ -73,6 +74,7 @@ pub fn pick_up(cluster: Int) {
   if @pile.lift(cluster) is some(oranges) {
     @history.record(before)
     settle(lifted: cluster)
+    double_click.drop_rest()
     @holding = Hand.over(@pile, Placement { cluster, oranges })
   } else {
     @holding = Hand.pick_up(@pile, cluster)
@@ -84,6 +86,7 @@ pub fn lift_all(clusters: [Int]) {
   rest = @pile.without(clusters)
   @history.record(replace(edit @pile, rest))
   settle()
+  double_click.drop_rest()
 }
 
 pub fn pick_next() {
@@ -131,6 +134,7 @@ pub fn lower() {
   if not @pile.place(placement) { return }
   @history.record(before)
   settle()
+  double_click.drop_rest()
   sound.knock(@pile.placed.size)
   if @pile.is_finished() { sound.peal() }
 }

@@ -4,6 +4,7 @@ import icons { Icon }
 import extra/gestures
 import widgets/toasts
 import ./crate
+import ./double_click
 import ./game
 import ./help { FirstSteps }
 import ./picture/arrow
@@ -14,7 +15,6 @@ import ./viewer
 import ./way_out
 
 const radians_per_pixel = 0.008
-const double_click_time = 400ms
 
 var pointers = gestures.Pointers.new()
 var hovered = Target.nothing
@@ -70,12 +70,12 @@ fn hover(event: PointerEvent) {
 }
 
 fn release_pointer(event: PointerEvent) {
-  is_tap = @pointers.lift(event)
+  is_tap = @pointers.lift(event) and not double_click.is_rest()
   match target_of(event, @pressed.take() else marked_at(event)) {
-    :ghost if is_tap or crate.is_carrying => lower()
+    :ghost if is_tap or crate.is_carrying => game.lower()
     // The answer may have gone since that arrow was painted or pressed.
     :arrow(cluster) if is_tap and way_out.named.has(cluster) => game.pick_up(cluster)
-    :cluster(cluster) if is_tap and not lower.running => game.pick_up(cluster)
+    :cluster(cluster) if is_tap => game.pick_up(cluster)
     :gap(gap) if is_tap => {
       if not game.reach_for(gap) {
         toasts.show("This cluster can’t reach that gap at any angle.")
@@ -85,14 +85,6 @@ fn release_pointer(event: PointerEvent) {
   }
 
   @hovered = :nothing
-}
-
-// This runs on for a moment, so that the rest of a double click doesn't lift the cluster again.
-action lower() {
-  restart if running
-
-  game.lower()
-  await sleep(double_click_time)
 }
 
 fn turn_wheel(event: PointerEvent) {
