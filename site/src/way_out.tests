@@ -592,6 +592,27 @@ test "inside the dashed outline an arrow lifts nothing, until the cluster in han
   }
 }
 
+test "an arrow inside the outline puts the cluster in hand back, and the next click lifts its own" {
+  set_time_limit(3m)
+
+  tab = open_with_arrows(:d)
+  tab.set_reduced_motion(true)
+  click_in_crate(tab, "Seville")
+  wait(50ms)
+
+  // The first of these is at about (515, 350) in the window, and the other is the Bergamot's
+  // lowest.
+  dot = dot_in(tab, :d, each(Point(1, 0, -3), Point(-1, 1, -4)))
+  is_finger = each(false, true)
+  press_at(tab, dot, is_finger: is_finger)
+  expect in_hand(tab) == [] and has_all_but(tab, :d, [6])
+  expect to_lift(tab) == ["Bergamot", "Moro", "Sudachi", "Oroblanco", "Tarocco"]
+  wait(1s)
+  press_at(tab, dot, is_finger: is_finger)
+  expect in_hand(tab) == ["Bergamot"] and has_all_but(tab, :d, [6, 7])
+  expect to_lift(tab) == ["Moro", "Sudachi", "Oroblanco", "Tarocco"]
+}
+
 // This arrow of stack B's Jaffa is drawn over a gap, which the King can fill as it's picked
 // up.
 const over_gap = Point(0, 1, -3)
