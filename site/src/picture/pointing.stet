@@ -36,8 +36,8 @@ pub fn target(
     result is :ghost or (is_finger and result is :gap(_))
   }
 
-  // Pointing at an arrow never lifts any cluster but the one that it marks.
-  claim if marked is not none { result is not :cluster(_) }
+  // Pointing at an arrow never lowers or aims a cluster, or lifts any but the one that it marks.
+  claim if marked is not none { result is not (:ghost | :gap(_) | :cluster(_)) }
   claim if result is :arrow(cluster) { marked == cluster }
 
   // Outside the outline it does lift that one, whichever orange or gap is there.
