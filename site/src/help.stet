@@ -57,7 +57,7 @@ pub view Help() {
         </li>
         <li>
           <b>"Click or tap an arrow"</b>" to lift the cluster that it marks, even a hidden one. If "
-          "it’s inside the dashed outline, put back the cluster in hand first."
+          "it’s inside the dashed outline, the first click puts the cluster in hand back in the crate."
         </li>
       </ul>
       <shortcuts.Sheet class="keys" commands={keys.commands}/>

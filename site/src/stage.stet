@@ -33,7 +33,10 @@ fn target_of(event: PointerEvent, marked: Int?) -> Target {
   if game.ask_to_start_over.running { return :nothing }
   shown = viewer.painted else return :nothing
   pointer = Dot { x: event.x, y: event.y }
-  pointing.target(shown.lens, game.pile, game.holding, pointer, event.touch, marked: marked)
+
+  // A cluster that's dragged from the crate can be dropped on an arrow.
+  heeded = if crate.is_carrying { none } else { marked }
+  pointing.target(shown.lens, game.pile, game.holding, pointer, event.touch, marked: heeded)
 }
 
 fn press_pointer(event: PointerEvent) {
@@ -56,9 +59,9 @@ fn hover(event: PointerEvent) {
   claim if (old game.holding)?.is_aim_set == true { identical(game.holding, old game.holding) }
 
   // Aiming at the gap behind an arrow would put the ghost in the way of the click.
-  marked = if crate.is_carrying { none } else { marked_at(event) }
+  marked = marked_at(event)
   @hovered = target_of(event, marked)
-  if @hovered is :arrow(_) { return }
+  if @hovered is :arrow(_) | :arrow_in_ghost(_) { return }
 
   // A hinted cluster stays put, or the mouse would knock it away on the way to it.
   if game.holding is some(held) and viewer.painted is some(shown) and not game.is_over_hint {
@@ -75,6 +78,7 @@ fn release_pointer(event: PointerEvent) {
     :ghost if is_tap or crate.is_carrying => game.lower()
     // The answer may have gone since that arrow was painted or pressed.
     :arrow(cluster) if is_tap and way_out.named.has(cluster) => game.pick_up(cluster)
+    :arrow_in_ghost(cluster) if is_tap and way_out.named.has(cluster) => game.put_back()
     :cluster(cluster) if is_tap => game.pick_up(cluster)
     :gap(gap) if is_tap => {
       if not game.reach_for(gap) {

@@ -588,7 +588,8 @@ test "inside the dashed outline an arrow lifts nothing, until the cluster in han
   if is_put_back {
     expect in_hand(tab) == ["Navel"] and has_all_but(tab, :a, [0, 4])
   } else {
-    expect in_hand(tab) == [] and has_all_but(tab, :a, [])
+    expect in_hand(tab) == [] and has_all_but(tab, :a, [4])
+    expect pin_buttons(tab) == ["Unpin Blood", "Pin Navel"]
   }
 }
 
@@ -611,6 +612,31 @@ test "an arrow inside the outline puts the cluster in hand back, and the next cl
   press_at(tab, dot, is_finger: is_finger)
   expect in_hand(tab) == ["Bergamot"] and has_all_but(tab, :d, [6, 7])
   expect to_lift(tab) == ["Moro", "Sudachi", "Oroblanco", "Tarocco"]
+}
+
+test "a finger on an arrow inside the outline puts the cluster back, even over a gap's dot" {
+  set_time_limit(2m)
+
+  tab = open_with_arrows(:d)
+  tab.set_reduced_motion(true)
+  click_in_crate(tab, "Seville")
+  wait(50ms)
+
+  // It's on the middle of one of the Moro's arrows, or four pixels above the patch.
+  seen = lens_of(tab, :d, Camera {})
+  miss = Dot { x: 0.0, y: -each(0.0, 0.42 * seen.radius() + 4.0) }
+  press_at(tab, seen.see(Point(2, 0, -4)) + miss, is_finger: true)
+  expect in_hand(tab) == [] and has_all_but(tab, :d, [6]) and to_lift(tab).size == 5
+}
+
+test "Lower in still lowers a cluster whose outline is round an arrow" {
+  tab = open_with_arrows(:a)
+  _ = reply_to(tab, "Pin Blood")
+  click_in_crate(tab, "King")
+  dot = dot_in(tab, :a, Point(-1, -2, -1))
+  tab.point_at(css("#pyramid"), dot.x, dot.y)
+  tab.click("Lower in")
+  expect has_all_but(tab, :a, [])
 }
 
 // This arrow of stack B's Jaffa is drawn over a gap, which the King can fill as it's picked

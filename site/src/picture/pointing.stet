@@ -4,7 +4,7 @@ import ../rules/lattice { Point }
 import ../rules/stack { Stack }
 import ./lens { Dot, Lens }
 
-pub type Target = ghost | arrow(Int) | cluster(Int) | gap(Point) | nothing
+pub type Target = ghost | arrow(Int) | arrow_in_ghost(Int) | cluster(Int) | gap(Point) | nothing
 
 // Of the spots that are under the pointer, the one whose middle orange is nearest to it. Those that
 // fill the gap it's on come first, so that a click there fills it.
@@ -18,9 +18,9 @@ pub fn spot_under(lens: Lens, pile: Stack, held: Hand, pointer: Dot) -> Int? {
   choices.min_by(index => middle(lens, held.spots[index]).distance(pointer))
 }
 
-// A mouse has already moved the ghost by hovering, so a click anywhere on the ghost means it. A
-// finger hasn't, and may mean another gap that the ghost partly hides. `marked` is the cluster
-// whose arrow the pointer is on. That comes before any orange or gap, but not before the ghost.
+// A mouse's click anywhere on the ghost means it. A finger can't hover, and may mean another gap
+// that the ghost partly hides. `marked` is the cluster whose arrow the pointer is on. That comes
+// before anything else, but inside the ghost it can't be lifted.
 pub fn target(
   lens: Lens,
   pile: Stack,
@@ -33,12 +33,15 @@ pub fn target(
   claim if is_view_of(lens, pile)
       and holding?.spot() is some(spot)
       and is_over(lens, spot, pointer) {
-    result is :ghost or (is_finger and result is :gap(_))
+    match marked {
+      some(cluster) => result == :arrow_in_ghost(cluster)
+      none => result is :ghost or (is_finger and result is :gap(_))
+    }
   }
 
   // Pointing at an arrow never lowers or aims a cluster, or lifts any but the one that it marks.
   claim if marked is not none { result is not (:ghost | :gap(_) | :cluster(_)) }
-  claim if result is :arrow(cluster) { marked == cluster }
+  claim if result is :arrow(cluster) | :arrow_in_ghost(cluster) { marked == cluster }
 
   // Outside the outline it does lift that one, whichever orange or gap is there.
   claim if is_view_of(lens, pile) and marked is some(cluster) {
@@ -48,6 +51,7 @@ pub fn target(
   if not is_view_of(lens, pile) { return :nothing }
   beneath = target_without_ghost(lens, pile, holding is not none, pointer)
   if holding?.spot() is some(ghost) and is_over(lens, ghost, pointer) {
+    if marked is some(cluster) { return :arrow_in_ghost(cluster) }
     means_other_gap = is_finger and beneath is :gap(point) and not ghost.has(point)
     return if means_other_gap { beneath } else { :ghost }
   }
