@@ -1,6 +1,10 @@
 import test_tabs { BrowserTab, becomes_true, css, open_tab, wait }
-import ./helpers { finish_by_hints, gap_count, open_display, open_hardest_stack }
+import ./helpers {
+  click_in_crate, finish_by_hints, first_lens, gap_count, open_display, open_hardest_stack,
+  press_at,
+}
 import ./rules/dead_ends { DeadEnd }
+import ./rules/lattice { Point }
 
 with test_tabs
 
@@ -172,4 +176,66 @@ test "on a phone, there's room for a way out that has run out of time" {
     tab.resize(width, height)
     expect_one_screen(tab, width, height)
   }
+}
+
+const out_of_reach = "This cluster can’t reach that gap at any angle."
+const not_saved = "Your changes couldn't be saved on this device."
+const notice = ".toast, [role=alert]"
+const four_sizes = [(1280, 800), (390, 800), (360, 640), (640, 360)]
+
+// A button in the crate or among the pins may be scrolled out of sight, so those count as one.
+fn expect_no_button_covered(tab: BrowserTab) {
+  buttons = tab.bounding_boxes(css("button:not(.crate *, .pins *, :is({notice}) *), .crate, .pins"))
+  for box in tab.bounding_boxes(css(notice)) {
+    expect buttons.filter(button => button.overlaps(box)) == []
+  }
+}
+
+fn expect_no_scrolling(tab: BrowserTab, width: Int, height: Int) {
+  for box in tab.bounding_boxes(css("html, {notice}")) {
+    expect 0.0 <= box.x and box.x + box.width <= F64(width)
+    expect 0.0 <= box.y and box.y + box.height <= F64(height)
+  }
+
+  expect not tab.overflows_horizontally(css("html, {notice}"))
+}
+
+// In stack C, the Oroblanco can't fill the top gap.
+fn reach_too_far(tab: BrowserTab, is_finger: Bool = false) {
+  wait(50ms)
+  press_at(tab, first_lens(tab, :orangery).see(Point(0, 0, 0)), is_finger: is_finger)
+  expect tab.is_visible(out_of_reach)
+}
+
+test "the notice that a cluster can't reach a gap covers no button" {
+  set_time_limit(3m)
+
+  (width, height) = four_sizes[each(0..4)]
+  tab = open_display(:orangery, placements: DeadEnd.c.placements(), is_touch: width < 1280)
+  tab.set_reduced_motion(true)
+  tab.resize(width, height)
+  click_in_crate(tab, "Oroblanco")
+  reach_too_far(tab, is_finger: width < 1280)
+  expect_no_button_covered(tab)
+  expect_no_scrolling(tab, width, height)
+
+  // It goes by itself, though the mouse is waiting for Undo.
+  tab.hover("Undo")
+  wait(6s)
+  expect not tab.is_visible(out_of_reach)
+}
+
+test "the notice that a move wasn't saved covers no button, and can be dismissed" {
+  set_time_limit(3m)
+
+  (width, height) = four_sizes[each(0..4)]
+  tab = open_display(:barrow)
+  tab.resize(width, height)
+  tab.set_storage_full(true)
+  tab.click("Lower in")
+  expect tab.is_visible(not_saved)
+  expect_no_button_covered(tab)
+  expect_no_scrolling(tab, width, height)
+  tab.click("Dismiss")
+  expect not tab.is_visible(not_saved) and gap_count(tab) == 15
 }
