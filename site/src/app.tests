@@ -239,3 +239,58 @@ test "the notice that a move wasn't saved covers no button, and can be dismissed
   tab.click("Dismiss")
   expect not tab.is_visible(not_saved) and gap_count(tab) == 15
 }
+
+// Every notice at once, and the one that a player can repeat, three times over.
+fn open_with_notices() -> BrowserTab {
+  tab = open_display(:orangery, placements: DeadEnd.c.placements())
+  tab.set_reduced_motion(true)
+  tab.set_storage_full(true)
+  tab.click("Sound")
+  click_in_crate(tab, "Satsuma")
+  click_in_crate(tab, "Oroblanco")
+  for _ in 0..3 { reach_too_far(tab) }
+  expect tab.is_visible(not_saved)
+  tab
+}
+
+test "no notice covers a button or makes the page scroll, in a window of any shape" {
+  set_time_limit(5m)
+
+  tab = open_with_notices()
+  for width in [320, 360, 390, 568, 667, 800, 932, 1280, 1920] {
+    for height in [320, 375, 540, 640, 800] {
+      tab.resize(width, height)
+      expect_no_button_covered(tab)
+    }
+  }
+
+  for (width, height) in on_its_side[..] + upright + [(768, 1024), (1024, 640), (1920, 1000)] {
+    tab.resize(width, height)
+    expect_no_scrolling(tab, width, height)
+  }
+
+  expect tab.is_visible(out_of_reach) and tab.is_visible(not_saved)
+}
+
+test "no notice covers a button of How to play, or of the question" {
+  set_time_limit(5m)
+
+  tab = open_with_notices()
+  (opener, buttons): (Text, List<Text>) =
+    each(("How to play", ["Close"]), ("Start over", ["Keep it", css("dialog .danger")]))
+
+  tab.press_in(opener, "enter")
+  for (width, height) in four_sizes {
+    tab.resize(width, height)
+
+    // Pointing fails if something else is there.
+    for button in buttons {
+      box = tab.bounding_box(button)
+      for x in [5.0, box.width - 5.0] {
+        for y in [5.0, box.height - 5.0] { tab.point_at(button, x, y) }
+      }
+    }
+
+    expect_no_scrolling(tab, width, height)
+  }
+}
