@@ -59,13 +59,13 @@ h1 {
 
 h1 em { color: var(--peel) }
 
-button:not(.primary) {
+:where(.shop) button:not(.primary) {
   border-color: var(--line);
   background: rgb(246 239 220 / 0.07);
   color: var(--chalk);
 }
 
-button:not(.primary):enabled:hover { background: rgb(246 239 220 / 0.16) }
+:where(.shop) button:not(.primary):enabled:hover { background: rgb(246 239 220 / 0.16) }
 
 aside {
   grid-area: side;

@@ -1,5 +1,4 @@
 import widgets/dialog
-import widgets/toasts
 import widgets/tooltips
 import ./advice { Advice }
 import ./crate { Crate }
@@ -47,7 +46,6 @@ view Page() {
       <History/>
     </aside>
     <dialog.ConfirmDialog/>
-    <toasts.ToastList/>
     <tooltips.Tooltips/>
   </main>
 }

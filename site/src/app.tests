@@ -1,7 +1,7 @@
 import test_tabs { BrowserTab, becomes_true, css, open_tab, wait }
 import ./helpers {
-  click_in_crate, finish_by_hints, first_lens, gap_count, open_display, open_hardest_stack,
-  press_at,
+  click_in_crate, double_press, finish_by_hints, first_lens, gap_count, middle_of, open_display,
+  open_hardest_stack, press_at, press_in_window,
 }
 import ./rules/dead_ends { DeadEnd }
 import ./rules/lattice { Point }
@@ -180,7 +180,7 @@ test "on a phone, there's room for a way out that has run out of time" {
 
 const out_of_reach = "This cluster can’t reach that gap at any angle."
 const not_saved = "Your changes couldn't be saved on this device."
-const notice = ".toast, [role=alert]"
+const notice = ".notices p, [role=alert]"
 const four_sizes = [(1280, 800), (390, 800), (360, 640), (640, 360)]
 
 // A button in the crate or among the pins may be scrolled out of sight, so those count as one.
@@ -293,4 +293,29 @@ test "no notice covers a button of How to play, or of the question" {
 
     expect_no_scrolling(tab, width, height)
   }
+}
+
+test "a save that fails as the question closes is told of in the same place" {
+  tab = open_display(:barrow, placements: DeadEnd.a.placements())
+  tab.set_storage_full(true)
+  tab.click("Start over")
+  tab.click(css("dialog .danger"))
+  expect tab.has_text(css(".notices"), not_saved)
+  expect_no_button_covered(tab)
+  expect_no_scrolling(tab, 1280, 800)
+}
+
+test "a double tap on Dismiss doesn't lift the orange that's under it" {
+  set_time_limit(2m)
+
+  tab = open_with_notices()
+  tab.resize(360, 640)
+  tab.press("e")
+  wait(50ms)
+  dismiss = middle_of(tab, css(".notices [role=status] button"))
+  double_press(tab, dismiss, is_finger: true)
+  expect not tab.is_visible(out_of_reach) and gap_count(tab) == 7
+  wait(1s)
+  press_in_window(tab, dismiss, is_finger: true)
+  expect gap_count(tab) == 12
 }

@@ -42,7 +42,7 @@ fn hear_click(event: MouseEvent) {
   click = click_of(event)
   if follows_first_half(click) and click.button != @first_half?.button {
     event.stop_propagation()
-  } else if event.target_element?.closest("dialog, .toasts, #notices") is not none {
+  } else if event.target_element?.closest("dialog, .notices") is not none {
     drop_rest()
   }
 }

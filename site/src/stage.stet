@@ -2,11 +2,11 @@
 import browser
 import icons { Icon }
 import extra/gestures
-import widgets/toasts
 import ./crate
 import ./double_click
 import ./game
 import ./help { FirstSteps }
+import ./notice { NoticeBoard }
 import ./picture/arrow
 import ./picture/lens { Dot }
 import ./picture/pointing { Target }
@@ -82,7 +82,7 @@ fn release_pointer(event: PointerEvent) {
     :cluster(cluster) if is_tap => game.pick_up(cluster)
     :gap(gap) if is_tap => {
       if not game.reach_for(gap) {
-        toasts.show("This cluster can’t reach that gap at any angle.")
+        notice.say("This cluster can’t reach that gap at any angle.")
       }
     }
     else => {}
@@ -132,5 +132,6 @@ pub view Stage() {
         "Exploded view"
       </button>
     </div>
+    <NoticeBoard/>
   </div>
 }
