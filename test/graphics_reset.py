@@ -77,6 +77,8 @@ def expect_picture(tab, expected, what):
 with open_tab(*SOFTWARE_GPU, "--force-prefers-reduced-motion") as tab:
     progress = {"showing": "orangery", "earned": "orangery", "stacks": {"orangery": PLACEMENTS}}
     tab.open(progress, COUNT_RESETS)
+    tab.wait_for_text("This can’t be finished.")
+    as_opened = picture_at_rest(tab)
     tab.press("Blood")
     tab.wait_for_text("This can’t be finished.")
     with_blood_in_hand = picture_at_rest(tab)
@@ -84,3 +86,13 @@ with open_tab(*SOFTWARE_GPU, "--force-prefers-reduced-motion") as tab:
     expect_picture(tab, with_blood_in_hand, "stack C")
     tab.press("Undo")
     assert tab.run("document.querySelector('#pyramid').ariaLabel").endswith("with 4 gaps")
+
+    # A second reset comes while most of the varieties are off the screen. A third would have
+    # Chromium give up on the GPU, and draw everything a little differently.
+    tab.press("The counter")
+    tab.wait_for_text("This can be finished.")
+    counter = picture_at_rest(tab)
+    reset_graphics(tab)
+    expect_picture(tab, counter, "the counter")
+    tab.press("The orangery")
+    expect_picture(tab, as_opened, "a display that was opened after the reset")
