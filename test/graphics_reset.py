@@ -80,6 +80,7 @@ with open_tab(*SOFTWARE_GPU, "--force-prefers-reduced-motion") as tab:
     tab.wait_for_text("This can’t be finished.")
     as_opened = picture_at_rest(tab)
     tab.press("Blood")
+    tab.wait_for_text("The Blood corner")
     tab.wait_for_text("This can’t be finished.")
     with_blood_in_hand = picture_at_rest(tab)
     reset_graphics(tab)

@@ -6,6 +6,7 @@ import ./picture/bunch
 import ./picture/lens { Camera }
 import ./picture/sketch { prepare }
 import ./picture/variety
+import ./picture/wipes
 import ./rules/shape { Shape }
 import ./way_out
 
@@ -33,6 +34,14 @@ task end_drags {
   loop {
     @drag = none
     await Window.wait_for(["blur", "pointercancel", "pointerup"])
+  }
+}
+
+fn keep_painted(canvas: HTMLCanvasElement, cluster: Int, form: Shape) {
+  loop {
+    paint_portrait(canvas, cluster, form)
+    wipes_so_far = wipes.count
+    await until wipes.count != wipes_so_far
   }
 }
 
@@ -73,7 +82,7 @@ view Cluster(cluster: Int, form: Shape) {
     on.pointerdown={if event.button == 0 and not event.touch { @drag = :pressed(cluster) }}
     on.click={if @is_held { game.put_back() } else { game.pick_up(cluster) }}
   >
-    <canvas aria-hidden="true" on.mount={paint_portrait(element, cluster, form)}></canvas>
+    <canvas aria-hidden="true" on.mount={await keep_painted(element, cluster, form)}></canvas>
     <span>{@name}</span>
     if @is_named or @is_pinned {
       <i class="mark">

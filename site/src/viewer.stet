@@ -9,6 +9,7 @@ import ./picture/lens { Camera, Lens }
 import ./picture/motion { Motion, Setting, easing, smooth }
 import ./picture/scene { Scene }
 import ./picture/sketch { prepare }
+import ./picture/wipes
 import ./way_out
 
 var camera = Camera {}
@@ -34,6 +35,12 @@ task close_when_finished {
   run while game.pile.is_finished()
 
   @is_exploded = false
+}
+
+task repaint_when_wiped {
+  restart on wipes.count
+
+  @painted = none
 }
 
 pub fn keep_painted(canvas: HTMLCanvasElement) {

@@ -4,6 +4,7 @@ import math { tau }
 import ./lens { Dot }
 import ./sketch { Pen, circle, fill }
 import ./variety { Variety }
+import ./wipes
 
 // A stamp has an orange in its middle, and a margin for the shade that it casts on its neighbors.
 const stamp_radius = 128.0
@@ -17,17 +18,34 @@ const golden_angle = 2.399963
 var stamps = Map<Variety, HTMLCanvasElement>()
 
 pub fn paint(pen: Pen, kind: Variety, center: Dot, radius: F64) {
-  if not @stamps.has(kind) { @stamps[kind] = new_stamp(kind) else return }
+  if not @stamps.has(kind) { @stamps[kind] = new_stamp(kind) }
   stamp = @stamps.get(kind) else return
   reach = radius * (1.0 + margin / stamp_radius)
   pen.draw_image(stamp, center.x - reach, center.y - reach, 2.0 * reach, 2.0 * reach)
 }
 
-fn new_stamp(kind: Variety) -> HTMLCanvasElement? {
+fn new_stamp(kind: Variety) -> HTMLCanvasElement {
   canvas = document.create_element("canvas")
   canvas.width = 2.0 * (stamp_radius + margin)
   canvas.height = canvas.width
-  pen = try canvas.get_context("2d")
+  draw_stamp(canvas, kind)
+  keep_drawn(canvas, kind)
+  canvas
+}
+
+// A stamp isn't in the page, so it has to listen for its own wipes.
+action keep_drawn(canvas: HTMLCanvasElement, kind: Variety) {
+  overlap if running
+
+  loop {
+    _ = await canvas.next_contextrestored()
+    draw_stamp(canvas, kind)
+    wipes.note()
+  }
+}
+
+fn draw_stamp(canvas: HTMLCanvasElement, kind: Variety) {
+  pen = canvas.get_context("2d") else return
   pen.translate(margin, margin)
   paint_skin(pen, kind)
   pen.global_composite_operation = :source_atop
@@ -35,7 +53,6 @@ fn new_stamp(kind: Variety) -> HTMLCanvasElement? {
   paint_pores(pen, kind)
   pen.global_composite_operation = :destination_over
   paint_shade(pen)
-  canvas
 }
 
 fn paint_shade(pen: Pen) {
