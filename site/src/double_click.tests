@@ -81,6 +81,14 @@ test "once a click has lifted, lowered or closed something, its second half chan
   expect (tab.screen(), tab.stored(:local, "progress")) == after_one
 }
 
+test "a double click on a placed cluster in the crate lifts no other, though a phone's reorders" {
+  (width, height, is_finger) = each((1280, 800, false), (390, 800, true), (390, 800, false))
+  tab = open_stack_a()
+  tab.resize(width, height)
+  double_press(tab, middle_of(tab, css(".crate button", text: "Clementine")), is_finger: is_finger)
+  expect tab.texts(css(".crate .placed")) == ["Navel", "Blood", "King"]
+}
+
 test "a click counts if it comes after 400 milliseconds, or somewhere else" {
   tab = open_stack_a()
   press_in_window(tab, on_orange(tab, kings_orange))
