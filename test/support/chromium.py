@@ -21,7 +21,8 @@ class QuietHandler(http.server.SimpleHTTPRequestHandler):
 
 
 class Tab:
-    def __init__(self, browser):
+    def __init__(self, browser, address):
+        self.address = address
         self.browser, self.unread, self.last_id, self.session = browser, b"", 0, None
         target = self.call("Target.createTarget", url="about:blank")["targetId"]
         self.session = self.call("Target.attachToTarget", targetId=target, flatten=True)["sessionId"]
@@ -61,7 +62,7 @@ class Tab:
         store = f"localStorage.setItem('progress', {json.dumps(json.dumps(progress))});"
         self.call("Page.enable")
         self.call("Page.addScriptToEvaluateOnNewDocument", source=store + script)
-        self.call("Page.navigate", url=f"http://127.0.0.1:{os.environ['PORT']}/")
+        self.call("Page.navigate", url=self.address)
         self.wait_for_text("Start over")
 
     def wait_for_text(self, text):
@@ -88,7 +89,7 @@ def open_tab(*flags):
         sys.exit(0)
 
     handler = functools.partial(QuietHandler, directory=os.environ["SITE"])
-    server = http.server.ThreadingHTTPServer(("127.0.0.1", int(os.environ["PORT"])), handler)
+    server = http.server.ThreadingHTTPServer(("127.0.0.1", 0), handler)
     threading.Thread(target=server.serve_forever, daemon=True).start()
     with tempfile.TemporaryDirectory(ignore_cleanup_errors=True) as profile:
         # DevTools talks on descriptors 3 and 4. Chromium won't run as root in its own sandbox.
@@ -99,7 +100,7 @@ def open_tab(*flags):
         ]
         browser = subprocess.Popen(command, stdin=subprocess.PIPE, stdout=subprocess.PIPE)
         try:
-            yield Tab(browser)
+            yield Tab(browser, f"http://127.0.0.1:{server.server_port}/")
         finally:
             browser.terminate()
             browser.wait()
