@@ -1,7 +1,7 @@
 import test_tabs { BrowserTab, becomes_true, css, open_tab, wait }
-import ./helpers {
-  caption, clementine, dot_of, finish_by_hints, gap_count, jaffa, navel, open_display,
-  open_hardest_stack, point_at,
+import ./helpers/canvas { canvas, color_at, cross_red, dot_of, point_at }
+import ./helpers/shop {
+  caption, clementine, finish_by_hints, gap_count, jaffa, navel, open_display, open_hardest_stack,
 }
 import ./rules/stack { Placement }
 
@@ -32,7 +32,7 @@ test "a hint is for the cluster in hand, and goes with the player's own first mo
     tab.click(cluster)
     tab.click("Hint")
     wait(100ms)
-    point_at(tab, Point(-1, -1, -2))
+    point_at(tab, dot_of(tab, Point(-1, -1, -2)))
     expect caption(tab).starts_with(words)
     tab.click("Lower in")
   }
@@ -80,9 +80,7 @@ test "there's no hint at a dead end, whose gaps are crossed until the move is un
 
 fn is_corner_crossed(tab: BrowserTab) -> Bool {
   wait(1s)
-  corner = dot_of(tab, Point(-2, 0, -2))
-  color = tab.color_at(css("#pyramid"), corner.x, corner.y)
-  (color.r, color.g, color.b) == (255, 95, 82)
+  color_at(tab, dot_of(tab, Point(-2, 0, -2))) == cross_red
 }
 
 // This stack can be finished, but the search takes about fifty frames to find out how. A slow
@@ -209,10 +207,10 @@ test "the mouse doesn't knock a hinted cluster off its spot" {
   tab.click("Hint")
   wait(100ms)
   expect tab.is_enabled("Slide")
-  box = tab.bounding_box(css("#pyramid"))
+  box = tab.bounding_box(css(canvas))
   for step in 3..=7 {
     for height in [0.4, 0.55, 0.7] {
-      tab.point_at(css("#pyramid"), box.width * F64(step) / 10.0, box.height * height)
+      tab.point_at(css(canvas), box.width * F64(step) / 10.0, box.height * height)
       expect caption(tab).starts_with("Hint: ")
     }
   }

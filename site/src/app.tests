@@ -1,7 +1,7 @@
 import test_tabs { BrowserTab, becomes_true, css, open_tab, wait }
-import ./helpers {
-  click_in_crate, double_press, finish_by_hints, first_lens, gap_count, middle_of, open_display,
-  open_hardest_stack, press_at, press_in_window,
+import ./helpers/canvas { canvas, dot_of, double_press, middle_of, press_at, press_in_window }
+import ./helpers/shop {
+  click_in_crate, finish_by_hints, gap_count, open_display, open_hardest_stack,
 }
 import ./rules/dead_ends { DeadEnd }
 import ./rules/lattice { Point }
@@ -16,7 +16,7 @@ test "the largest display fits across a phone, with its pyramid, tools and crate
   expect not tab.overflows_horizontally(css(".tools button"))
   crate = tab.bounding_box(css(".crate"))
   expect crate.y + crate.height <= F64(height)
-  expect tab.bounding_box(css("#pyramid")).height >= 270.0
+  expect tab.bounding_box(css(canvas)).height >= 270.0
 }
 
 test "clicking about at random never breaks the page" {
@@ -66,7 +66,7 @@ const on_its_side = [(800, 380), (667, 375), (932, 430), (640, 340)]
 const upright = [(360, 640), (375, 667), (390, 753), (390, 800)]
 
 fn expect_one_screen(tab: BrowserTab, width: Int, height: Int) {
-  for box in tab.bounding_boxes(css("html, #pyramid, .advice, {parts}")) {
+  for box in tab.bounding_boxes(css("html, {canvas}, .advice, {parts}")) {
     expect 0.0 <= box.x and box.x + box.width <= F64(width)
     expect 0.0 <= box.y and box.y + box.height <= F64(height)
   }
@@ -75,11 +75,11 @@ fn expect_one_screen(tab: BrowserTab, width: Int, height: Int) {
   expect not tab.overflows_horizontally(css("html, button, .advice"))
 
   // On its side, the pyramid has over half of the window. The crate has room for a whole cluster.
-  canvas = tab.bounding_box(css("#pyramid"))
+  picture = tab.bounding_box(css(canvas))
   if width > height {
-    expect canvas.width * canvas.height > F64(width * height) / 2.0
+    expect picture.width * picture.height > F64(width * height) / 2.0
   } else {
-    expect canvas.width == F64(width) and canvas.height >= 270.0
+    expect picture.width == F64(width) and picture.height >= 270.0
   }
 
   expect tab.bounding_box(css(".crate")).height
@@ -203,7 +203,7 @@ fn expect_no_scrolling(tab: BrowserTab, width: Int, height: Int) {
 // In stack C, the Oroblanco can't fill the top gap.
 fn reach_too_far(tab: BrowserTab, is_finger: Bool = false) {
   wait(50ms)
-  press_at(tab, first_lens(tab, :orangery).see(Point(0, 0, 0)), is_finger: is_finger)
+  press_at(tab, dot_of(tab, Point(0, 0, 0)), is_finger: is_finger)
   expect tab.is_visible(out_of_reach)
 }
 

@@ -1,8 +1,6 @@
 import test_tabs { BrowserTab, becomes_true, css, wait }
-import ./helpers {
-  click_in_crate, double_press, first_lens, gap_count, in_hand, middle_of, on_canvas, open_display,
-  press_in_window, saved_oranges,
-}
+import ./helpers/canvas { dot_of, double_press, middle_of, on_canvas, press_at, press_in_window }
+import ./helpers/shop { click_in_crate, gap_count, in_hand, open_display, saved_oranges }
 import ./picture/lens { Dot }
 import ./rules/dead_ends { DeadEnd }
 import ./rules/lattice { Point }
@@ -30,10 +28,6 @@ fn open_stack_a() -> BrowserTab {
   tab
 }
 
-fn on_orange(tab: BrowserTab, orange: Point) -> Dot {
-  on_canvas(tab, first_lens(tab, :barrow).see(orange))
-}
-
 const kings_orange = Point(-3, -3, 0)
 
 // Gets the page ready for that click, and says where in the window it goes.
@@ -49,8 +43,8 @@ fn lead_up_to(tab: BrowserTab, first: FirstHalf) -> Dot {
   if first is :close_help | :beside_help_on_undo | :beside_help_on_crate { tab.press("?") }
   wait(1s)
   match first {
-    :orange | :outline => on_orange(tab, kings_orange)
-    :arrow => on_orange(tab, Point(-1, 0, -1))
+    :orange | :outline => on_canvas(tab, dot_of(tab, kings_orange))
+    :arrow => on_canvas(tab, dot_of(tab, Point(-1, 0, -1)))
     :lower_in => middle_of(tab, "Lower in")
     :lift_them => middle_of(tab, "Lift them")
     :keep_it => middle_of(tab, "Keep it")
@@ -91,14 +85,14 @@ test "a double click on a placed cluster in the crate lifts no other, though a p
 
 test "a click counts if it comes after 400 milliseconds, or somewhere else" {
   tab = open_stack_a()
-  press_in_window(tab, on_orange(tab, kings_orange))
+  press_at(tab, dot_of(tab, kings_orange))
   if each(true, false) {
     wait(420ms)
-    press_in_window(tab, on_orange(tab, kings_orange))
+    press_at(tab, dot_of(tab, kings_orange))
     expect in_hand(tab) == [] and gap_count(tab) == 4
   } else {
     wait(120ms)
-    press_in_window(tab, on_orange(tab, Point(0, -3, -3)))
+    press_at(tab, dot_of(tab, Point(0, -3, -3)))
     expect in_hand(tab) == ["Clementine"] and gap_count(tab) == 12
   }
 }
@@ -107,7 +101,7 @@ test "a double click on a gap aims and lowers" {
   tab = open_display(:barrow)
   click_in_crate(tab, "Blood")
   wait(50ms)
-  double_press(tab, on_orange(tab, Point(0, 0, 0)), is_finger: each(false, true))
+  double_press(tab, on_canvas(tab, dot_of(tab, Point(0, 0, 0))), is_finger: each(false, true))
   expect saved_oranges(tab, 3)?.has(Point(0, 0, 0)) == true
 }
 

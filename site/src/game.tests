@@ -1,9 +1,9 @@
 import json
-import test_tabs { BrowserTab, becomes_true, css, open_tab, role, wait }
-import ./helpers {
+import test_tabs { BrowserTab, css, open_tab, role, wait }
+import ./helpers/canvas { canvas, dot_of, put_finger_on }
+import ./helpers/shop {
   caption, finish_by_hints, gap_count, open_display, part_of_solution, saved_oranges,
 }
-import ./picture/lens { Camera, Lens }
 
 with test_tabs
 
@@ -90,9 +90,7 @@ test "a finger that was already down moves no cluster once the question is up" {
   if each(true, false) { tab.click(css(".crate li:nth-child(7) button")) }
   wait(100ms)
   before = (gap_count(tab), caption(tab))
-  box = tab.bounding_box(css("#pyramid"))
-  dot = Lens(Display.orangery.empty_stack().pyramid, Camera {}, box.width, box.height).see(spot[0])
-  tab.finger_down(css("#pyramid"), dot.x, dot.y)
+  put_finger_on(tab, dot_of(tab, spot[0]))
   tab.press_in("Start over", "enter")
   tab.finger_up()
   tab.click("Keep it")
@@ -105,7 +103,7 @@ test "a click beside the question doesn't let the keys through to the game" {
   tab = open_six()
   tab.press("c")
   held = caption(tab)
-  tab.point_at(css("#pyramid"), 20.0, 400.0)
+  tab.point_at(css(canvas), 20.0, 400.0)
   tab.press_in("Start over", "enter")
   tab.pointer_down()
   tab.pointer_up()

@@ -1,5 +1,6 @@
 import test_tabs { BrowserTab, TestColor, css, open_tab, role, wait }
-import ./helpers { caption, gap_count }
+import ./helpers/canvas { canvas }
+import ./helpers/shop { caption, gap_count }
 
 with test_tabs
 
@@ -75,7 +76,7 @@ test "the help says the same at every width, and none of it is cut off" {
 fn glance(tab: BrowserTab) -> List<TestColor> {
   wait(1s)
   List.filled_by(9, i => {
-    tab.color_at(css("#pyramid"), 300.0 + 170.0 * F64(i % 3), 250.0 + 130.0 * F64(i / 3))
+    tab.color_at(css(canvas), 300.0 + 170.0 * F64(i % 3), 250.0 + 130.0 * F64(i / 3))
   })
 }
 
@@ -100,9 +101,9 @@ test "whichever way a drag moves the view, the keys can do the same" {
 
   tab = open_tab("/")
   before = glance(tab)
-  tab.point_at(css("#pyramid"), 100.0, 400.0)
+  tab.point_at(css(canvas), 100.0, 400.0)
   tab.pointer_down()
-  tab.point_at(css("#pyramid"), 100.0 + right, 400.0 + down)
+  tab.point_at(css(canvas), 100.0 + right, 400.0 + down)
   tab.pointer_up()
   dragged = glance(tab)
 

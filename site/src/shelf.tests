@@ -1,5 +1,6 @@
 import test_tabs { BrowserTab, css, open_blank_tab, open_tab, role, wait }
-import ./helpers { clementine, finish_by_hints, gap_count, jaffa, navel, open_display }
+import ./helpers/canvas { canvas }
+import ./helpers/shop { clementine, finish_by_hints, gap_count, jaffa, navel, open_display }
 import ./rules/lattice { Point }
 import ./rules/stack { Placement }
 
@@ -53,7 +54,7 @@ test "each display keeps its own stack, even after a reload, and Undo doesn't cr
   tab.reload()
   expect gap_count(tab) == 7
   tab.click(basket)
-  expect tab.name_of(css("#pyramid")) == "A square pyramid of 3 layers, with 10 gaps"
+  expect tab.name_of(css(canvas)) == "A square pyramid of 3 layers, with 10 gaps"
 }
 
 test "a move in another tab shows here, and takes the place of what was in hand" {

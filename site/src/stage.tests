@@ -1,8 +1,11 @@
 import math
 import test_tabs { BrowserTab, TestColor, css, open_tab, wait }
-import ./helpers {
-  caption, clementine, click_at, click_in_crate, dot_of, first_lens, gap_count, press_at,
-  is_navel_at, jaffa, navel, open_display, saved_oranges, point_at, shows_navel, tap_at,
+import ./helpers/canvas {
+  buried_blue, canvas, color_at, cross_red, dot_of, exploded, is_navel, lens_of, middle_of,
+  painted_in, point_at, press_at, put_finger_on, shows_navel,
+}
+import ./helpers/shop {
+  caption, clementine, click_in_crate, gap_count, jaffa, navel, open_display, saved_oranges,
 }
 import ./picture/labels { Area }
 import ./picture/lens { Camera, Dot, Lens }
@@ -10,13 +13,11 @@ import ./picture/variety
 import ./rules/display { Display }
 import ./rules/hand { Hand }
 import ./rules/lattice { Point }
-import ./rules/pyramid { Pyramid }
 import ./rules/search { Search }
 import ./rules/stack { Placement }
 
 with test_tabs
 
-const canvas = "#pyramid"
 const top = Point(0, 0, 0)
 const front_left = Point(-2, -2, 0)
 const front_right = Point(0, -2, -2)
@@ -34,30 +35,30 @@ test "the page opens on the smallest pyramid" {
 
 test "a click on a gap tumbles the cluster to it, another lowers it in, and a third lifts it out" {
   tab = open_shop()
-  click_at(tab, top)
+  press_at(tab, dot_of(tab, top))
   expect caption(tab) == "The Navel row leans through layers 1 to 3." and gap_count(tab) == 10
   expect not shows_navel(tab, top)
-  click_at(tab, top)
+  press_at(tab, dot_of(tab, top))
   expect gap_count(tab) == 7 and shows_navel(tab, top) and not shows_navel(tab, Point(-1, -2, -1))
-  click_at(tab, top)
+  press_at(tab, dot_of(tab, top))
   expect gap_count(tab) == 10 and not shows_navel(tab, top)
 }
 
 test "a finger does the same" {
   tab = open_shop()
-  tap_at(tab, top)
+  press_at(tab, dot_of(tab, top), is_finger: true)
   expect gap_count(tab) == 10
-  tap_at(tab, top)
+  press_at(tab, dot_of(tab, top), is_finger: true)
   expect gap_count(tab) == 7 and shows_navel(tab, top)
 }
 
 test "the exploded view draws the layers apart" {
   tab = open_shop()
-  click_at(tab, top)
-  click_at(tab, top)
-  expect shows_navel(tab, top) and not shows_navel(tab, top, spread: 1.0)
+  press_at(tab, dot_of(tab, top))
+  press_at(tab, dot_of(tab, top))
+  expect shows_navel(tab, top) and not shows_navel(tab, top, camera: exploded)
   tab.click("Exploded view")
-  expect shows_navel(tab, top, spread: 1.0) and not shows_navel(tab, top)
+  expect shows_navel(tab, top, camera: exploded) and not shows_navel(tab, top)
 }
 
 test "gaps under an orange are counted, and the exploded view marks them" {
@@ -68,12 +69,8 @@ test "gaps under an orange are counted, and the exploded view marks them" {
   expect tab.texts(css("#buried")) == ["4 buried gaps"]
   tab.click("Exploded view")
   wait(1500ms)
-  marked = Pyramid(:triangular, 3).positions.filter(point => {
-    dot = dot_of(tab, point, spread: 1.0)
-    tab.color_at(css(canvas), dot.x, dot.y) == TestColor { r: 127, g: 212, b: 255, a: 255 }
-  })
-
-  expect marked == [Point(-2, -1, -1), Point(-1, -1, -2), Point(-1, -1, 0), Point(0, -1, -1)]
+  expect painted_in(tab, buried_blue, camera: exploded)
+    == [Point(-2, -1, -1), Point(-1, -1, -2), Point(-1, -1, 0), Point(0, -1, -1)]
 }
 
 test "in a square pyramid, each buried gap is painted blue, or red if nothing can reach it" {
@@ -99,13 +96,8 @@ test "in a square pyramid, each buried gap is painted blue, or red if nothing ca
   tab.click("Exploded view")
   wait(1500ms)
   expect tab.texts(css("#buried")) == ["{pile.buried_gaps().size} buried gaps"]
-  box = tab.bounding_box(css(canvas))
-  for point in pile.pyramid.positions {
-    dot = Lens(pile.pyramid, Camera { spread: 1.0 }, box.width, box.height).see(point)
-    color = tab.color_at(css(canvas), dot.x, dot.y)
-    expect ((color.r, color.g, color.b) == (127, 212, 255)) == blue.has(point)
-    expect ((color.r, color.g, color.b) == (255, 95, 82)) == crossed.has(point)
-  }
+  expect painted_in(tab, buried_blue, camera: exploded) == blue
+  expect painted_in(tab, cross_red, camera: exploded) == crossed
 }
 
 test "a hint is ringed in green just where the cluster then lands" {
@@ -113,12 +105,10 @@ test "a hint is ringed in green just where the cluster then lands" {
   tab.click("Hint")
   tab.click("Exploded view")
   wait(1500ms)
-  (box, stand) = (tab.bounding_box(css(canvas)), Pyramid(:square, 3))
-  seen = Lens(stand, Camera { spread: 1.0 }, box.width, box.height)
-  ringed = stand.positions.filter(point => {
-    dot = seen.see(point)
+  seen = lens_of(tab, camera: exploded)
+  ringed = seen.stand.positions.filter(point => {
     [-1.0, 1.0].all(side => {
-      color = tab.color_at(css(canvas), dot.x + side * seen.radius(), dot.y)
+      color = color_at(tab, seen.see(point) + Dot { x: side * seen.radius(), y: 0.0 })
       (color.r, color.g, color.b) == (200, 245, 154)
     })
   })
@@ -129,10 +119,10 @@ test "a hint is ringed in green just where the cluster then lands" {
 
 test "a drag turns the pyramid, and lowers nothing even if it ends on the ghost" {
   tab = open_shop()
-  point_at(tab, front_left)
+  point_at(tab, dot_of(tab, front_left))
   tab.pointer_down()
-  point_at(tab, top)
-  point_at(tab, front_right)
+  point_at(tab, dot_of(tab, top))
+  point_at(tab, dot_of(tab, front_right))
   tab.pointer_up()
   expect gap_count(tab) == 10
   tab.click("Lower in")
@@ -141,11 +131,10 @@ test "a drag turns the pyramid, and lowers nothing even if it ends on the ghost"
 
 test "a touch that's interrupted lowers nothing, and the next one works" {
   tab = open_shop()
-  dot = dot_of(tab, front_right)
-  tab.finger_down(css(canvas), dot.x, dot.y)
+  put_finger_on(tab, dot_of(tab, front_right))
   tab.cancel_touch()
   expect gap_count(tab) == 10
-  tap_at(tab, front_right)
+  press_at(tab, dot_of(tab, front_right), is_finger: true)
   expect gap_count(tab) == 7 and shows_navel(tab, front_right)
 }
 
@@ -153,10 +142,10 @@ test "a cluster can be dragged from the crate into the pyramid" {
   tab = open_shop()
   tab.hover(jaffa)
   tab.pointer_down()
-  point_at(tab, Point(-1, -1, -2))
+  point_at(tab, dot_of(tab, Point(-1, -1, -2)))
   tab.pointer_up()
   expect gap_count(tab) == 6 and tab.is_visible("{jaffa}, in the pyramid")
-  point_at(tab, top)
+  point_at(tab, dot_of(tab, top))
   expect gap_count(tab) == 6
 }
 
@@ -166,7 +155,7 @@ test "a drag from the crate that's dropped elsewhere is forgotten" {
   tab.pointer_down()
   tab.point_at(css("h1"), 5.0, 5.0)
   tab.pointer_up()
-  point_at(tab, top)
+  point_at(tab, dot_of(tab, top))
   expect caption(tab) == "The Navel row lies flat in layer 1."
 }
 
@@ -186,15 +175,15 @@ test "the page says when a cluster can't reach a gap" {
   tab.click(navel)
 
   // The zigzag has the front left corner, so no row can lean on it.
-  tap_at(tab, Point(-1, -1, 0))
+  press_at(tab, dot_of(tab, Point(-1, -1, 0)), is_finger: true)
   expect tab.is_visible("This cluster can’t reach that gap at any angle.")
 }
 
 test "a double click lowers a cluster, and doesn't lift it straight out again" {
   tab = open_shop()
-  click_at(tab, front_left)
+  press_at(tab, dot_of(tab, front_left))
   wait(150ms)
-  click_at(tab, front_left)
+  press_at(tab, dot_of(tab, front_left))
   expect gap_count(tab) == 7
 }
 
@@ -207,12 +196,8 @@ test "while the table spins in a cheer, a click lifts the cluster that's drawn t
 
   // Halfway round, the Clementine at the back corner is in front, where the Jaffa was.
   wait(1600ms)
-  box = tab.bounding_box(css(canvas))
   halfway = Camera { yaw: Camera {}.yaw + math.pi }
-  seen = Lens(Pyramid(:triangular, 3), halfway, box.width, box.height).see(Point(-2, 0, -2))
-  tab.point_at(css(canvas), seen.x, seen.y)
-  tab.pointer_down()
-  tab.pointer_up()
+  press_at(tab, dot_of(tab, Point(-2, 0, -2), camera: halfway))
   expect caption(tab).starts_with("The Clementine")
 }
 
@@ -220,13 +205,13 @@ test "hovering moves the ghost, which is drawn where the cluster then lands" {
   tab = open_display(:basket)
   tab.click("Clementine row of 3")
   wait(1s)
-  box = tab.bounding_box(css(canvas))
   back_row: List<Point> = [Point(0, 2, -2), Point(1, 1, -2), Point(2, 0, -2)]
-  corner = Lens(Pyramid(:square, 3), Camera {}, box.width, box.height).see(back_row[2])
-  expect not is_reddish(tab.color_at(css(canvas), corner.x + 20.0, corner.y))
-  tab.point_at(css(canvas), corner.x, corner.y)
+  corner = dot_of(tab, back_row[2])
+  beside_dot = corner + Dot { x: 20.0, y: 0.0 }
+  expect not is_reddish(color_at(tab, beside_dot))
+  point_at(tab, corner)
   wait(100ms)
-  expect is_reddish(tab.color_at(css(canvas), corner.x + 20.0, corner.y))
+  expect is_reddish(color_at(tab, beside_dot))
   tab.pointer_down()
   tab.pointer_up()
   expect saved_oranges(tab, 1) == back_row
@@ -239,7 +224,7 @@ test "with reduced motion, a cluster is in place by the next frame" {
   tab.set_reduced_motion(true)
   tab.click("Lower in")
   wait(50ms)
-  expect is_navel_at(tab, front_right)
+  expect is_navel(color_at(tab, dot_of(tab, front_right)))
 }
 
 test "a tap near the edge of the dashed outline lowers the cluster, and lifts none behind it" {
@@ -249,11 +234,9 @@ test "a tap near the edge of the dashed outline lowers the cluster, and lifts no
   wait(100ms)
 
   // This orange of the ghost is in front of the row, which hides a gap that's nearer to the finger.
-  box = tab.bounding_box(css(canvas))
-  seen = Lens(Pyramid(:square, 3), Camera {}, box.width, box.height)
-  dot = seen.see(Point(-1, 0, -1))
-  tab.finger_down(css(canvas), dot.x + 0.6 * seen.radius(), dot.y)
-  tab.finger_up()
+  seen = lens_of(tab)
+  near_edge = seen.see(Point(-1, 0, -1)) + Dot { x: 0.6 * seen.radius(), y: 0.0 }
+  press_at(tab, near_edge, is_finger: true)
   expect saved_oranges(tab, 1) == row and gap_count(tab) == 7
 }
 
@@ -261,12 +244,9 @@ test "a cluster stays on the gap that was clicked, though the mouse shifts befor
   tab = open_display(:barrow)
   tab.click("Blood bend of 3")
   wait(100ms)
-  (box, gap) = (tab.bounding_box(css(canvas)), Point(-1, -1, 0))
-  dot = Lens(Pyramid(:triangular, 4), Camera {}, box.width, box.height).see(gap)
+  gap = Point(-1, -1, 0)
   for (shift, gaps_left) in [(0.0, 20), (1.0, 17)] {
-    tab.point_at(css(canvas), dot.x + shift, dot.y)
-    tab.pointer_down()
-    tab.pointer_up()
+    press_at(tab, dot_of(tab, gap) + Dot { x: shift, y: 0.0 })
     expect gap_count(tab) == gaps_left
   }
 
@@ -279,7 +259,7 @@ fn open_with_blood_at_top() -> BrowserTab {
   tab.set_reduced_motion(true)
   click_in_crate(tab, "Blood")
   wait(100ms)
-  press_at(tab, first_lens(tab, :barrow).see(top))
+  press_at(tab, dot_of(tab, top))
   expect caption(tab) == "The Blood bend leans through layers 2 to 4."
   tab
 }
@@ -288,12 +268,11 @@ test "an aim that's set by a click stays put while the mouse goes to Lower in" {
   set_time_limit(2m)
 
   tab = open_with_blood_at_top()
-  (box, button) = (tab.bounding_box(css(canvas)), tab.bounding_box("Lower in"))
-  from = first_lens(tab, :barrow).see(top)
-  to = Dot { x: button.x + button.width / 2.0 - box.x, y: button.y + button.height / 2.0 - box.y }
+  box = tab.bounding_box(css(canvas))
+  (from, to) = (dot_of(tab, top), middle_of(tab, "Lower in") - Dot { x: box.x, y: box.y })
   for step in 1..30 {
     dot = from + (to - from) * (F64(step) / 30.0)
-    if dot.y < box.height { tab.point_at(css(canvas), dot.x, dot.y) }
+    if dot.y < box.height { point_at(tab, dot) }
   }
 
   expect caption(tab) == "The Blood bend leans through layers 2 to 4."
@@ -303,9 +282,9 @@ test "an aim that's set by a click stays put while the mouse goes to Lower in" {
 
 // Whether the outline goes to another spot as the mouse passes over the barrow's gaps.
 fn follows_mouse(tab: BrowserTab) -> Bool {
-  (seen, before) = (first_lens(tab, :barrow), caption(tab))
+  (seen, before) = (lens_of(tab), caption(tab))
   seen.stand.positions.any(gap => {
-    tab.point_at(css(canvas), seen.see(gap).x, seen.see(gap).y)
+    point_at(tab, seen.see(gap))
     caption(tab) != before
   })
 }
@@ -324,7 +303,7 @@ test "a click on another gap sets a new aim, which stays put too" {
 
   tab = open_with_blood_at_top()
   corner = Point(0, -3, -3)
-  press_at(tab, first_lens(tab, :barrow).see(corner))
+  press_at(tab, dot_of(tab, corner))
   expect gap_count(tab) == 20 and not follows_mouse(tab)
   tab.click("Lower in")
   expect saved_oranges(tab, 3)?.has(corner) == true
@@ -347,7 +326,7 @@ test "wherever the mouse goes, a cluster lands just where the last click on a ga
   (shown, cluster) = each((Display.basket, 3), (Display.barrow, 4))
   (tab, pile) = (open_display(shown), shown.empty_stack())
   tab.set_reduced_motion(true)
-  seen = first_lens(tab, shown)
+  seen = lens_of(tab)
   var aims = 0
   for gap in pile.gaps() {
     // A click where a hover has brought the outline would lower the cluster, so a finger does
@@ -361,10 +340,7 @@ test "wherever the mouse goes, a cluster lands just where the last click on a ga
     click_in_crate(tab, variety.of(cluster).label)
     wait(50ms)
     press_at(tab, seen.see(gap), is_finger: is_finger)
-    for dot in pile.pyramid.corners(1).map(other => seen.see(other)) {
-      tab.point_at(css(canvas), dot.x, dot.y)
-    }
-
+    for corner in pile.pyramid.corners(1) { point_at(tab, seen.see(corner)) }
     tab.click("Lower in")
     expect saved_oranges(tab, cluster) == held.spot()
     tab.click("Undo")
@@ -378,9 +354,9 @@ test "Escape calls off a drag from the crate" {
   tab = open_shop()
   tab.hover(jaffa)
   tab.pointer_down()
-  point_at(tab, Point(-1, -1, -2))
+  point_at(tab, dot_of(tab, Point(-1, -1, -2)))
   tab.press("escape")
-  point_at(tab, front_right)
+  point_at(tab, dot_of(tab, front_right))
   tab.pointer_up()
   expect gap_count(tab) == 10 and caption(tab) == "Pick a cluster from the crate."
 }
@@ -420,7 +396,7 @@ test "a drag from one display's crate takes nothing from another's" {
   tab.hover(each("Clementine row of 3", "Blood hook of 3"))
   tab.pointer_down()
   tab.press_in("The counter, triangular, 10 oranges, finished", "enter")
-  point_at(tab, front_right)
+  point_at(tab, dot_of(tab, front_right))
   tab.pointer_up()
   expect gap_count(tab) == 10 and caption(tab) == "The Navel row lies flat in layer 1."
 }
@@ -433,14 +409,13 @@ test "on a phone, nothing is written across the gaps of the orangery's layer 5" 
   tab.resize(390, 800)
   tab.click("Exploded view")
   wait(100ms)
-  (box, stand) = (tab.bounding_box(css(canvas)), Pyramid(:triangular, 6))
-  seen = Lens(stand, Camera { spread: 1.0 }, box.width, box.height)
+  seen = lens_of(tab, camera: exploded)
 
   // Round its dot, a gap's bubble is much fainter than writing.
-  for dot in stand.corners(4).map(gap => seen.see(gap)) {
+  for dot in seen.stand.corners(4).map(gap => seen.see(gap)) {
     for step in 0..32 {
       angle = math.tau * F64(step) / 32.0
-      expect tab.color_at(css(canvas), dot.x + 5.0 * angle.cos(), dot.y + 5.0 * angle.sin()).a < 150
+      expect color_at(tab, dot + Dot { x: angle.cos(), y: angle.sin() } * 5.0).a < 150
     }
   }
 }
@@ -449,7 +424,7 @@ test "on a phone, nothing is written across the gaps of the orangery's layer 5" 
 fn has_writing(tab: BrowserTab, area: Area, from: F64, to: F64) -> Bool {
   List.filled_by(16, i => from + (to - from) * F64(i) / 16.0).any(share => {
     x = area.left + share * (area.right - area.left)
-    color = tab.color_at(css(canvas), x, (area.top + area.bottom) / 2.0)
+    color = color_at(tab, Dot { x, y: (area.top + area.bottom) / 2.0 })
     color.a > 70 and color.b > 120
   })
 }
@@ -473,11 +448,10 @@ test "on a phone, each label is written in its clear place, all through a turn o
     bottom: top_edge + corner.height,
   }
 
-  var camera = Camera { spread: 1.0 }
+  var camera = exploded
   for _ in 0..14 {
     wait(50ms)
-    placed =
-      labels.place(Lens(shown.empty_stack().pyramid, camera, box.width, box.height), [buttons])
+    placed = labels.place(lens_of(tab, camera: camera), [buttons])
     expect placed.size == shown.layers - 1
     for label in placed {
       expect has_writing(tab, label.area, 0.0, 0.25) and has_writing(tab, label.area, 0.75, 1.0)

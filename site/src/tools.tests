@@ -1,5 +1,5 @@
 import test_tabs { open_tab }
-import ./helpers { caption, clementine, gap_count, jaffa, navel, open_display, saved_oranges }
+import ./helpers/shop { caption, clementine, gap_count, jaffa, navel, open_display, saved_oranges }
 import ./rules/lattice { Point }
 
 with test_tabs

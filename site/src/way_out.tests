@@ -1,8 +1,11 @@
 import json
 import test_tabs { BrowserTab, becomes_true, css, open_tab, role, wait }
-import ./helpers {
-  caption, click_in_crate, double_press, gap_count, middle_of, on_canvas, in_hand, open_display,
-  open_hardest_stack, press_at, saved_oranges,
+import ./helpers/canvas {
+  arrows, cross_red, dot_of, double_press, exploded, lens_of, middle_of, on_canvas, painted_in,
+  point_at, press_at,
+}
+import ./helpers/shop {
+  caption, click_in_crate, gap_count, in_hand, open_display, open_hardest_stack, saved_oranges,
 }
 import ./picture/lens { Camera, Dot, Lens }
 import ./rules/dead_ends { DeadEnd }
@@ -124,7 +127,7 @@ test "each look lasts ten seconds on the screen, and Look longer carries on from
 
     wait(2s)
     expect reply(tab) == out_of_time and verdict(tab) == "This can’t be finished."
-    expect arrows(tab, :d, 0.0) == [] and tab.count(css(".mark")) == 0
+    expect arrows(tab) == [] and tab.count(css(".mark")) == 0
   }
 
   // A search that began again with each look would never get there.
@@ -364,17 +367,6 @@ test "the keyboard can ask, pin, unpin and lift, and never loses its place" {
   expect has_all_but(tab, :a, [3]) and tab.is_focused("Hint")
 }
 
-// The positions that have an arrow painted on them, once everything has come to rest.
-fn arrows(tab: BrowserTab, dead_end: DeadEnd, spread: F64) -> List<Point> {
-  wait(1500ms)
-  (stand, box) = (dead_end.pile().pyramid, tab.bounding_box(css("#pyramid")))
-  lens = Lens(stand, Camera { spread }, box.width, box.height)
-  stand.positions.sorted().filter(point => {
-    color = tab.color_at(css("#pyramid"), lens.see(point).x, lens.see(point).y)
-    (color.r, color.g, color.b) == (255, 255, 255)
-  })
-}
-
 fn oranges_of(dead_end: DeadEnd, clusters: [Int]) -> List<Point> {
   chosen = dead_end.placements().filter(move => clusters.has(move.cluster))
   chosen.flat_map(move => move.oranges).sorted()
@@ -391,13 +383,13 @@ test "just the named clusters are marked, in the crate and on every orange in bo
   expect tab.texts(css(".crate [aria-description='To lift']:has(.mark)"))
     == ["Blood", "Bergamot", "Tarocco", "Satsuma"]
   expect tab.texts(css(".crate [aria-description='Pinned']:has(.mark)")) == ["Clementine"]
-  expect arrows(tab, :c, 0.0) == oranges_of(:c, [3, 7, 11, 12])
+  expect arrows(tab) == oranges_of(:c, [3, 7, 11, 12])
   tab.press("e")
-  expect arrows(tab, :c, 1.0) == oranges_of(:c, [3, 7, 11, 12])
+  expect arrows(tab, camera: exploded) == oranges_of(:c, [3, 7, 11, 12])
   click_in_crate(tab, "Tarocco")
-  expect arrows(tab, :c, 1.0) == oranges_of(:c, [3, 7, 12])
+  expect arrows(tab, camera: exploded) == oranges_of(:c, [3, 7, 12])
   tab.press("w")
-  expect arrows(tab, :c, 1.0) == [] and is_put_away(tab)
+  expect arrows(tab, camera: exploded) == [] and is_put_away(tab)
 }
 
 test "the crosses stay while he thinks or names, and after a named cluster is lifted" {
@@ -408,27 +400,11 @@ test "the crosses stay while he thinks or names, and after a named cluster is li
   for lifted in [List<Int>(), [], [6]] {
     if lifted == [6] { click_in_crate(tab, "Seville") }
     pile = DeadEnd.c.pile().without(lifted)
-    box = tab.bounding_box(css("#pyramid"))
-    lens = Lens(pile.pyramid, Camera {}, box.width, box.height)
     wait(50ms)
-    crossed = pile.gaps().filter(gap => {
-      color = tab.color_at(css("#pyramid"), lens.see(gap).x, lens.see(gap).y)
-      (color.r, color.g, color.b) == (255, 95, 82)
-    })
-
+    crossed = painted_in(tab, cross_red)
     expect crossed == Search(pile).unreachable_gaps() and not crossed.is_empty()
     _ = await_reply(tab)
   }
-}
-
-// Where a position is on the canvas.
-fn dot_in(tab: BrowserTab, dead_end: DeadEnd, point: Point, camera: Camera = Camera {}) -> Dot {
-  lens_of(tab, dead_end, camera).see(point)
-}
-
-fn lens_of(tab: BrowserTab, dead_end: DeadEnd, camera: Camera) -> Lens {
-  box = tab.bounding_box(css("#pyramid"))
-  Lens(dead_end.pile().pyramid, camera, box.width, box.height)
 }
 
 fn to_lift(tab: BrowserTab) -> List<Text> { tab.texts(css(".crate [aria-description='To lift']")) }
@@ -447,13 +423,13 @@ const behind_navel = Point(-2, 0, -2)
 
 // This many pixels to the left of that orange's patch.
 fn left_of_patch(tab: BrowserTab, pixels: F64) -> Dot {
-  lens = lens_of(tab, :a, Camera {})
+  lens = lens_of(tab)
   lens.see(behind_navel) - Dot { x: 0.42 * lens.radius() + pixels, y: 0.0 }
 }
 
 test "a click on an arrow lifts its cluster and not the one in front, and one Undo puts it back" {
   tab = open_with_arrows(:a)
-  without_thinking(tab, () => press_at(tab, dot_in(tab, :a, behind_navel)))
+  without_thinking(tab, () => press_at(tab, dot_of(tab, behind_navel)))
   expect in_hand(tab) == ["Blood"] and has_all_but(tab, :a, [3])
   expect verdict(tab) == "This can be finished."
   tab.click("Undo")
@@ -476,14 +452,14 @@ test "a finger may miss an arrow by four pixels but not by ten, and a mouse may 
 
 test "a drag from an arrow only turns the table, and the arrow can be clicked where it ends up" {
   tab = open_with_arrows(:a)
-  start = dot_in(tab, :a, behind_navel)
-  tab.point_at(css("#pyramid"), start.x, start.y)
+  start = dot_of(tab, behind_navel)
+  point_at(tab, start)
   tab.pointer_down()
-  tab.point_at(css("#pyramid"), start.x + 100.0, start.y)
+  point_at(tab, start + Dot { x: 100.0, y: 0.0 })
   tab.pointer_up()
-  expect arrows(tab, :a, 0.0) != oranges_of(:a, [3])
+  expect arrows(tab) != oranges_of(:a, [3])
   expect has_all_but(tab, :a, []) and in_hand(tab) == [] and to_lift(tab) == ["Blood"]
-  press_at(tab, dot_in(tab, :a, behind_navel, camera: Camera { yaw: Camera {}.yaw + 0.8 }))
+  press_at(tab, dot_of(tab, behind_navel, camera: Camera { yaw: Camera {}.yaw + 0.8 }))
   expect in_hand(tab) == ["Blood"] and has_all_but(tab, :a, [3])
 }
 
@@ -491,7 +467,7 @@ test "once the answer is put away, there's no arrow to click" {
   tab = open_with_arrows(:a)
   tab.click("Way out")
   wait(50ms)
-  press_at(tab, dot_in(tab, :a, behind_navel))
+  press_at(tab, dot_of(tab, behind_navel))
   expect in_hand(tab) == ["Navel"] and has_all_but(tab, :a, [0])
 }
 
@@ -503,7 +479,7 @@ test "while he thinks again, there's no arrow to click" {
   tab.click("Pin Tarocco")
   wait(50ms)
   expect reply(tab) == thinking
-  press_at(tab, dot_in(tab, :d, Point(0, 1, -3)))
+  press_at(tab, dot_of(tab, Point(0, 1, -3)))
   expect in_hand(tab) == ["Cara Cara"] and has_all_but(tab, :d, [5])
 }
 
@@ -519,7 +495,7 @@ test "an arrow swaps the cluster in hand, and keeps the pins and the rest of the
   _ = reply_to(tab, "Pin Clementine")
   if spread == 1.0 { tab.click("Exploded view") }
   wait(50ms)
-  without_thinking(tab, () => press_at(tab, dot_in(tab, :c, orange, camera: Camera { spread })))
+  without_thinking(tab, () => press_at(tab, dot_of(tab, orange, camera: Camera { spread })))
   expect in_hand(tab) == ["Bergamot"] and has_all_but(tab, :c, [7])
   expect saved_oranges(tab, 10) is none and to_lift(tab) == ["Blood", "Tarocco", "Satsuma"]
   expect pin_buttons(tab) == ["Unpin Clementine", "Pin Blood", "Pin Tarocco", "Pin Satsuma"]
@@ -538,7 +514,7 @@ test "six arrows, each followed by Escape, clear the way out of a hard stack" {
   tab = open_with_arrows(:d)
   moves = named_in(tab, :d)
   for at, move in moves {
-    press_at(tab, dot_in(tab, :d, move.oranges[0]))
+    press_at(tab, dot_of(tab, move.oranges[0]))
     expect in_hand(tab) == [name_of(move.cluster)]
     expect to_lift(tab) == moves[at + 1..].map(other => name_of(other.cluster))
     tab.press("escape")
@@ -563,7 +539,7 @@ test "each of a hard stack's 23 arrows lifts its own cluster, by mouse or on a p
     others = moves.filter(other => other != move).map(other => name_of(other.cluster))
     for orange in move.oranges {
       wait(50ms)
-      press_at(tab, dot_in(tab, :d, orange), is_finger: is_finger)
+      press_at(tab, dot_of(tab, orange), is_finger: is_finger)
       expect in_hand(tab) == [name_of(move.cluster)] and has_all_but(tab, :d, [move.cluster])
       expect to_lift(tab) == others
       tab.click("Undo")
@@ -584,7 +560,7 @@ test "inside the dashed outline an arrow lifts nothing, until the cluster in han
   wait(50ms)
 
   // The King's outline is still where it was lifted from, round this one of the Navel's arrows.
-  press_at(tab, dot_in(tab, :a, Point(-1, -2, -1)), is_finger: is_finger)
+  press_at(tab, dot_of(tab, Point(-1, -2, -1)), is_finger: is_finger)
   if is_put_back {
     expect in_hand(tab) == ["Navel"] and has_all_but(tab, :a, [0, 4])
   } else {
@@ -603,7 +579,7 @@ test "an arrow inside the outline puts the cluster in hand back, and the next cl
 
   // The first of these is at about (515, 350) in the window, and the other is the Bergamot's
   // lowest.
-  dot = dot_in(tab, :d, each(Point(1, 0, -3), Point(-1, 1, -4)))
+  dot = dot_of(tab, each(Point(1, 0, -3), Point(-1, 1, -4)))
   is_finger = each(false, true)
   press_at(tab, dot, is_finger: is_finger)
   expect in_hand(tab) == [] and has_all_but(tab, :d, [6])
@@ -623,7 +599,7 @@ test "a finger on an arrow inside the outline puts the cluster back, even over a
   wait(50ms)
 
   // It's on the middle of one of the Moro's arrows, or four pixels above the patch.
-  seen = lens_of(tab, :d, Camera {})
+  seen = lens_of(tab)
   miss = Dot { x: 0.0, y: -each(0.0, 0.42 * seen.radius() + 4.0) }
   press_at(tab, seen.see(Point(2, 0, -4)) + miss, is_finger: true)
   expect in_hand(tab) == [] and has_all_but(tab, :d, [6]) and to_lift(tab).size == 5
@@ -633,8 +609,7 @@ test "Lower in still lowers a cluster whose outline is round an arrow" {
   tab = open_with_arrows(:a)
   _ = reply_to(tab, "Pin Blood")
   click_in_crate(tab, "King")
-  dot = dot_in(tab, :a, Point(-1, -2, -1))
-  tab.point_at(css("#pyramid"), dot.x, dot.y)
+  point_at(tab, dot_of(tab, Point(-1, -2, -1)))
   tab.click("Lower in")
   expect has_all_but(tab, :a, [])
 }
@@ -647,7 +622,7 @@ test "an arrow wins over a gap in the same place, and hovering on it brings no o
   tab = open_with_arrows(:b)
   click_in_crate(tab, "King")
   wait(50ms)
-  press_at(tab, dot_in(tab, :b, over_gap), is_finger: each(false, true))
+  press_at(tab, dot_of(tab, over_gap), is_finger: each(false, true))
   expect in_hand(tab) == ["Jaffa"] and has_all_but(tab, :b, [2]) and saved_oranges(tab, 4) is none
 }
 
@@ -655,8 +630,7 @@ test "a cluster that's dragged from the crate still drops into the gap at an arr
   tab = open_with_arrows(:b)
   tab.hover(css(".crate button", text: "King"))
   tab.pointer_down()
-  dot = dot_in(tab, :b, over_gap)
-  tab.point_at(css("#pyramid"), dot.x, dot.y)
+  point_at(tab, dot_of(tab, over_gap))
   tab.pointer_up()
   back_row: List<Point> = [Point(0, 3, -3), Point(1, 2, -3), Point(2, 1, -3), Point(3, 0, -3)]
   expect saved_oranges(tab, 4) == back_row and has_all_but(tab, :b, [])
@@ -665,18 +639,16 @@ test "a cluster that's dragged from the crate still drops into the gap at an arr
 test "a click that slips off an arrow, or onto one, lifts that arrow's cluster" {
   tab = open_with_arrows(:a)
   (down, up) = each((-0.5, 1.5), (1.5, -0.5))
-  (from, to) = (left_of_patch(tab, down), left_of_patch(tab, up))
-  tab.point_at(css("#pyramid"), from.x, from.y)
+  point_at(tab, left_of_patch(tab, down))
   tab.pointer_down()
-  tab.point_at(css("#pyramid"), to.x, to.y)
+  point_at(tab, left_of_patch(tab, up))
   tab.pointer_up()
   expect in_hand(tab) == ["Blood"] and has_all_but(tab, :a, [3])
 }
 
 test "an arrow lifts nothing if its answer goes during the click" {
   tab = open_with_arrows(:a)
-  dot = dot_in(tab, :a, behind_navel)
-  tab.point_at(css("#pyramid"), dot.x, dot.y)
+  point_at(tab, dot_of(tab, behind_navel))
   tab.pointer_down()
   tab.press("w")
   wait(50ms)
@@ -688,10 +660,10 @@ test "an arrow can be clicked straight after a cluster is lowered" {
   tab = open_at(:a)
   click_in_crate(tab, "King")
   wait(50ms)
-  press_at(tab, dot_in(tab, :a, Point(-2, -2, -2)))
+  press_at(tab, dot_of(tab, Point(-2, -2, -2)))
   expect has_all_but(tab, :a, []) and ask(tab) == "Lift 1 cluster: the Blood."
   wait(50ms)
-  press_at(tab, dot_in(tab, :a, behind_navel))
+  press_at(tab, dot_of(tab, behind_navel))
   expect in_hand(tab) == ["Blood"] and has_all_but(tab, :a, [3])
 }
 
@@ -704,11 +676,10 @@ test "on a phone, an arrow can be tapped when it's turned into the corner with E
   for _ in 0..3 { tab.press("shift+down") }
   for _ in 0..10 { tab.press("right") }
   wait(50ms)
-  corner =
-    dot_in(tab, :c, Point(-5, -5, 0), camera: Camera { yaw: Camera {}.yaw + 1.5, pitch: 0.15 })
+  corner = dot_of(tab, Point(-5, -5, 0), camera: Camera { yaw: Camera {}.yaw + 1.5, pitch: 0.15 })
   dot = corner + Dot { x: 4.0, y: 4.0 }
-  (canvas, box) = (tab.bounding_box(css("#pyramid")), tab.bounding_box(css(".explode")))
-  expect canvas.x + dot.x > box.x and canvas.y + dot.y > box.y
+  (in_window, box) = (on_canvas(tab, dot), tab.bounding_box(css(".explode")))
+  expect in_window.x > box.x and in_window.y > box.y
   press_at(tab, dot, is_finger: true)
   expect in_hand(tab) == ["Clementine"] and has_all_but(tab, :c, [1])
   tab.tap("Exploded view")
@@ -735,7 +706,7 @@ test "a double click on Keep it keeps the stack and the answer" {
 
 test "a double click on an arrow lifts its cluster, as one move" {
   tab = open_with_arrows(:a)
-  double_press(tab, on_canvas(tab, dot_in(tab, :a, Point(-1, 0, -1))))
+  double_press(tab, on_canvas(tab, dot_of(tab, Point(-1, 0, -1))))
   expect in_hand(tab) == ["Blood"] and has_all_but(tab, :a, [3])
   expect verdict(tab) == "This can be finished."
   tab.click("Undo")
@@ -745,7 +716,7 @@ test "a double click on an arrow lifts its cluster, as one move" {
 test "a double click on an orange leaves its cluster in hand" {
   tab = open_at(:a)
   wait(50ms)
-  double_press(tab, on_canvas(tab, dot_in(tab, :a, Point(-3, -3, 0))))
+  double_press(tab, on_canvas(tab, dot_of(tab, Point(-3, -3, 0))))
   expect in_hand(tab) == ["King"] and has_all_but(tab, :a, [4])
 }
 
@@ -755,7 +726,7 @@ test "a double tap on an arrow keeps the pins and the rest of the answer" {
   tab = open_with_arrows(:c)
   _ = reply_to(tab, "Pin Clementine")
   wait(50ms)
-  double_press(tab, on_canvas(tab, dot_in(tab, :c, Point(-2, -3, -3))), is_finger: true)
+  double_press(tab, on_canvas(tab, dot_of(tab, Point(-2, -3, -3))), is_finger: true)
   expect in_hand(tab) == ["Bergamot"] and has_all_but(tab, :c, [7])
   expect pin_buttons(tab) == ["Unpin Clementine", "Pin Blood", "Pin Tarocco", "Pin Satsuma"]
 }
