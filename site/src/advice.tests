@@ -1,4 +1,5 @@
 import test_tabs { BrowserTab, becomes_true, css, open_tab, wait }
+import ./helpers/board { reply, verdict }
 import ./helpers/canvas { canvas, color_at, cross_red, dot_of, point_at }
 import ./helpers/shop {
   caption, clementine, finish_by_hints, gap_count, jaffa, navel, open_display, open_hardest_stack,
@@ -7,18 +8,21 @@ import ./rules/stack { Placement }
 
 with test_tabs
 
-fn advice(tab: BrowserTab) -> List<Text> { tab.texts(css(".advice h3, .advice p")) }
+// The board says this, and nothing more.
+fn expect_board(tab: BrowserTab, heading: Str, sentence: Str) {
+  expect verdict(tab) == heading and reply(tab) == sentence
+  expect tab.count(css(".advice h3, .advice p")) == 2
+}
 
 test "following the hints finishes the pyramid" {
   tab = open_tab("/")
-  expect advice(tab)
-    == ["This can be finished.", "There’s a way to fit the 3 clusters that are left."]
+  expect_board(tab, "This can be finished.", "There’s a way to fit the 3 clusters that are left.")
   for _ in 0..2 {
     tab.click("Hint")
     tab.click("Lower in")
   }
 
-  expect advice(tab) == ["This can be finished.", "The last cluster fits."]
+  expect_board(tab, "This can be finished.", "The last cluster fits.")
   tab.click("Hint")
   tab.click("Lower in")
   expect gap_count(tab) == 0
@@ -64,17 +68,18 @@ test "there's no hint at a dead end, whose gaps are crossed until the move is un
   tab.click(navel)
   tab.click("Lower in")
 
-  expect advice(tab) == [
+  expect_board(
+    tab,
     "This can’t be finished.",
     "Nothing in the crate can reach 4 gaps, crossed in red. Undo a move, or lift a cluster out.",
-  ]
+  )
   expect tab.is_disabled("Hint")
   tab.click(jaffa)
   expect caption(tab) == "The Jaffa tight zigzag has no room at any angle."
   expect is_corner_crossed(tab)
 
   tab.click("Undo")
-  expect advice(tab)[0] == "This can be finished." and tab.is_enabled("Hint")
+  expect verdict(tab) == "This can be finished." and tab.is_enabled("Hint")
   expect not is_corner_crossed(tab)
 }
 
@@ -103,20 +108,18 @@ test "when time runs out the page doesn't know, and gives no hint until it has l
 
   tab = open_hard_stack_slowly()
   wait(1s)
-  expect advice(tab)[0] == "Let me think…" and tab.is_disabled("Hint")
+  expect verdict(tab) == "Let me think…" and tab.is_disabled("Hint")
   wait(2s)
-  expect advice(tab)
-    == ["I don’t know.", "I ran out of time before I found a way, or ruled one out."]
+  expect_board(tab, "I don’t know.", "I ran out of time before I found a way, or ruled one out.")
   tab.press("h")
   expect tab.is_disabled("Hint") and tab.is_disabled("Lower in")
 
   tab.set_frame_rate(60)
   wait(3s)
-  expect advice(tab)[0] == "I don’t know."
+  expect verdict(tab) == "I don’t know."
   tab.click("Look longer")
   wait(2s)
-  expect advice(tab)
-    == ["This can be finished.", "There’s a way to fit the 11 clusters that are left."]
+  expect_board(tab, "This can be finished.", "There’s a way to fit the 11 clusters that are left.")
   tab.click("Hint")
   expect caption(tab).starts_with("Hint: ")
 }
@@ -129,14 +132,14 @@ test "the page doesn't know each time that Look longer runs out, and carries on 
   tab.set_frame_rate(1)
   wait(4s)
   for _ in 0..3 {
-    expect advice(tab)[0] == "I don’t know." and tab.is_disabled("Hint")
+    expect verdict(tab) == "I don’t know." and tab.is_disabled("Hint")
     tab.click("Look longer")
     wait(9s)
-    expect advice(tab)[0] == "Let me think…" and not tab.is_visible("Look longer")
+    expect verdict(tab) == "Let me think…" and not tab.is_visible("Look longer")
     wait(3s)
   }
 
-  expect advice(tab)[0] == "I don’t know."
+  expect verdict(tab) == "I don’t know."
 
   // A search that began again with each look would never get there.
   for _ in 0..10 {
@@ -144,7 +147,7 @@ test "the page doesn't know each time that Look longer runs out, and carries on 
     wait(12s)
   }
 
-  expect advice(tab)[0] == "This can be finished." and tab.is_enabled("Hint")
+  expect verdict(tab) == "This can be finished." and tab.is_enabled("Hint")
 }
 
 test "a dead end that takes long to rule out is unknown until it has been" {
@@ -164,10 +167,10 @@ test "a dead end that takes long to rule out is unknown until it has been" {
 
   tab.set_frame_rate(1)
   wait(4s)
-  expect gap_count(tab) == 35 and advice(tab)[0] == "I don’t know."
+  expect gap_count(tab) == 35 and verdict(tab) == "I don’t know."
   tab.click("Look longer")
   wait(12s)
-  expect advice(tab) == ["This can’t be finished.", "Undo a move, or lift a cluster out."]
+  expect_board(tab, "This can’t be finished.", "Undo a move, or lift a cluster out.")
   expect tab.is_disabled("Hint") and not tab.is_visible("Look longer")
 }
 
@@ -179,8 +182,7 @@ test "a search that's interrupted says nothing about the next stack" {
   tab.click("The counter, triangular, 10 oranges, finished")
   tab.set_frame_rate(60)
   wait(3s)
-  expect advice(tab)
-    == ["This can be finished.", "There’s a way to fit the 3 clusters that are left."]
+  expect_board(tab, "This can be finished.", "There’s a way to fit the 3 clusters that are left.")
   finish_by_hints(tab)
 }
 
@@ -188,7 +190,7 @@ test "someone who follows the hints is never kept waiting, and Hint keeps the fo
   tab = open_display(:window)
   expect becomes_true(2s, () => tab.is_enabled("Hint"))
   always(
-    () => advice(tab)[0] == "This can be finished.",
+    () => verdict(tab) == "This can be finished.",
     () => for _ in 0..6 {
       tab.click("Hint")
       tab.press("down")
@@ -196,7 +198,7 @@ test "someone who follows the hints is never kept waiting, and Hint keeps the fo
     },
   )
 
-  expect advice(tab)[1] == "The last cluster fits."
+  expect reply(tab) == "The last cluster fits."
 }
 
 test "the mouse doesn't knock a hinted cluster off its spot" {
@@ -225,7 +227,7 @@ test "the search doesn't run out of time while the player is in another tab" {
   tab.set_frame_rate(60)
   tab.show()
   wait(1500ms)
-  expect advice(tab)[0] == "This can be finished."
+  expect verdict(tab) == "This can be finished."
 }
 
 test "each look lasts for its time on the screen, however long and often the tab is hidden" {
@@ -243,10 +245,10 @@ test "each look lasts for its time on the screen, however long and often the tab
       wait(away)
       tab.show()
       wait((look - 500ms) / spells)
-      expect advice(tab)[0] == "Let me think…"
+      expect verdict(tab) == "Let me think…"
     }
 
     wait(2s)
-    expect advice(tab)[0] == "I don’t know."
+    expect verdict(tab) == "I don’t know."
   }
 }

@@ -1,9 +1,9 @@
 import test_tabs { BrowserTab, becomes_true, css, open_tab, wait }
 import ./helpers/canvas { canvas, dot_of, double_press, middle_of, press_at, press_in_window }
 import ./helpers/shop {
-  click_in_crate, finish_by_hints, gap_count, open_display, open_hardest_stack,
+  click_in_crate, finish_by_hints, gap_count, open_dead_end, open_display, open_hardest_stack,
 }
-import ./rules/dead_ends { DeadEnd }
+import ./helpers/window { expect_in_window, on_its_side, upright }
 import ./rules/lattice { Point }
 
 with test_tabs
@@ -62,17 +62,10 @@ test "with a phone on its side, Lower in and Start over are on the screen" {
   }
 }
 
-const on_its_side = [(800, 380), (667, 375), (932, 430), (640, 340)]
-const upright = [(360, 640), (375, 667), (390, 753), (390, 800)]
-
 fn expect_one_screen(tab: BrowserTab, width: Int, height: Int) {
-  for box in tab.bounding_boxes(css("html, {canvas}, .advice, {parts}")) {
-    expect 0.0 <= box.x and box.x + box.width <= F64(width)
-    expect 0.0 <= box.y and box.y + box.height <= F64(height)
-  }
-
+  expect_in_window(tab, "{canvas}, .advice, {parts}", width, height)
   expect_no_overlaps(tab)
-  expect not tab.overflows_horizontally(css("html, button, .advice"))
+  expect not tab.overflows_horizontally(css("button, .advice"))
 
   // On its side, the pyramid has over half of the window. The crate has room for a whole cluster.
   picture = tab.bounding_box(css(canvas))
@@ -103,7 +96,7 @@ test "with a phone on its side, the orangery is finished with everything on one 
 
 type Wordy = next | dead_end | way_out | unknown
 
-fn open_at(moment: Wordy) -> BrowserTab {
+fn open_at_wordiest(moment: Wordy) -> BrowserTab {
   tab = if moment == :unknown { open_hardest_stack() } else { open_display(:window) }
   match moment {
     :next => {
@@ -135,7 +128,7 @@ fn open_at(moment: Wordy) -> BrowserTab {
 test "on a phone, either way up, there's room for Next and for the longest verdicts" {
   set_time_limit(5m)
 
-  tab = open_at(Wordy.all[each(0..4)])
+  tab = open_at_wordiest(Wordy.all[each(0..4)])
   for (width, height) in on_its_side[..] + upright {
     tab.resize(width, height)
     expect_one_screen(tab, width, height)
@@ -146,7 +139,7 @@ test "on a phone, a finger can ask, pin, unpin and lift, with everything on one 
   set_time_limit(5m)
 
   (width, height) = each((800, 380), (667, 375), (390, 800), (360, 640))
-  tab = open_display(:harvest, placements: DeadEnd.d.placements(), is_touch: true)
+  tab = open_dead_end(:d, is_touch: true)
   tab.resize(width, height)
   expect_one_screen(tab, width, height)
 
@@ -167,7 +160,7 @@ test "on a phone, a finger can ask, pin, unpin and lift, with everything on one 
 test "on a phone, there's room for a way out that has run out of time" {
   set_time_limit(3m)
 
-  tab = open_display(:harvest, placements: DeadEnd.d.placements(), is_touch: true)
+  tab = open_dead_end(:d, is_touch: true)
   tab.set_frame_rate(1)
   tab.tap("Way out")
   wait(12s)
@@ -191,13 +184,9 @@ fn expect_no_button_covered(tab: BrowserTab) {
   }
 }
 
-fn expect_no_scrolling(tab: BrowserTab, width: Int, height: Int) {
-  for box in tab.bounding_boxes(css("html, {notice}")) {
-    expect 0.0 <= box.x and box.x + box.width <= F64(width)
-    expect 0.0 <= box.y and box.y + box.height <= F64(height)
-  }
-
-  expect not tab.overflows_horizontally(css("html, {notice}"))
+fn expect_notices_fit(tab: BrowserTab, width: Int, height: Int) {
+  expect_in_window(tab, notice, width, height)
+  expect not tab.overflows_horizontally(css(notice))
 }
 
 // In stack C, the Oroblanco can't fill the top gap.
@@ -211,13 +200,13 @@ test "the notice that a cluster can't reach a gap covers no button" {
   set_time_limit(3m)
 
   (width, height) = four_sizes[each(0..4)]
-  tab = open_display(:orangery, placements: DeadEnd.c.placements(), is_touch: width < 1280)
+  tab = open_dead_end(:c, is_touch: width < 1280)
   tab.set_reduced_motion(true)
   tab.resize(width, height)
   click_in_crate(tab, "Oroblanco")
   reach_too_far(tab, is_finger: width < 1280)
   expect_no_button_covered(tab)
-  expect_no_scrolling(tab, width, height)
+  expect_notices_fit(tab, width, height)
 
   // It goes by itself, though the mouse is waiting for Undo.
   tab.hover("Undo")
@@ -235,14 +224,14 @@ test "the notice that a move wasn't saved covers no button, and can be dismissed
   tab.click("Lower in")
   expect tab.is_visible(not_saved)
   expect_no_button_covered(tab)
-  expect_no_scrolling(tab, width, height)
+  expect_notices_fit(tab, width, height)
   tab.click("Dismiss")
   expect not tab.is_visible(not_saved) and gap_count(tab) == 15
 }
 
 // Every notice at once, and the one that a player can repeat, three times over.
 fn open_with_notices() -> BrowserTab {
-  tab = open_display(:orangery, placements: DeadEnd.c.placements())
+  tab = open_dead_end(:c)
   tab.set_reduced_motion(true)
   tab.set_storage_full(true)
   tab.click("Sound")
@@ -266,7 +255,7 @@ test "no notice covers a button or makes the page scroll, in a window of any sha
 
   for (width, height) in on_its_side[..] + upright + [(768, 1024), (1024, 640), (1920, 1000)] {
     tab.resize(width, height)
-    expect_no_scrolling(tab, width, height)
+    expect_notices_fit(tab, width, height)
   }
 
   expect tab.is_visible(out_of_reach) and tab.is_visible(not_saved)
@@ -291,18 +280,18 @@ test "no notice covers a button of How to play, or of the question" {
       }
     }
 
-    expect_no_scrolling(tab, width, height)
+    expect_notices_fit(tab, width, height)
   }
 }
 
 test "a save that fails as the question closes is told of in the same place" {
-  tab = open_display(:barrow, placements: DeadEnd.a.placements())
+  tab = open_dead_end(:a)
   tab.set_storage_full(true)
   tab.click("Start over")
   tab.click(css("dialog .danger"))
   expect tab.has_text(css(".notices"), not_saved)
   expect_no_button_covered(tab)
-  expect_no_scrolling(tab, 1280, 800)
+  expect_notices_fit(tab, 1280, 800)
 }
 
 test "a double tap on Dismiss doesn't lift the orange that's under it" {

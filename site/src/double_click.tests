@@ -1,8 +1,9 @@
 import test_tabs { BrowserTab, becomes_true, css, wait }
 import ./helpers/canvas { dot_of, double_press, middle_of, on_canvas, press_at, press_in_window }
-import ./helpers/shop { click_in_crate, gap_count, in_hand, open_display, saved_oranges }
+import ./helpers/shop {
+  click_in_crate, gap_count, hold_still, in_hand, open_dead_end, open_display, saved_oranges,
+}
 import ./picture/lens { Dot }
-import ./rules/dead_ends { DeadEnd }
 import ./rules/lattice { Point }
 
 with test_tabs
@@ -20,13 +21,6 @@ type FirstHalf =
   | beside_help_on_undo
   | beside_help_on_crate
   | dismiss
-
-fn open_stack_a() -> BrowserTab {
-  tab = open_display(:barrow, placements: DeadEnd.a.placements())
-  tab.set_reduced_motion(true)
-  wait(50ms)
-  tab
-}
 
 const kings_orange = Point(-3, -3, 0)
 
@@ -59,7 +53,8 @@ fn lead_up_to(tab: BrowserTab, first: FirstHalf) -> Dot {
 test "once a click has lifted, lowered or closed something, its second half changes nothing" {
   set_time_limit(5m)
 
-  tab = open_stack_a()
+  tab = open_dead_end(:a)
+  hold_still(tab)
   dot = lead_up_to(tab, FirstHalf.all[each(0..FirstHalf.all.size)])
   is_finger = each(false, true)
   at_first = tab.screen()
@@ -77,14 +72,16 @@ test "once a click has lifted, lowered or closed something, its second half chan
 
 test "a double click on a placed cluster in the crate lifts no other, though a phone's reorders" {
   (width, height, is_finger) = each((1280, 800, false), (390, 800, true), (390, 800, false))
-  tab = open_stack_a()
+  tab = open_dead_end(:a)
+  hold_still(tab)
   tab.resize(width, height)
   double_press(tab, middle_of(tab, css(".crate button", text: "Clementine")), is_finger: is_finger)
   expect tab.texts(css(".crate .placed")) == ["Navel", "Blood", "King"]
 }
 
 test "a click counts if it comes after 400 milliseconds, or somewhere else" {
-  tab = open_stack_a()
+  tab = open_dead_end(:a)
+  hold_still(tab)
   press_at(tab, dot_of(tab, kings_orange))
   if each(true, false) {
     wait(420ms)

@@ -1,11 +1,14 @@
 import json
 import test_tabs { BrowserTab, becomes_true, css, open_tab, role, wait }
+import ./helpers/board {
+  ask, await_reply, is_put_away, pin_buttons, reply, reply_to, thinking, verdict, without_thinking,
+}
 import ./helpers/canvas {
   arrows, cross_red, dot_of, double_press, exploded, lens_of, middle_of, on_canvas, painted_in,
   point_at, press_at,
 }
 import ./helpers/shop {
-  caption, click_in_crate, gap_count, in_hand, open_display, open_hardest_stack, saved_oranges,
+  caption, click_in_crate, gap_count, in_hand, open_dead_end, open_hardest_stack, saved_oranges,
 }
 import ./picture/lens { Camera, Dot, Lens }
 import ./rules/dead_ends { DeadEnd }
@@ -16,7 +19,6 @@ import ./rules/stack { Placement }
 
 with test_tabs
 
-const thinking = "I’m thinking which to lift…"
 const out_of_time = "I don’t know which to lift. I ran out of time."
 const for_c = "Lift 3 clusters: the Clementine, Seville and Tarocco."
 
@@ -25,32 +27,8 @@ const for_d: List<Text> = [
   "Lift 6 clusters: the Seville, Bergamot, Moro, Sudachi, Oroblanco and Tarocco.",
 ]
 
-fn open_at(dead_end: DeadEnd) -> BrowserTab {
-  open_display(dead_end.shown, placements: dead_end.placements())
-}
-
-// These read the part of the board that a screen reader is told of.
-fn verdict(tab: BrowserTab) -> Text { tab.texts(css(".advice [role=status] h3")).join("") }
-fn reply(tab: BrowserTab) -> Text { tab.texts(css(".advice [role=status] p")).join("") }
-
-fn await_reply(tab: BrowserTab) -> Text {
-  expect becomes_true(10s, () => reply(tab) != thinking)
-  reply(tab)
-}
-
-fn ask(tab: BrowserTab) -> Text {
-  tab.click("Way out")
-  await_reply(tab)
-}
-
-fn is_put_away(tab: BrowserTab) -> Bool {
-  tab.count(css(".advice [aria-pressed=true], .advice .spinner, .pins button, .mark")) == 0
-    and not reply(tab).starts_with("Lift ")
-    and not tab.is_visible("Lift them")
-}
-
 test "asking names the clusters and moves nothing, and asking again puts the answer away" {
-  tab = open_at(:c)
+  tab = open_dead_end(:c)
   click_in_crate(tab, "Oroblanco")
   before = (tab.stored(:local, "progress"), caption(tab))
   advice_before = reply(tab)
@@ -66,7 +44,7 @@ test "asking names the clusters and moves nothing, and asking again puts the ans
 test "asking again while he thinks stops him for good" {
   set_time_limit(2m)
 
-  tab = open_at(:c)
+  tab = open_dead_end(:c)
   tab.click("Way out")
   expect reply(tab) == thinking
   tab.click("Way out")
@@ -75,7 +53,7 @@ test "asking again while he thinks stops him for good" {
 }
 
 test "W asks once, however long it's held down" {
-  tab = open_at(:b)
+  tab = open_dead_end(:b)
   tab.key_down("w")
   tab.key_repeat("w")
   tab.key_up("w")
@@ -105,7 +83,7 @@ test "under any other verdict there's no Way out, and W does nothing" {
 test "a hard stack needs no Look longer, even at 30 frames a second" {
   set_time_limit(2m)
 
-  tab = open_at(:d)
+  tab = open_dead_end(:d)
   tab.set_frame_rate(30)
   expect for_d.has(ask(tab))
 }
@@ -113,7 +91,7 @@ test "a hard stack needs no Look longer, even at 30 frames a second" {
 test "each look lasts ten seconds on the screen, and Look longer carries on from the last" {
   set_time_limit(3m)
 
-  tab = open_at(:d)
+  tab = open_dead_end(:d)
   tab.set_frame_rate(4)
   for button in ["Way out", "Look longer"] {
     tab.click(button)
@@ -142,7 +120,7 @@ test "each look lasts ten seconds on the screen, and Look longer carries on from
 test "a change to the stack, in either tab, drops the answer or the search for good" {
   set_time_limit(3m)
 
-  (here, there) = (open_at(:c), open_tab("/"))
+  (here, there) = (open_dead_end(:c), open_tab("/"))
   here.set_frame_rate(4)
   here.click("Way out")
   if each(true, false) { expect await_reply(here) == for_c } else { expect reply(here) == thinking }
@@ -158,7 +136,7 @@ test "a change to the stack, in either tab, drops the answer or the search for g
 test "a reload, another display and an agreed Start over each drop the answer" {
   set_time_limit(3m)
 
-  tab = open_at(:a)
+  tab = open_dead_end(:a)
   expect ask(tab) == "Lift 1 cluster: the Blood."
   match each(0..3) {
     0 => tab.reload()
@@ -179,7 +157,7 @@ test "a reload, another display and an agreed Start over each drop the answer" {
 test "tumbling, looking round and Keep it drop nothing, before or after he has answered" {
   set_time_limit(3m)
 
-  tab = open_at(:d)
+  tab = open_dead_end(:d)
   tab.click("Way out")
   for has_answered in [false, true] {
     before = reply(tab)
@@ -198,12 +176,8 @@ fn has_all_but(tab: BrowserTab, dead_end: DeadEnd, lifted: [Int]) -> Bool {
   })
 }
 
-fn without_thinking(tab: BrowserTab, steps: fn()) {
-  always(() => tab.count(css(".spinner")) == 0, () => steps())
-}
-
 test "Lift them leaves a stack that two hints finish, and Way out is no longer offered" {
-  tab = open_at(:a)
+  tab = open_dead_end(:a)
   expect ask(tab) == "Lift 1 cluster: the Blood." and has_all_but(tab, :a, [])
   tab.click("Lift them")
   expect has_all_but(tab, :a, [3]) and gap_count(tab) == 7
@@ -217,7 +191,7 @@ test "Lift them leaves a stack that two hints finish, and Way out is no longer o
 test "when I lift one myself the rest stay named, and one Undo takes back Lift them" {
   set_time_limit(2m)
 
-  tab = open_at(:c)
+  tab = open_dead_end(:c)
   click_in_crate(tab, "Oroblanco")
   expect ask(tab) == for_c
   without_thinking(tab, () => {
@@ -236,7 +210,7 @@ test "when I lift one myself the rest stay named, and one Undo takes back Lift t
 test "however the six come out of a hard stack, there's no wait for a verdict or a hint" {
   set_time_limit(2m)
 
-  tab = open_at(:d)
+  tab = open_dead_end(:d)
   names: List<Text> = if ask(tab) == for_d[0] {
     ["Satsuma", "Blood", "Tarocco", "Cara Cara", "Sudachi", "Bergamot"]
   } else {
@@ -263,7 +237,7 @@ test "however the six come out of a hard stack, there's no wait for a verdict or
 test "putting a named cluster back, or lifting one in another tab, drops the answer" {
   set_time_limit(2m)
 
-  tab = open_at(:c)
+  tab = open_dead_end(:c)
   expect ask(tab) == for_c
   match each(0..3) {
     0 => click_in_crate(open_tab("/"), "Seville")
@@ -277,7 +251,7 @@ test "putting a named cluster back, or lifting one in another tab, drops the ans
 }
 
 test "Lift them doesn't undo another tab's move that this one has never heard of" {
-  tab = open_at(:a)
+  tab = open_dead_end(:a)
   _ = ask(tab)
   var newer = Progress { showing: :barrow, earned: :barrow }
   newer.stacks["barrow"] = DeadEnd.a.placements().filter(move => move.cluster != 1)
@@ -286,15 +260,8 @@ test "Lift them doesn't undo another tab's move that this one has never heard of
   expect has_all_but(tab, :a, [1]) and gap_count(tab) == 8 and is_put_away(tab)
 }
 
-fn pin_buttons(tab: BrowserTab) -> List<Text> { tab.texts(css(".pins button")) }
-
-fn reply_to(tab: BrowserTab, button: Str) -> Text {
-  tab.click(button)
-  await_reply(tab)
-}
-
 test "pins add up, can each be taken off, and go with a reload" {
-  tab = open_at(:a)
+  tab = open_dead_end(:a)
   _ = ask(tab)
   expect reply_to(tab, "Pin Blood") == "Lift 2 clusters: the Navel and King."
   expect pin_buttons(tab) == ["Unpin Blood", "Pin Navel", "Pin King"]
@@ -307,7 +274,7 @@ test "pins add up, can each be taken off, and go with a reload" {
 }
 
 test "with the Jaffa pinned he names the Clementine, until the answer is put away" {
-  tab = open_at(:b)
+  tab = open_dead_end(:b)
   expect ask(tab) == "Lift 1 cluster: the Jaffa."
   expect reply_to(tab, "Pin Jaffa") == "Lift 1 cluster: the Clementine."
   tab.click("Way out")
@@ -317,7 +284,7 @@ test "with the Jaffa pinned he names the Clementine, until the answer is put awa
 test "Lift them asks no question about four clusters, and one Undo brings them all back" {
   set_time_limit(2m)
 
-  tab = open_at(:c)
+  tab = open_dead_end(:c)
   _ = ask(tab)
   expect reply_to(tab, "Pin Clementine")
     == "Lift 4 clusters: the Blood, Bergamot, Tarocco and Satsuma."
@@ -328,7 +295,7 @@ test "Lift them asks no question about four clusters, and one Undo brings them a
 }
 
 test "a pin outlasts lifting a named cluster, but not lifting the pinned one" {
-  tab = open_at(:a)
+  tab = open_dead_end(:a)
   _ = ask(tab)
   _ = reply_to(tab, "Pin Blood")
   click_in_crate(tab, "King")
@@ -340,7 +307,7 @@ test "a pin outlasts lifting a named cluster, but not lifting the pinned one" {
 test "a pin that's taken off while he thinks gets ten seconds of its own, and the right answer" {
   set_time_limit(2m)
 
-  tab = open_at(:d)
+  tab = open_dead_end(:d)
   _ = ask(tab)
   tab.set_frame_rate(2)
   tab.click("Pin Bergamot")
@@ -356,7 +323,7 @@ test "a pin that's taken off while he thinks gets ten seconds of its own, and th
 }
 
 test "the keyboard can ask, pin, unpin and lift, and never loses its place" {
-  tab = open_at(:a)
+  tab = open_dead_end(:a)
   tab.press_in("Way out", "enter")
   for key in ["tab", "tab", "space"] { tab.press(key) }
   expect await_reply(tab) == "Lift 2 clusters: the Navel and King."
@@ -375,7 +342,7 @@ fn oranges_of(dead_end: DeadEnd, clusters: [Int]) -> List<Point> {
 test "just the named clusters are marked, in the crate and on every orange in both views" {
   set_time_limit(3m)
 
-  tab = open_at(:c)
+  tab = open_dead_end(:c)
   (width, height) = each((1280, 800), (360, 640))
   tab.resize(width, height)
   _ = ask(tab)
@@ -395,7 +362,7 @@ test "just the named clusters are marked, in the crate and on every orange in bo
 test "the crosses stay while he thinks or names, and after a named cluster is lifted" {
   set_time_limit(2m)
 
-  tab = open_at(:c)
+  tab = open_dead_end(:c)
   tab.press("w")
   for lifted in [List<Int>(), [], [6]] {
     if lifted == [6] { click_in_crate(tab, "Seville") }
@@ -411,7 +378,7 @@ fn to_lift(tab: BrowserTab) -> List<Text> { tab.texts(css(".crate [aria-descript
 
 // Asks, and waits until the arrows have been painted.
 fn open_with_arrows(dead_end: DeadEnd) -> BrowserTab {
-  tab = open_at(dead_end)
+  tab = open_dead_end(dead_end)
   tab.resize(1280, 800)
   _ = ask(tab)
   wait(50ms)
@@ -487,7 +454,7 @@ test "an arrow swaps the cluster in hand, and keeps the pins and the rest of the
   set_time_limit(5m)
 
   (spread, orange) = (each(0.0, 1.0), oranges_of(:c, [7])[each(0..4)])
-  tab = open_at(:c)
+  tab = open_dead_end(:c)
   tab.resize(1280, 800)
   tab.set_reduced_motion(true)
   click_in_crate(tab, "Oroblanco")
@@ -529,7 +496,7 @@ test "each of a hard stack's 23 arrows lifts its own cluster, by mouse or on a p
   set_time_limit(10m)
 
   (width, height, is_finger) = each((1280, 800, false), (360, 640, true))
-  tab = open_display(:harvest, placements: DeadEnd.d.placements(), is_touch: is_finger)
+  tab = open_dead_end(:d, is_touch: is_finger)
   tab.resize(width, height)
   tab.set_reduced_motion(true)
   _ = ask(tab)
@@ -657,7 +624,7 @@ test "an arrow lifts nothing if its answer goes during the click" {
 }
 
 test "an arrow can be clicked straight after a cluster is lowered" {
-  tab = open_at(:a)
+  tab = open_dead_end(:a)
   click_in_crate(tab, "King")
   wait(50ms)
   press_at(tab, dot_of(tab, Point(-2, -2, -2)))
@@ -670,7 +637,7 @@ test "an arrow can be clicked straight after a cluster is lowered" {
 test "on a phone, an arrow can be tapped when it's turned into the corner with Exploded view" {
   set_time_limit(2m)
 
-  tab = open_display(:orangery, placements: DeadEnd.c.placements(), is_touch: true)
+  tab = open_dead_end(:c, is_touch: true)
   tab.resize(390, 800)
   _ = ask(tab)
   for _ in 0..3 { tab.press("shift+down") }
@@ -695,7 +662,7 @@ test "a double click on Keep it keeps the stack and the answer" {
     (DeadEnd.c, 1920, 1000, false),
   )
 
-  tab = open_at(dead_end)
+  tab = open_dead_end(dead_end)
   tab.resize(width, height)
   said = ask(tab)
   tab.click("Start over")
@@ -714,7 +681,7 @@ test "a double click on an arrow lifts its cluster, as one move" {
 }
 
 test "a double click on an orange leaves its cluster in hand" {
-  tab = open_at(:a)
+  tab = open_dead_end(:a)
   wait(50ms)
   double_press(tab, on_canvas(tab, dot_of(tab, Point(-3, -3, 0))))
   expect in_hand(tab) == ["King"] and has_all_but(tab, :a, [4])

@@ -1,6 +1,7 @@
 // For the page's tests: opening the shop, and reading its caption, its crate and its save.
 import json
-import test_tabs { BrowserTab, becomes_true, css, open_blank_tab }
+import test_tabs { BrowserTab, becomes_true, css, open_blank_tab, wait }
+import ../rules/dead_ends { DeadEnd }
 import ../rules/display { Display }
 import ../rules/lattice { Point }
 import ../rules/progress { Progress }
@@ -44,6 +45,16 @@ pub fn open_display(
   tab.store(:local, "progress", json.encode(saved))
   tab.visit("/")
   tab
+}
+
+pub fn open_dead_end(dead_end: DeadEnd, is_touch: Bool = false) -> BrowserTab {
+  open_display(dead_end.shown, placements: dead_end.placements(), is_touch: is_touch)
+}
+
+// Turns the animations off, and waits until the canvas has been painted.
+pub fn hold_still(tab: BrowserTab) {
+  tab.set_reduced_motion(true)
+  wait(50ms)
 }
 
 // The search takes 137 frames to find how this stack can be finished.
