@@ -4,6 +4,7 @@ import ./helpers/canvas { canvas, color_at, cross_red, dot_of, point_at }
 import ./helpers/shop {
   caption, clementine, finish_by_hints, gap_count, jaffa, navel, open_display, open_hardest_stack,
 }
+import ./picture/variety { placement_of }
 import ./rules/stack { Placement }
 
 with test_tabs
@@ -64,7 +65,7 @@ test "a spot is no longer called a hint once the cluster has been tumbled" {
 test "there's no hint at a dead end, whose gaps are crossed until the move is undone" {
   // This bend cuts the back corner off from the gaps that the front row leaves.
   bend: List<Point> = [Point(0, 0, 0), Point(-1, 0, -1), Point(-2, -1, -1)]
-  tab = open_display(:counter, placements: [Placement { cluster: 1, oranges: bend }])
+  tab = open_display(:counter, placements: [placement_of(:clementine, bend)])
   tab.click(navel)
   tab.click("Lower in")
 
@@ -96,8 +97,8 @@ fn open_hard_stack_slowly() -> BrowserTab {
   ]
   wave: List<Point> = [Point(0, 0, 0), Point(0, -1, -1), Point(1, -1, -2), Point(1, -2, -3)]
   tab = open_display(:harvest, placements: [
-    Placement { cluster: 4, oranges: zigzag },
-    Placement { cluster: 9, oranges: wave },
+    placement_of(:king, zigzag),
+    placement_of(:sudachi, wave),
   ])
   tab.set_frame_rate(4)
   tab

@@ -99,7 +99,7 @@ test "a double click on a gap aims and lowers" {
   click_in_crate(tab, "Blood")
   wait(50ms)
   double_press(tab, on_canvas(tab, dot_of(tab, Point(0, 0, 0))), is_finger: each(false, true))
-  expect saved_oranges(tab, 3)?.has(Point(0, 0, 0)) == true
+  expect saved_oranges(tab, :blood)?.has(Point(0, 0, 0)) == true
 }
 
 test "quick presses of Turn and of Undo all count" {

@@ -2,8 +2,10 @@ import json
 import test_tabs { BrowserTab, css, open_tab, role, wait }
 import ./helpers/canvas { canvas, dot_of, put_finger_on }
 import ./helpers/shop {
-  caption, finish_by_hints, gap_count, open_display, part_of_solution, saved_oranges,
+  caption, click_in_crate, finish_by_hints, gap_count, open_display, part_of_solution,
+  saved_oranges,
 }
+import ./picture/variety
 
 with test_tabs
 
@@ -50,8 +52,8 @@ test "keeping the stack changes nothing, whatever was pressed while the question
   tab.press("c")
   held = caption(tab)
   tab.press("down")
-  spot = saved_oranges(tab, 6) else panic("the seventh has room")
-  tab.click(css(".crate li:nth-child(7) button"))
+  spot = saved_oranges(tab, :seville) else panic("it has room")
+  click_in_crate(tab, "Seville")
   before = tab.stored(:local, "progress")
 
   tab.click("Start over")
@@ -62,7 +64,7 @@ test "keeping the stack changes nothing, whatever was pressed while the question
 
   expect not is_asking(tab) and tab.stored(:local, "progress") == before and caption(tab) == held
   tab.click("Lower in")
-  expect saved_oranges(tab, 6) == spot
+  expect saved_oranges(tab, :seville) == spot
   tab.click("Undo")
   tab.reload()
   expect gap_count(tab) == 26
@@ -86,8 +88,8 @@ test "a finger that was already down moves no cluster once the question is up" {
   // The finger is on the ghost, which it would lower, or on a cluster, which it would lift.
   tab = open_six()
   for key in ["c", "down"] { tab.press(key) }
-  spot = saved_oranges(tab, 6) else panic("the seventh has room")
-  if each(true, false) { tab.click(css(".crate li:nth-child(7) button")) }
+  spot = saved_oranges(tab, :seville) else panic("it has room")
+  if each(true, false) { click_in_crate(tab, "Seville") }
   wait(100ms)
   before = (gap_count(tab), caption(tab))
   put_finger_on(tab, dot_of(tab, spot[0]))
@@ -117,11 +119,11 @@ test "agreeing empties the pyramid, and Undo brings each cluster back to where i
   tab = open_six()
   tab.click("Start over")
   agree(tab)
-  expect not is_asking(tab) and gap_count(tab) == 56 and saved_oranges(tab, 0) is none
+  expect not is_asking(tab) and gap_count(tab) == 56 and saved_oranges(tab, :navel) is none
   tab.click("Undo")
   expect gap_count(tab) == 26
   for move in part_of_solution(:orangery, 6) {
-    expect saved_oranges(tab, move.cluster) == move.oranges
+    expect saved_oranges(tab, variety.of(move.cluster)) == move.oranges
   }
 }
 

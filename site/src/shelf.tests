@@ -1,8 +1,8 @@
 import test_tabs { BrowserTab, css, open_blank_tab, open_tab, role, wait }
 import ./helpers/canvas { canvas }
 import ./helpers/shop { clementine, finish_by_hints, gap_count, jaffa, navel, open_display }
+import ./picture/variety { placement_of }
 import ./rules/lattice { Point }
-import ./rules/stack { Placement }
 
 with test_tabs
 
@@ -81,10 +81,10 @@ test "the last display stays open once it's finished, even if another tab had wi
 test "saved clusters that overlap or are bent go back in the crate" {
   (top, under_top) = (Point(0, 0, 0), Point(-1, -1, 0))
   tab = open_display(:counter, placements: [
-    Placement { cluster: 0, oranges: [top, under_top, Point(-2, -2, 0)] },
-    Placement { cluster: 1, oranges: [top, under_top, Point(-2, -1, -1)] },
-    Placement { cluster: 2, oranges: [Point(-2, 0, -2), Point(0, -2, -2)] },
-    Placement { cluster: 9, oranges: [] },
+    placement_of(:navel, [top, under_top, Point(-2, -2, 0)]),
+    placement_of(:clementine, [top, under_top, Point(-2, -1, -1)]),
+    placement_of(:jaffa, [Point(-2, 0, -2), Point(0, -2, -2)]),
+    placement_of(:sudachi, []),  // The counter has none.
   ])
   expect gap_count(tab) == 7 and tab.is_visible(clementine) and tab.is_visible(jaffa)
 }

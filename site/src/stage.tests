@@ -9,7 +9,7 @@ import ./helpers/shop {
 }
 import ./picture/labels { Area }
 import ./picture/lens { Camera, Dot, Lens }
-import ./picture/variety
+import ./picture/variety { Variety, placement_of }
 import ./rules/display { Display }
 import ./rules/hand { Hand }
 import ./rules/lattice { Point }
@@ -114,7 +114,7 @@ test "a hint is ringed in green just where the cluster then lands" {
   })
 
   tab.click("Lower in")
-  expect saved_oranges(tab, 0)?.sorted() == ringed.sorted()
+  expect saved_oranges(tab, :navel)?.sorted() == ringed.sorted()
 }
 
 test "a drag turns the pyramid, and lowers nothing even if it ends on the ghost" {
@@ -214,7 +214,7 @@ test "hovering moves the ghost, which is drawn where the cluster then lands" {
   expect is_reddish(color_at(tab, beside_dot))
   tab.pointer_down()
   tab.pointer_up()
-  expect saved_oranges(tab, 1) == back_row
+  expect saved_oranges(tab, :clementine) == back_row
 }
 
 fn is_reddish(color: TestColor) -> Bool { color.r > color.g + 80 }
@@ -229,7 +229,7 @@ test "with reduced motion, a cluster is in place by the next frame" {
 
 test "a tap near the edge of the dashed outline lowers the cluster, and lifts none behind it" {
   row: List<Point> = [Point(-1, 1, -2), Point(0, 0, -2), Point(1, -1, -2)]
-  tab = open_display(:basket, placements: [Placement { cluster: 1, oranges: row }])
+  tab = open_display(:basket, placements: [placement_of(:clementine, row)])
   tab.click("Navel corner of 4")
   wait(100ms)
 
@@ -237,7 +237,7 @@ test "a tap near the edge of the dashed outline lowers the cluster, and lifts no
   seen = lens_of(tab)
   near_edge = seen.see(Point(-1, 0, -1)) + Dot { x: 0.6 * seen.radius(), y: 0.0 }
   press_at(tab, near_edge, is_finger: true)
-  expect saved_oranges(tab, 1) == row and gap_count(tab) == 7
+  expect saved_oranges(tab, :clementine) == row and gap_count(tab) == 7
 }
 
 test "a cluster stays on the gap that was clicked, though the mouse shifts before the next click" {
@@ -250,7 +250,7 @@ test "a cluster stays on the gap that was clicked, though the mouse shifts befor
     expect gap_count(tab) == gaps_left
   }
 
-  expect saved_oranges(tab, 3)?.has(gap) == true
+  expect saved_oranges(tab, :blood)?.has(gap) == true
 }
 
 // The Blood is picked up flat, so it has to tumble to reach the top gap.
@@ -277,7 +277,7 @@ test "an aim that's set by a click stays put while the mouse goes to Lower in" {
 
   expect caption(tab) == "The Blood bend leans through layers 2 to 4."
   tab.click("Lower in")
-  expect saved_oranges(tab, 3)?.has(top) == true
+  expect saved_oranges(tab, :blood)?.has(top) == true
 }
 
 // Whether the outline goes to another spot as the mouse passes over the barrow's gaps.
@@ -306,7 +306,7 @@ test "a click on another gap sets a new aim, which stays put too" {
   press_at(tab, dot_of(tab, corner))
   expect gap_count(tab) == 20 and not follows_mouse(tab)
   tab.click("Lower in")
-  expect saved_oranges(tab, 3)?.has(corner) == true
+  expect saved_oranges(tab, :blood)?.has(corner) == true
 }
 
 test "dragging the cluster in hand from the crate picks it up afresh" {
@@ -323,7 +323,7 @@ test "dragging the cluster in hand from the crate picks it up afresh" {
 test "wherever the mouse goes, a cluster lands just where the last click on a gap aimed it" {
   set_time_limit(5m)
 
-  (shown, cluster) = each((Display.basket, 3), (Display.barrow, 4))
+  (shown, cluster) = each((Display.basket, Variety.blood), (Display.barrow, Variety.king))
   (tab, pile) = (open_display(shown), shown.empty_stack())
   tab.set_reduced_motion(true)
   seen = lens_of(tab)
@@ -331,13 +331,13 @@ test "wherever the mouse goes, a cluster lands just where the last click on a ga
   for gap in pile.gaps() {
     // A click where a hover has brought the outline would lower the cluster, so a finger does
     // those.
-    var held = Hand.pick_up(pile, cluster)
+    var held = Hand.pick_up(pile, Int(cluster))
     is_finger = held.spots
       .flat_map(spot => spot)
       .any(orange => { seen.see(orange).distance(seen.see(gap)) <= seen.scale / 2.0 })
 
     if held.spot()?.has(gap) == true or not held.reach_for(gap) { continue }
-    click_in_crate(tab, variety.of(cluster).label)
+    click_in_crate(tab, cluster.label)
     wait(50ms)
     press_at(tab, seen.see(gap), is_finger: is_finger)
     for corner in pile.pyramid.corners(1) { point_at(tab, seen.see(corner)) }

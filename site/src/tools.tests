@@ -1,5 +1,6 @@
 import test_tabs { open_tab }
 import ./helpers/shop { caption, clementine, gap_count, jaffa, navel, open_display, saved_oranges }
+import ./picture/variety { Variety }
 import ./rules/lattice { Point }
 
 with test_tabs
@@ -76,15 +77,15 @@ test "Next fit is disabled when no other angle has room" {
 }
 
 test "Flip, Tilt and Slide each do what they say, by button and by key" {
-  (cluster, button, key, expected): (Int, Text, Text, List<Point>) = each(
-    (0, "Flip", "f", [Point(-1, 1, -2), Point(0, 0, -2), Point(1, -1, -2), Point(0, -2, -2)]),
-    (1, "Tilt", "t", [Point(2, 0, -2), Point(1, 0, -1), Point(0, 0, 0)]),
-    (1, "Slide", "s", [Point(-1, 1, -2), Point(0, 0, -2), Point(1, -1, -2)]),
+  (cluster, button, key, expected): (Variety, Text, Text, List<Point>) = each(
+    (:navel, "Flip", "f", [Point(-1, 1, -2), Point(0, 0, -2), Point(1, -1, -2), Point(0, -2, -2)]),
+    (:clementine, "Tilt", "t", [Point(2, 0, -2), Point(1, 0, -1), Point(0, 0, 0)]),
+    (:clementine, "Slide", "s", [Point(-1, 1, -2), Point(0, 0, -2), Point(1, -1, -2)]),
   )
 
-  // The basket's first cluster is a corner, and its second is a row. Each starts along the front.
+  // The basket's Navel is a corner, and its Clementine is a row. Each starts along the front.
   tab = open_display(:basket)
-  if cluster == 1 { tab.press("c") }
+  if cluster == :clementine { tab.press("c") }
   if each(true, false) { tab.click(button) } else { tab.press(key) }
   tab.click("Lower in")
   expect saved_oranges(tab, cluster) == expected

@@ -8,14 +8,15 @@ import ./helpers/canvas {
   point_at, press_at,
 }
 import ./helpers/shop {
-  caption, click_in_crate, gap_count, in_hand, open_dead_end, open_hardest_stack, saved_oranges,
+  caption, click_in_crate, gap_count, has_all_but, in_hand, open_dead_end, open_hardest_stack,
+  saved_oranges,
 }
 import ./picture/lens { Camera, Dot, Lens }
+import ./picture/variety { Variety, indexes_of }
 import ./rules/dead_ends { DeadEnd }
 import ./rules/lattice { Point }
 import ./rules/progress { Progress }
 import ./rules/search { Search }
-import ./rules/stack { Placement }
 
 with test_tabs
 
@@ -169,18 +170,11 @@ test "tumbling, looking round and Keep it drop nothing, before or after he has a
   }
 }
 
-// Whether the save has the dead end's clusters where they were, apart from these.
-fn has_all_but(tab: BrowserTab, dead_end: DeadEnd, lifted: [Int]) -> Bool {
-  dead_end.placements().all(move => {
-    saved_oranges(tab, move.cluster) == if lifted.has(move.cluster) { none } else { move.oranges }
-  })
-}
-
 test "Lift them leaves a stack that two hints finish, and Way out is no longer offered" {
   tab = open_dead_end(:a)
   expect ask(tab) == "Lift 1 cluster: the Blood." and has_all_but(tab, :a, [])
   tab.click("Lift them")
-  expect has_all_but(tab, :a, [3]) and gap_count(tab) == 7
+  expect has_all_but(tab, :a, [:blood]) and gap_count(tab) == 7
   tab.press("w")
   expect verdict(tab) == "This can be finished." and not tab.is_visible("Way out")
   expect is_put_away(tab)
@@ -201,10 +195,12 @@ test "when I lift one myself the rest stay named, and one Undo takes back Lift t
     tab.click("Lift them")
   })
 
-  expect has_all_but(tab, :c, [1, 6, 11]) and gap_count(tab) == 16 and tab.is_disabled("Turn")
+  expect has_all_but(tab, :c, [:clementine, :seville, :tarocco])
+    and gap_count(tab) == 16
+    and tab.is_disabled("Turn")
   expect verdict(tab) == "This can be finished."
   tab.click("Undo")
-  expect has_all_but(tab, :c, [6]) and is_put_away(tab)
+  expect has_all_but(tab, :c, [:seville]) and is_put_away(tab)
 }
 
 test "however the six come out of a hard stack, there's no wait for a verdict or a hint" {
@@ -254,10 +250,11 @@ test "Lift them doesn't undo another tab's move that this one has never heard of
   tab = open_dead_end(:a)
   _ = ask(tab)
   var newer = Progress { showing: :barrow, earned: :barrow }
-  newer.stacks["barrow"] = DeadEnd.a.placements().filter(move => move.cluster != 1)
+  newer.stacks["barrow"] =
+    DeadEnd.a.placements().filter(move => move.cluster != Int(Variety.clementine))
   tab.store(:local, "progress", json.encode(newer), is_heard: false)
   tab.click("Lift them")
-  expect has_all_but(tab, :a, [1]) and gap_count(tab) == 8 and is_put_away(tab)
+  expect has_all_but(tab, :a, [:clementine]) and gap_count(tab) == 8 and is_put_away(tab)
 }
 
 test "pins add up, can each be taken off, and go with a reload" {
@@ -289,7 +286,8 @@ test "Lift them asks no question about four clusters, and one Undo brings them a
   expect reply_to(tab, "Pin Clementine")
     == "Lift 4 clusters: the Blood, Bergamot, Tarocco and Satsuma."
   tab.click("Lift them")
-  expect tab.count(role(:dialog)) == 0 and has_all_but(tab, :c, [3, 7, 11, 12])
+  expect tab.count(role(:dialog)) == 0
+    and has_all_but(tab, :c, [:blood, :bergamot, :tarocco, :satsuma])
   tab.click("Undo")
   expect has_all_but(tab, :c, []) and is_put_away(tab) and tab.is_disabled("Undo")
 }
@@ -301,7 +299,7 @@ test "a pin outlasts lifting a named cluster, but not lifting the pinned one" {
   click_in_crate(tab, "King")
   expect pin_buttons(tab) == ["Unpin Blood", "Pin Navel"]
   click_in_crate(tab, "Blood")
-  expect has_all_but(tab, :a, [3, 4]) and is_put_away(tab)
+  expect has_all_but(tab, :a, [:blood, :king]) and is_put_away(tab)
 }
 
 test "a pin that's taken off while he thinks gets ten seconds of its own, and the right answer" {
@@ -331,12 +329,7 @@ test "the keyboard can ask, pin, unpin and lift, and never loses its place" {
   tab.press("enter")
   expect await_reply(tab) == "Lift 1 cluster: the Blood."
   for key in ["shift+tab", "enter", "tab"] { tab.press(key) }
-  expect has_all_but(tab, :a, [3]) and tab.is_focused("Hint")
-}
-
-fn oranges_of(dead_end: DeadEnd, clusters: [Int]) -> List<Point> {
-  chosen = dead_end.placements().filter(move => clusters.has(move.cluster))
-  chosen.flat_map(move => move.oranges).sorted()
+  expect has_all_but(tab, :a, [:blood]) and tab.is_focused("Hint")
 }
 
 test "just the named clusters are marked, in the crate and on every orange in both views" {
@@ -350,11 +343,13 @@ test "just the named clusters are marked, in the crate and on every orange in bo
   expect tab.texts(css(".crate [aria-description='To lift']:has(.mark)"))
     == ["Blood", "Bergamot", "Tarocco", "Satsuma"]
   expect tab.texts(css(".crate [aria-description='Pinned']:has(.mark)")) == ["Clementine"]
-  expect arrows(tab) == oranges_of(:c, [3, 7, 11, 12])
+  expect arrows(tab) == DeadEnd.c.oranges_of([:blood, :bergamot, :tarocco, :satsuma]).sorted()
   tab.press("e")
-  expect arrows(tab, camera: exploded) == oranges_of(:c, [3, 7, 11, 12])
+  expect arrows(tab, camera: exploded)
+    == DeadEnd.c.oranges_of([:blood, :bergamot, :tarocco, :satsuma]).sorted()
   click_in_crate(tab, "Tarocco")
-  expect arrows(tab, camera: exploded) == oranges_of(:c, [3, 7, 12])
+  expect arrows(tab, camera: exploded)
+    == DeadEnd.c.oranges_of([:blood, :bergamot, :satsuma]).sorted()
   tab.press("w")
   expect arrows(tab, camera: exploded) == [] and is_put_away(tab)
 }
@@ -364,9 +359,9 @@ test "the crosses stay while he thinks or names, and after a named cluster is li
 
   tab = open_dead_end(:c)
   tab.press("w")
-  for lifted in [List<Int>(), [], [6]] {
-    if lifted == [6] { click_in_crate(tab, "Seville") }
-    pile = DeadEnd.c.pile().without(lifted)
+  for lifted in [List<Variety>(), [], [:seville]] {
+    if lifted == [:seville] { click_in_crate(tab, "Seville") }
+    pile = DeadEnd.c.pile().without(indexes_of(lifted))
     wait(50ms)
     crossed = painted_in(tab, cross_red)
     expect crossed == Search(pile).unreachable_gaps() and not crossed.is_empty()
@@ -397,7 +392,7 @@ fn left_of_patch(tab: BrowserTab, pixels: F64) -> Dot {
 test "a click on an arrow lifts its cluster and not the one in front, and one Undo puts it back" {
   tab = open_with_arrows(:a)
   without_thinking(tab, () => press_at(tab, dot_of(tab, behind_navel)))
-  expect in_hand(tab) == ["Blood"] and has_all_but(tab, :a, [3])
+  expect in_hand(tab) == ["Blood"] and has_all_but(tab, :a, [:blood])
   expect verdict(tab) == "This can be finished."
   tab.click("Undo")
   expect has_all_but(tab, :a, []) and tab.is_disabled("Undo")
@@ -406,15 +401,11 @@ test "a click on an arrow lifts its cluster and not the one in front, and one Un
 test "a finger may miss an arrow by four pixels but not by ten, and a mouse may not" {
   set_time_limit(2m)
 
-  (is_finger, pixels, name, cluster) = each(
-    (true, 4.0, "Blood", 3),
-    (false, 4.0, "Navel", 0),
-    (true, 10.0, "Navel", 0),
-    (false, -1.0, "Blood", 3),
-  )
+  (is_finger, pixels, cluster): (Bool, F64, Variety) =
+    each((true, 4.0, :blood), (false, 4.0, :navel), (true, 10.0, :navel), (false, -1.0, :blood))
   tab = open_with_arrows(:a)
   press_at(tab, left_of_patch(tab, pixels), is_finger: is_finger)
-  expect in_hand(tab) == [name] and has_all_but(tab, :a, [cluster]) and is_put_away(tab)
+  expect in_hand(tab) == [cluster.label] and has_all_but(tab, :a, [cluster]) and is_put_away(tab)
 }
 
 test "a drag from an arrow only turns the table, and the arrow can be clicked where it ends up" {
@@ -424,10 +415,10 @@ test "a drag from an arrow only turns the table, and the arrow can be clicked wh
   tab.pointer_down()
   point_at(tab, start + Dot { x: 100.0, y: 0.0 })
   tab.pointer_up()
-  expect arrows(tab) != oranges_of(:a, [3])
+  expect arrows(tab) != DeadEnd.a.oranges_of([:blood]).sorted()
   expect has_all_but(tab, :a, []) and in_hand(tab) == [] and to_lift(tab) == ["Blood"]
   press_at(tab, dot_of(tab, behind_navel, camera: Camera { yaw: Camera {}.yaw + 0.8 }))
-  expect in_hand(tab) == ["Blood"] and has_all_but(tab, :a, [3])
+  expect in_hand(tab) == ["Blood"] and has_all_but(tab, :a, [:blood])
 }
 
 test "once the answer is put away, there's no arrow to click" {
@@ -435,7 +426,7 @@ test "once the answer is put away, there's no arrow to click" {
   tab.click("Way out")
   wait(50ms)
   press_at(tab, dot_of(tab, behind_navel))
-  expect in_hand(tab) == ["Navel"] and has_all_but(tab, :a, [0])
+  expect in_hand(tab) == ["Navel"] and has_all_but(tab, :a, [:navel])
 }
 
 test "while he thinks again, there's no arrow to click" {
@@ -447,13 +438,13 @@ test "while he thinks again, there's no arrow to click" {
   wait(50ms)
   expect reply(tab) == thinking
   press_at(tab, dot_of(tab, Point(0, 1, -3)))
-  expect in_hand(tab) == ["Cara Cara"] and has_all_but(tab, :d, [5])
+  expect in_hand(tab) == ["Cara Cara"] and has_all_but(tab, :d, [:cara_cara])
 }
 
 test "an arrow swaps the cluster in hand, and keeps the pins and the rest of the answer" {
   set_time_limit(5m)
 
-  (spread, orange) = (each(0.0, 1.0), oranges_of(:c, [7])[each(0..4)])
+  (spread, orange) = (each(0.0, 1.0), DeadEnd.c.oranges_of([:bergamot])[each(0..4)])
   tab = open_dead_end(:c)
   tab.resize(1280, 800)
   tab.set_reduced_motion(true)
@@ -463,32 +454,31 @@ test "an arrow swaps the cluster in hand, and keeps the pins and the rest of the
   if spread == 1.0 { tab.click("Exploded view") }
   wait(50ms)
   without_thinking(tab, () => press_at(tab, dot_of(tab, orange, camera: Camera { spread })))
-  expect in_hand(tab) == ["Bergamot"] and has_all_but(tab, :c, [7])
-  expect saved_oranges(tab, 10) is none and to_lift(tab) == ["Blood", "Tarocco", "Satsuma"]
+  expect in_hand(tab) == ["Bergamot"] and has_all_but(tab, :c, [:bergamot])
+  expect saved_oranges(tab, :oroblanco) is none and to_lift(tab) == ["Blood", "Tarocco", "Satsuma"]
   expect pin_buttons(tab) == ["Unpin Clementine", "Pin Blood", "Pin Tarocco", "Pin Satsuma"]
 }
 
-fn name_of(cluster: Int) -> Text { variety.of(cluster).label }
+fn labels_of(clusters: [Variety]) -> List<Text> { clusters.map(cluster => Text(cluster.label)) }
 
-fn named_in(tab: BrowserTab, dead_end: DeadEnd) -> List<Placement> {
+fn named_in(tab: BrowserTab) -> List<Variety> {
   names = to_lift(tab)
-  dead_end.placements().filter(move => names.has(name_of(move.cluster)))
+  Variety.all.filter(cluster => names.has(cluster.label))
 }
 
 test "six arrows, each followed by Escape, clear the way out of a hard stack" {
   set_time_limit(3m)
 
   tab = open_with_arrows(:d)
-  moves = named_in(tab, :d)
-  for at, move in moves {
-    press_at(tab, dot_of(tab, move.oranges[0]))
-    expect in_hand(tab) == [name_of(move.cluster)]
-    expect to_lift(tab) == moves[at + 1..].map(other => name_of(other.cluster))
+  clusters = named_in(tab)
+  for at, cluster in clusters {
+    press_at(tab, dot_of(tab, DeadEnd.d.oranges_of([cluster])[0]))
+    expect in_hand(tab) == [cluster.label] and to_lift(tab) == labels_of(clusters[at + 1..])
     tab.press("escape")
     wait(50ms)
   }
 
-  expect moves.size == 6 and has_all_but(tab, :d, moves.map(move => move.cluster))
+  expect clusters.size == 6 and has_all_but(tab, :d, clusters)
   expect gap_count(tab) == 33 and verdict(tab) == "This can be finished."
 }
 
@@ -500,14 +490,14 @@ test "each of a hard stack's 23 arrows lifts its own cluster, by mouse or on a p
   tab.resize(width, height)
   tab.set_reduced_motion(true)
   _ = ask(tab)
-  moves = named_in(tab, :d)
-  expect moves.size == 6 and moves.sum(move => move.oranges.size) == 23
-  for move in moves {
-    others = moves.filter(other => other != move).map(other => name_of(other.cluster))
-    for orange in move.oranges {
+  clusters = named_in(tab)
+  expect clusters.size == 6 and DeadEnd.d.oranges_of(clusters).size == 23
+  for cluster in clusters {
+    others = labels_of(clusters.filter(other => other != cluster))
+    for orange in DeadEnd.d.oranges_of([cluster]) {
       wait(50ms)
       press_at(tab, dot_of(tab, orange), is_finger: is_finger)
-      expect in_hand(tab) == [name_of(move.cluster)] and has_all_but(tab, :d, [move.cluster])
+      expect in_hand(tab) == [cluster.label] and has_all_but(tab, :d, [cluster])
       expect to_lift(tab) == others
       tab.click("Undo")
       expect becomes_true(10s, () => tab.is_visible("Way out"))
@@ -529,9 +519,9 @@ test "inside the dashed outline an arrow lifts nothing, until the cluster in han
   // The King's outline is still where it was lifted from, round this one of the Navel's arrows.
   press_at(tab, dot_of(tab, Point(-1, -2, -1)), is_finger: is_finger)
   if is_put_back {
-    expect in_hand(tab) == ["Navel"] and has_all_but(tab, :a, [0, 4])
+    expect in_hand(tab) == ["Navel"] and has_all_but(tab, :a, [:navel, :king])
   } else {
-    expect in_hand(tab) == [] and has_all_but(tab, :a, [4])
+    expect in_hand(tab) == [] and has_all_but(tab, :a, [:king])
     expect pin_buttons(tab) == ["Unpin Blood", "Pin Navel"]
   }
 }
@@ -549,11 +539,11 @@ test "an arrow inside the outline puts the cluster in hand back, and the next cl
   dot = dot_of(tab, each(Point(1, 0, -3), Point(-1, 1, -4)))
   is_finger = each(false, true)
   press_at(tab, dot, is_finger: is_finger)
-  expect in_hand(tab) == [] and has_all_but(tab, :d, [6])
+  expect in_hand(tab) == [] and has_all_but(tab, :d, [:seville])
   expect to_lift(tab) == ["Bergamot", "Moro", "Sudachi", "Oroblanco", "Tarocco"]
   wait(1s)
   press_at(tab, dot, is_finger: is_finger)
-  expect in_hand(tab) == ["Bergamot"] and has_all_but(tab, :d, [6, 7])
+  expect in_hand(tab) == ["Bergamot"] and has_all_but(tab, :d, [:seville, :bergamot])
   expect to_lift(tab) == ["Moro", "Sudachi", "Oroblanco", "Tarocco"]
 }
 
@@ -569,7 +559,7 @@ test "a finger on an arrow inside the outline puts the cluster back, even over a
   seen = lens_of(tab)
   miss = Dot { x: 0.0, y: -each(0.0, 0.42 * seen.radius() + 4.0) }
   press_at(tab, seen.see(Point(2, 0, -4)) + miss, is_finger: true)
-  expect in_hand(tab) == [] and has_all_but(tab, :d, [6]) and to_lift(tab).size == 5
+  expect in_hand(tab) == [] and has_all_but(tab, :d, [:seville]) and to_lift(tab).size == 5
 }
 
 test "Lower in still lowers a cluster whose outline is round an arrow" {
@@ -590,7 +580,9 @@ test "an arrow wins over a gap in the same place, and hovering on it brings no o
   click_in_crate(tab, "King")
   wait(50ms)
   press_at(tab, dot_of(tab, over_gap), is_finger: each(false, true))
-  expect in_hand(tab) == ["Jaffa"] and has_all_but(tab, :b, [2]) and saved_oranges(tab, 4) is none
+  expect in_hand(tab) == ["Jaffa"]
+    and has_all_but(tab, :b, [:jaffa])
+    and saved_oranges(tab, :king) is none
 }
 
 test "a cluster that's dragged from the crate still drops into the gap at an arrow" {
@@ -600,7 +592,7 @@ test "a cluster that's dragged from the crate still drops into the gap at an arr
   point_at(tab, dot_of(tab, over_gap))
   tab.pointer_up()
   back_row: List<Point> = [Point(0, 3, -3), Point(1, 2, -3), Point(2, 1, -3), Point(3, 0, -3)]
-  expect saved_oranges(tab, 4) == back_row and has_all_but(tab, :b, [])
+  expect saved_oranges(tab, :king) == back_row and has_all_but(tab, :b, [])
 }
 
 test "a click that slips off an arrow, or onto one, lifts that arrow's cluster" {
@@ -610,7 +602,7 @@ test "a click that slips off an arrow, or onto one, lifts that arrow's cluster" 
   tab.pointer_down()
   point_at(tab, left_of_patch(tab, up))
   tab.pointer_up()
-  expect in_hand(tab) == ["Blood"] and has_all_but(tab, :a, [3])
+  expect in_hand(tab) == ["Blood"] and has_all_but(tab, :a, [:blood])
 }
 
 test "an arrow lifts nothing if its answer goes during the click" {
@@ -631,7 +623,7 @@ test "an arrow can be clicked straight after a cluster is lowered" {
   expect has_all_but(tab, :a, []) and ask(tab) == "Lift 1 cluster: the Blood."
   wait(50ms)
   press_at(tab, dot_of(tab, behind_navel))
-  expect in_hand(tab) == ["Blood"] and has_all_but(tab, :a, [3])
+  expect in_hand(tab) == ["Blood"] and has_all_but(tab, :a, [:blood])
 }
 
 test "on a phone, an arrow can be tapped when it's turned into the corner with Exploded view" {
@@ -648,7 +640,7 @@ test "on a phone, an arrow can be tapped when it's turned into the corner with E
   (in_window, box) = (on_canvas(tab, dot), tab.bounding_box(css(".explode")))
   expect in_window.x > box.x and in_window.y > box.y
   press_at(tab, dot, is_finger: true)
-  expect in_hand(tab) == ["Clementine"] and has_all_but(tab, :c, [1])
+  expect in_hand(tab) == ["Clementine"] and has_all_but(tab, :c, [:clementine])
   tab.tap("Exploded view")
   expect tab.attribute("Exploded view", "aria-pressed") == "true"
 }
@@ -674,7 +666,7 @@ test "a double click on Keep it keeps the stack and the answer" {
 test "a double click on an arrow lifts its cluster, as one move" {
   tab = open_with_arrows(:a)
   double_press(tab, on_canvas(tab, dot_of(tab, Point(-1, 0, -1))))
-  expect in_hand(tab) == ["Blood"] and has_all_but(tab, :a, [3])
+  expect in_hand(tab) == ["Blood"] and has_all_but(tab, :a, [:blood])
   expect verdict(tab) == "This can be finished."
   tab.click("Undo")
   expect has_all_but(tab, :a, []) and tab.is_disabled("Undo")
@@ -684,7 +676,7 @@ test "a double click on an orange leaves its cluster in hand" {
   tab = open_dead_end(:a)
   wait(50ms)
   double_press(tab, on_canvas(tab, dot_of(tab, Point(-3, -3, 0))))
-  expect in_hand(tab) == ["King"] and has_all_but(tab, :a, [4])
+  expect in_hand(tab) == ["King"] and has_all_but(tab, :a, [:king])
 }
 
 test "a double tap on an arrow keeps the pins and the rest of the answer" {
@@ -694,6 +686,6 @@ test "a double tap on an arrow keeps the pins and the rest of the answer" {
   _ = reply_to(tab, "Pin Clementine")
   wait(50ms)
   double_press(tab, on_canvas(tab, dot_of(tab, Point(-2, -3, -3))), is_finger: true)
-  expect in_hand(tab) == ["Bergamot"] and has_all_but(tab, :c, [7])
+  expect in_hand(tab) == ["Bergamot"] and has_all_but(tab, :c, [:bergamot])
   expect pin_buttons(tab) == ["Unpin Clementine", "Pin Blood", "Pin Tarocco", "Pin Satsuma"]
 }

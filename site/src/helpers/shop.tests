@@ -1,6 +1,7 @@
 // For the page's tests: opening the shop, and reading its caption, its crate and its save.
 import json
 import test_tabs { BrowserTab, becomes_true, css, open_blank_tab, wait }
+import ../picture/variety { Variety, placement_of }
 import ../rules/dead_ends { DeadEnd }
 import ../rules/display { Display }
 import ../rules/lattice { Point }
@@ -62,8 +63,8 @@ pub fn open_hardest_stack() -> BrowserTab {
   pleat: List<Point> = [Point(-3, -3, -2), Point(-2, -4, -2), Point(-3, -4, -3), Point(-2, -5, -3)]
   hook: List<Point> = [Point(-2, -3, -1), Point(-2, -2, -2), Point(-2, -1, -3), Point(-1, -2, -3)]
   open_display(:orangery, placements: [
-    Placement { cluster: 10, oranges: pleat },
-    Placement { cluster: 7, oranges: hook },
+    placement_of(:oroblanco, pleat),
+    placement_of(:bergamot, hook),
   ])
 }
 
@@ -79,7 +80,15 @@ pub fn part_of_solution(shown: Display, count: Int) -> List<Placement> {
 }
 
 // Where the page has saved that a cluster is.
-pub fn saved_oranges(tab: BrowserTab, cluster: Int) -> List<Point>? {
+pub fn saved_oranges(tab: BrowserTab, cluster: Variety) -> List<Point>? {
   saved = try json.try_decode<Progress>(try tab.stored(:local, "progress"))
-  saved.stack_of(saved.showing).placed.get(cluster)
+  saved.stack_of(saved.showing).placed.get(Int(cluster))
+}
+
+// Whether the save has the dead end's clusters where they were, apart from these.
+pub fn has_all_but(tab: BrowserTab, dead_end: DeadEnd, lifted: [Variety]) -> Bool {
+  dead_end.placements().all(move => {
+    cluster = variety.of(move.cluster)
+    saved_oranges(tab, cluster) == if lifted.has(cluster) { none } else { move.oranges }
+  })
 }

@@ -5,6 +5,7 @@ import ../rules/search { Search }
 import ../rules/stack { Stack }
 import ./arrow
 import ./lens { Camera }
+import ./variety { indexes_of }
 
 fn setting_of(pile: Stack, holding: Hand?) -> Setting {
   Setting { pile, holding, is_hint: false, unreachable: [] }
@@ -108,7 +109,7 @@ test "at any angle, a pointer on an arrow is on the one for the nearest orange t
   is_finger: Bool,
 ) {
   pile = DeadEnd.d.pile()
-  named: List<Int> = [6, 7, 8, 9, 10, 11]
+  named = indexes_of([:seville, :bergamot, :moro, :sudachi, :oroblanco, :tarocco])
   spread = if is_exploded { 1.0 } else { 0.0 }
   camera = Camera { yaw: F64(turn) / 40.0, pitch: 0.15 + 0.9 * F64(tilt) / 255.0, spread }
   lens = Lens(pile.pyramid, camera, 928.0, 613.0)

@@ -1,5 +1,5 @@
 import random
-import ../picture/variety
+import ../picture/variety { Variety, indexes_of }
 import ./dead_ends { DeadEnd }
 import ./display { Display }
 import ./fits
@@ -16,22 +16,22 @@ fn settled(pile: Stack, pins: [Int], turns: Int = 50) -> Answer {
   looking.answer(true)
 }
 
-fn names(dead_end: DeadEnd, pins: [Int] = []) -> Text {
-  :lift(named, _) = settled(dead_end.pile(), pins) else return "nothing"
+fn names(dead_end: DeadEnd, pins: [Variety] = []) -> Text {
+  :lift(named, _) = settled(dead_end.pile(), indexes_of(pins)) else return "nothing"
   named.map(cluster => variety.of(cluster).label).join(", ")
 }
 
 test "it names the fewest clusters, and leaves the pinned ones in" {
-  expect names(:a) == "Blood" and names(:a, pins: [4]) == "Blood"
-  expect names(:a, pins: [3]) == "Navel, King"
-  expect settled(DeadEnd.a.pile(), [3, 4]) is :pins_forbid
+  expect names(:a) == "Blood" and names(:a, pins: [:king]) == "Blood"
+  expect names(:a, pins: [:blood]) == "Navel, King"
+  expect settled(DeadEnd.a.pile(), indexes_of([:blood, :king])) is :pins_forbid
   expect names(:c) == "Clementine, Seville, Tarocco"
-  expect names(:c, pins: [1]) == "Blood, Bergamot, Tarocco, Satsuma"
+  expect names(:c, pins: [:clementine]) == "Blood, Bergamot, Tarocco, Satsuma"
 }
 
 test "of two clusters that would each do, it names the one with fewer oranges" {
-  expect names(:b) == "Jaffa" and names(:b, pins: [2]) == "Clementine"
-  expect settled(DeadEnd.b.pile(), [1, 2]) is :pins_forbid
+  expect names(:b) == "Jaffa" and names(:b, pins: [:jaffa]) == "Clementine"
+  expect settled(DeadEnd.b.pile(), indexes_of([:clementine, :jaffa])) is :pins_forbid
 }
 
 test "a hard stack has one of its two best answers" {
@@ -99,7 +99,7 @@ test "on the smaller displays, its answer is the best of all their solutions" {
 }
 
 test "pins that trap a gap are reported at once, without trying every set of the others" {
-  var looking = Escape(DeadEnd.d.pile(), [6, 9, 10])
+  var looking = Escape(DeadEnd.d.pile(), indexes_of([:seville, :sudachi, :oroblanco]))
   looking.advance(1)
   expect looking.answer(false) is :pins_forbid
 }

@@ -1,3 +1,4 @@
+import ../picture/variety { indexes_of }
 import ./dead_ends { DeadEnd }
 
 fn answered(take question: Inquiry) -> Inquiry {
@@ -15,7 +16,7 @@ test "after any one named cluster is lifted, the rest are what a fresh search wo
   question = answered(Inquiry(DeadEnd.c.pile()))
   for cluster in 0..13 {
     rest = question.after_lifting(cluster)
-    expect (rest is not none) == [1, 6, 11].has(cluster)
+    expect (rest is not none) == indexes_of([:clementine, :seville, :tarocco]).has(cluster)
     if rest is some(left) {
       expect named_in(left) == named_in(answered(Inquiry(question.about.without([cluster]))))
       expect left.on(question.about) is none and left.on(left.about) is not none
