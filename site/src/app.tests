@@ -1,10 +1,9 @@
 import test_tabs { BrowserTab, becomes_true, css, open_tab, wait }
-import ./helpers/canvas { canvas, dot_of, double_press, middle_of, press_at, press_in_window }
+import ./helpers/canvas { canvas }
 import ./helpers/shop {
-  click_in_crate, finish_by_hints, gap_count, open_dead_end, open_display, open_hardest_stack,
+  finish_by_hints, gap_count, open_dead_end, open_display, open_hardest_stack,
 }
 import ./helpers/window { expect_in_window, on_its_side, upright }
-import ./rules/lattice { Point }
 
 with test_tabs
 
@@ -169,142 +168,4 @@ test "on a phone, there's room for a way out that has run out of time" {
     tab.resize(width, height)
     expect_one_screen(tab, width, height)
   }
-}
-
-const out_of_reach = "This cluster can’t reach that gap at any angle."
-const not_saved = "Your changes couldn't be saved on this device."
-const notice = ".notices p, [role=alert]"
-const four_sizes = [(1280, 800), (390, 800), (360, 640), (640, 360)]
-
-// A button in the crate or among the pins may be scrolled out of sight, so those count as one.
-fn expect_no_button_covered(tab: BrowserTab) {
-  buttons = tab.bounding_boxes(css("button:not(.crate *, .pins *, :is({notice}) *), .crate, .pins"))
-  for box in tab.bounding_boxes(css(notice)) {
-    expect buttons.filter(button => button.overlaps(box)) == []
-  }
-}
-
-fn expect_notices_fit(tab: BrowserTab, width: Int, height: Int) {
-  expect_in_window(tab, notice, width, height)
-  expect not tab.overflows_horizontally(css(notice))
-}
-
-// In stack C, the Oroblanco can't fill the top gap.
-fn reach_too_far(tab: BrowserTab, is_finger: Bool = false) {
-  wait(50ms)
-  press_at(tab, dot_of(tab, Point(0, 0, 0)), is_finger: is_finger)
-  expect tab.is_visible(out_of_reach)
-}
-
-test "the notice that a cluster can't reach a gap covers no button" {
-  set_time_limit(3m)
-
-  (width, height) = four_sizes[each(0..4)]
-  tab = open_dead_end(:c, is_touch: width < 1280)
-  tab.set_reduced_motion(true)
-  tab.resize(width, height)
-  click_in_crate(tab, "Oroblanco")
-  reach_too_far(tab, is_finger: width < 1280)
-  expect_no_button_covered(tab)
-  expect_notices_fit(tab, width, height)
-
-  // It goes by itself, though the mouse is waiting for Undo.
-  tab.hover("Undo")
-  wait(6s)
-  expect not tab.is_visible(out_of_reach)
-}
-
-test "the notice that a move wasn't saved covers no button, and can be dismissed" {
-  set_time_limit(3m)
-
-  (width, height) = four_sizes[each(0..4)]
-  tab = open_display(:barrow)
-  tab.resize(width, height)
-  tab.set_storage_full(true)
-  tab.click("Lower in")
-  expect tab.is_visible(not_saved)
-  expect_no_button_covered(tab)
-  expect_notices_fit(tab, width, height)
-  tab.click("Dismiss")
-  expect not tab.is_visible(not_saved) and gap_count(tab) == 15
-}
-
-// Every notice at once, and the one that a player can repeat, three times over.
-fn open_with_notices() -> BrowserTab {
-  tab = open_dead_end(:c)
-  tab.set_reduced_motion(true)
-  tab.set_storage_full(true)
-  tab.click("Sound")
-  click_in_crate(tab, "Satsuma")
-  click_in_crate(tab, "Oroblanco")
-  for _ in 0..3 { reach_too_far(tab) }
-  expect tab.is_visible(not_saved)
-  tab
-}
-
-test "no notice covers a button or makes the page scroll, in a window of any shape" {
-  set_time_limit(5m)
-
-  tab = open_with_notices()
-  for width in [320, 360, 390, 568, 667, 800, 932, 1280, 1920] {
-    for height in [320, 375, 540, 640, 800] {
-      tab.resize(width, height)
-      expect_no_button_covered(tab)
-    }
-  }
-
-  for (width, height) in on_its_side[..] + upright + [(768, 1024), (1024, 640), (1920, 1000)] {
-    tab.resize(width, height)
-    expect_notices_fit(tab, width, height)
-  }
-
-  expect tab.is_visible(out_of_reach) and tab.is_visible(not_saved)
-}
-
-test "no notice covers a button of How to play, or of the question" {
-  set_time_limit(5m)
-
-  tab = open_with_notices()
-  (opener, buttons): (Text, List<Text>) =
-    each(("How to play", ["Close"]), ("Start over", ["Keep it", css("dialog .danger")]))
-
-  tab.press_in(opener, "enter")
-  for (width, height) in four_sizes {
-    tab.resize(width, height)
-
-    // Pointing fails if something else is there.
-    for button in buttons {
-      box = tab.bounding_box(button)
-      for x in [5.0, box.width - 5.0] {
-        for y in [5.0, box.height - 5.0] { tab.point_at(button, x, y) }
-      }
-    }
-
-    expect_notices_fit(tab, width, height)
-  }
-}
-
-test "a save that fails as the question closes is told of in the same place" {
-  tab = open_dead_end(:a)
-  tab.set_storage_full(true)
-  tab.click("Start over")
-  tab.click(css("dialog .danger"))
-  expect tab.has_text(css(".notices"), not_saved)
-  expect_no_button_covered(tab)
-  expect_notices_fit(tab, 1280, 800)
-}
-
-test "a double tap on Dismiss doesn't lift the orange that's under it" {
-  set_time_limit(2m)
-
-  tab = open_with_notices()
-  tab.resize(360, 640)
-  tab.press("e")
-  wait(50ms)
-  dismiss = middle_of(tab, css(".notices [role=status] button"))
-  double_press(tab, dismiss, is_finger: true)
-  expect not tab.is_visible(out_of_reach) and gap_count(tab) == 7
-  wait(1s)
-  press_in_window(tab, dismiss, is_finger: true)
-  expect gap_count(tab) == 12
 }

@@ -1,9 +1,13 @@
-import test_tabs { BrowserTab, becomes_true, css, wait }
+import test_tabs { BrowserTab, becomes_true, css, role, wait }
+import ./helpers/board { ask, open_with_arrows, pin_buttons, reply, reply_to, verdict }
 import ./helpers/canvas { dot_of, double_press, middle_of, on_canvas, press_at, press_in_window }
 import ./helpers/shop {
-  click_in_crate, gap_count, hold_still, in_hand, open_dead_end, open_display, saved_oranges,
+  click_in_crate, gap_count, has_all_but, hold_still, in_hand, open_dead_end, open_display,
+  open_shop, saved_oranges,
 }
+import ./notice { open_with_notices, out_of_reach }
 import ./picture/lens { Dot }
+import ./rules/dead_ends { DeadEnd }
 import ./rules/lattice { Point }
 
 with test_tabs
@@ -113,4 +117,73 @@ test "quick presses of Turn and of Undo all count" {
   expect tab.screen() == turned_twice and gap_count(tab) == 11
   double_press(tab, middle_of(tab, "Undo"), is_finger: is_finger)
   expect gap_count(tab) == 20
+}
+
+test "a double click on Keep it keeps the stack and the answer" {
+  set_time_limit(3m)
+
+  (dead_end, width, height, is_finger) = each(
+    (DeadEnd.d, 1280, 800, false),
+    (DeadEnd.d, 1280, 800, true),
+    (DeadEnd.c, 1920, 1000, false),
+  )
+
+  tab = open_dead_end(dead_end)
+  tab.resize(width, height)
+  said = ask(tab)
+  tab.click("Start over")
+  double_press(tab, middle_of(tab, "Keep it"), is_finger: is_finger)
+  expect tab.count(role(:dialog)) == 0 and has_all_but(tab, dead_end, [])
+  expect in_hand(tab) == [] and reply(tab) == said
+}
+
+test "a double click on an arrow lifts its cluster, as one move" {
+  tab = open_with_arrows(:a)
+  double_press(tab, on_canvas(tab, dot_of(tab, Point(-1, 0, -1))))
+  expect in_hand(tab) == ["Blood"] and has_all_but(tab, :a, [:blood])
+  expect verdict(tab) == "This can be finished."
+  tab.click("Undo")
+  expect has_all_but(tab, :a, []) and tab.is_disabled("Undo")
+}
+
+test "a double click on an orange leaves its cluster in hand" {
+  tab = open_dead_end(:a)
+  wait(50ms)
+  double_press(tab, on_canvas(tab, dot_of(tab, kings_orange)))
+  expect in_hand(tab) == ["King"] and has_all_but(tab, :a, [:king])
+}
+
+test "a double tap on an arrow keeps the pins and the rest of the answer" {
+  set_time_limit(2m)
+
+  tab = open_with_arrows(:c)
+  _ = reply_to(tab, "Pin Clementine")
+  wait(50ms)
+  double_press(tab, on_canvas(tab, dot_of(tab, Point(-2, -3, -3))), is_finger: true)
+  expect in_hand(tab) == ["Bergamot"] and has_all_but(tab, :c, [:bergamot])
+  expect pin_buttons(tab) == ["Unpin Clementine", "Pin Blood", "Pin Tarocco", "Pin Satsuma"]
+}
+
+test "a double click lowers a cluster, and doesn't lift it straight out again" {
+  tab = open_shop()
+  corner = dot_of(tab, Point(-2, -2, 0))
+  press_at(tab, corner)
+  wait(150ms)
+  press_at(tab, corner)
+  expect gap_count(tab) == 7
+}
+
+test "a double tap on Dismiss doesn't lift the orange that's under it" {
+  set_time_limit(2m)
+
+  tab = open_with_notices()
+  tab.resize(360, 640)
+  tab.press("e")
+  wait(50ms)
+  dismiss = middle_of(tab, css(".notices [role=status] button"))
+  double_press(tab, dismiss, is_finger: true)
+  expect not tab.is_visible(out_of_reach) and gap_count(tab) == 7
+  wait(1s)
+  press_in_window(tab, dismiss, is_finger: true)
+  expect gap_count(tab) == 12
 }

@@ -5,7 +5,8 @@ import ./helpers/canvas {
   painted_in, point_at, press_at, put_finger_on, shows_navel,
 }
 import ./helpers/shop {
-  caption, clementine, click_in_crate, gap_count, jaffa, navel, open_display, saved_oranges,
+  caption, clementine, click_in_crate, gap_count, jaffa, navel, open_display, open_shop,
+  saved_oranges,
 }
 import ./picture/labels { Area }
 import ./picture/lens { Camera, Dot, Lens }
@@ -21,12 +22,6 @@ with test_tabs
 const top = Point(0, 0, 0)
 const front_left = Point(-2, -2, 0)
 const front_right = Point(0, -2, -2)
-
-fn open_shop() -> BrowserTab {
-  tab = open_tab("/")
-  wait(100ms)
-  tab
-}
 
 test "the page opens on the smallest pyramid" {
   tab = open_tab("/")
@@ -166,25 +161,6 @@ test "the wheel tumbles to the next angle that fits, and back" {
   wait(300ms)
   tab.scroll_by(css(canvas), 0.0, -100.0)
   expect caption(tab) == "The Navel row lies flat in layer 1."
-}
-
-test "the page says when a cluster can't reach a gap" {
-  tab = open_shop()
-  tab.click(jaffa)
-  tab.click("Lower in")
-  tab.click(navel)
-
-  // The zigzag has the front left corner, so no row can lean on it.
-  press_at(tab, dot_of(tab, Point(-1, -1, 0)), is_finger: true)
-  expect tab.is_visible("This cluster can’t reach that gap at any angle.")
-}
-
-test "a double click lowers a cluster, and doesn't lift it straight out again" {
-  tab = open_shop()
-  press_at(tab, dot_of(tab, front_left))
-  wait(150ms)
-  press_at(tab, dot_of(tab, front_left))
-  expect gap_count(tab) == 7
 }
 
 test "while the table spins in a cheer, a click lifts the cluster that's drawn there" {

@@ -1,5 +1,7 @@
 // For the page's tests: reading the grocer's board, and asking him for a way out.
-import test_tabs { BrowserTab, becomes_true, css }
+import test_tabs { BrowserTab, becomes_true, css, wait }
+import ../rules/dead_ends { DeadEnd }
+import ./shop { open_dead_end }
 
 pub const thinking = "I’m thinking which to lift…"
 
@@ -32,4 +34,18 @@ pub fn is_put_away(tab: BrowserTab) -> Bool {
 
 pub fn without_thinking(tab: BrowserTab, steps: fn()) {
   always(() => tab.count(css(".spinner")) == 0, () => steps())
+}
+
+// The clusters that are marked in the crate.
+pub fn to_lift(tab: BrowserTab) -> List<Text> {
+  tab.texts(css(".crate [aria-description='To lift']"))
+}
+
+// Asks, and waits until the arrows have been painted.
+pub fn open_with_arrows(dead_end: DeadEnd) -> BrowserTab {
+  tab = open_dead_end(dead_end)
+  tab.resize(1280, 800)
+  _ = ask(tab)
+  wait(50ms)
+  tab
 }

@@ -1,6 +1,6 @@
 // For the page's tests: opening the shop, and reading its caption, its crate and its save.
 import json
-import test_tabs { BrowserTab, becomes_true, css, open_blank_tab, wait }
+import test_tabs { BrowserTab, becomes_true, css, open_blank_tab, open_tab, wait }
 import ../picture/variety { Variety, placement_of }
 import ../rules/dead_ends { DeadEnd }
 import ../rules/display { Display }
@@ -31,6 +31,13 @@ pub fn finish_by_hints(tab: BrowserTab) {
     tab.click("Hint")
     tab.click("Lower in")
   }
+}
+
+// Opens the page for a new player, and waits until the counter has been painted.
+pub fn open_shop() -> BrowserTab {
+  tab = open_tab("/")
+  wait(100ms)
+  tab
 }
 
 // Opens the page for someone who has come as far as this display, and placed these clusters in it.
