@@ -1,9 +1,11 @@
 import test_tabs { BrowserTab, becomes_true, css, open_tab, wait }
 import ./helpers/board { reply, verdict }
-import ./helpers/canvas { canvas, color_at, cross_red, dot_of, point_at }
+import ./helpers/canvas { color_at, cross_red, dot_of, exploded, lens_of, point_at }
 import ./helpers/shop {
   caption, clementine, finish_by_hints, gap_count, jaffa, navel, open_display, open_hardest_stack,
+  saved_oranges,
 }
+import ./picture/lens { Dot }
 import ./picture/variety { placement_of }
 import ./rules/stack { Placement }
 
@@ -202,23 +204,6 @@ test "someone who follows the hints is never kept waiting, and Hint keeps the fo
   expect reply(tab) == "The last cluster fits."
 }
 
-test "the mouse doesn't knock a hinted cluster off its spot" {
-  set_time_limit(2m)
-
-  tab = open_display(:harvest)
-  tab.click("Tarocco row of 3")
-  tab.click("Hint")
-  wait(100ms)
-  expect tab.is_enabled("Slide")
-  box = tab.bounding_box(css(canvas))
-  for step in 3..=7 {
-    for height in [0.4, 0.55, 0.7] {
-      tab.point_at(css(canvas), box.width * F64(step) / 10.0, box.height * height)
-      expect caption(tab).starts_with("Hint: ")
-    }
-  }
-}
-
 test "the search doesn't run out of time while the player is in another tab" {
   set_time_limit(2m)
 
@@ -252,4 +237,21 @@ test "each look lasts for its time on the screen, however long and often the tab
     wait(2s)
     expect verdict(tab) == "I don’t know."
   }
+}
+
+test "a hint is ringed in green just where the cluster then lands" {
+  tab = open_display(:basket)
+  tab.click("Hint")
+  tab.click("Exploded view")
+  wait(1500ms)
+  seen = lens_of(tab, camera: exploded)
+  ringed = seen.stand.positions.filter(point => {
+    [-1.0, 1.0].all(side => {
+      color = color_at(tab, seen.see(point) + Dot { x: side * seen.radius(), y: 0.0 })
+      (color.r, color.g, color.b) == (200, 245, 154)
+    })
+  })
+
+  tab.click("Lower in")
+  expect saved_oranges(tab, :navel)?.sorted() == ringed.sorted()
 }

@@ -1,10 +1,7 @@
 import test_tabs { BrowserTab, becomes_true, css, role, wait }
 import ./helpers/board { ask, open_with_arrows, pin_buttons, reply, reply_to, verdict }
-import ./helpers/canvas { dot_of, double_press, middle_of, on_canvas, press_at, press_in_window }
-import ./helpers/shop {
-  click_in_crate, gap_count, has_all_but, hold_still, in_hand, open_dead_end, open_display,
-  open_shop, saved_oranges,
-}
+import ./helpers/canvas { dot_of, double_press, middle_of, on_canvas, press_at, press_in_window, top }
+import ./helpers/shop { click_in_crate, gap_count, has_all_but, hold_still, in_hand, open_dead_end, open_display, open_shop, saved_oranges }
 import ./notice { open_with_notices, out_of_reach }
 import ./picture/lens { Dot }
 import ./rules/dead_ends { DeadEnd }
@@ -102,8 +99,8 @@ test "a double click on a gap aims and lowers" {
   tab = open_display(:barrow)
   click_in_crate(tab, "Blood")
   wait(50ms)
-  double_press(tab, on_canvas(tab, dot_of(tab, Point(0, 0, 0))), is_finger: each(false, true))
-  expect saved_oranges(tab, :blood)?.has(Point(0, 0, 0)) == true
+  double_press(tab, on_canvas(tab, dot_of(tab, top)), is_finger: each(false, true))
+  expect saved_oranges(tab, :blood)?.has(top) == true
 }
 
 test "quick presses of Turn and of Undo all count" {

@@ -1,10 +1,7 @@
 import json
 import test_tabs { BrowserTab, css, open_tab, role, wait }
 import ./helpers/canvas { canvas, dot_of, put_finger_on }
-import ./helpers/shop {
-  caption, click_in_crate, finish_by_hints, gap_count, open_display, part_of_solution,
-  saved_oranges,
-}
+import ./helpers/shop { caption, click_in_crate, finish_by_hints, gap_count, open_display, part_of_solution, saved_oranges }
 import ./picture/variety
 
 with test_tabs

@@ -1,5 +1,5 @@
 import test_tabs { BrowserTab, css, wait }
-import ./helpers/canvas { dot_of, press_at }
+import ./helpers/canvas { dot_of, press_at, top }
 import ./helpers/shop {
   click_in_crate, gap_count, jaffa, navel, open_dead_end, open_display, open_shop,
 }
@@ -29,7 +29,7 @@ fn expect_notices_fit(tab: BrowserTab, width: Int, height: Int) {
 // In stack C, the Oroblanco can't fill the top gap.
 fn reach_too_far(tab: BrowserTab, is_finger: Bool = false) {
   wait(50ms)
-  press_at(tab, dot_of(tab, Point(0, 0, 0)), is_finger: is_finger)
+  press_at(tab, dot_of(tab, top), is_finger: is_finger)
   expect tab.is_visible(out_of_reach)
 }
 

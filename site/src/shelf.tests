@@ -1,5 +1,5 @@
 import test_tabs { BrowserTab, css, open_blank_tab, open_tab, role, wait }
-import ./helpers/canvas { canvas }
+import ./helpers/canvas { canvas, top }
 import ./helpers/shop { clementine, finish_by_hints, gap_count, jaffa, navel, open_display }
 import ./picture/variety { placement_of }
 import ./rules/lattice { Point }
@@ -79,7 +79,7 @@ test "the last display stays open once it's finished, even if another tab had wi
 }
 
 test "saved clusters that overlap or are bent go back in the crate" {
-  (top, under_top) = (Point(0, 0, 0), Point(-1, -1, 0))
+  under_top = Point(-1, -1, 0)
   tab = open_display(:counter, placements: [
     placement_of(:navel, [top, under_top, Point(-2, -2, 0)]),
     placement_of(:clementine, [top, under_top, Point(-2, -1, -1)]),

@@ -1,12 +1,8 @@
 import json
 import test_tabs { becomes_true, css, open_tab, role, wait }
-import ./helpers/board {
-  ask, await_reply, is_put_away, pin_buttons, reply, reply_to, thinking, verdict, without_thinking,
-}
+import ./helpers/board { ask, await_reply, is_put_away, pin_buttons, reply, reply_to, thinking, verdict, without_thinking }
 import ./helpers/canvas { arrows, cross_red, exploded, painted_in }
-import ./helpers/shop {
-  caption, click_in_crate, gap_count, has_all_but, open_dead_end, open_hardest_stack,
-}
+import ./helpers/shop { caption, click_in_crate, gap_count, has_all_but, open_dead_end, open_hardest_stack }
 import ./picture/variety { Variety, indexes_of }
 import ./rules/dead_ends { DeadEnd }
 import ./rules/progress { Progress }

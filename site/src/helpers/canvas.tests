@@ -7,6 +7,11 @@ import ../rules/pyramid { Base, Pyramid }
 pub const canvas = "#pyramid"
 pub const exploded = Camera { spread: 1.0 }
 
+// The top of any pyramid, and the front corners of the counter's.
+pub const top = Point(0, 0, 0)
+pub const front_left = Point(-2, -2, 0)
+pub const front_right = Point(0, -2, -2)
+
 pub const cross_red = TestColor { r: 255, g: 95, b: 82, a: 255 }
 pub const buried_blue = TestColor { r: 127, g: 212, b: 255, a: 255 }
 const arrow_white = TestColor { r: 255, g: 255, b: 255, a: 255 }
