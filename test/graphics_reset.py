@@ -3,7 +3,7 @@
 import sys
 
 sys.dont_write_bytecode = True
-from support.chromium import open_tab, wait_until
+from support.chromium import open_tab, save_of, wait_until
 
 SOFTWARE_GPU = [
     "--use-gl=angle", "--use-angle=swiftshader", "--enable-unsafe-swiftshader",
@@ -25,11 +25,6 @@ STACK_C = {
     12: [(-4, -4, -2), (-3, -3, -2), (-2, -3, -1)],
 }
 
-PLACEMENTS = [
-    {"cluster": cluster, "oranges": [dict(zip("xyz", orange)) for orange in oranges]}
-    for cluster, oranges in STACK_C.items()
-]
-
 COUNT_RESETS = """
     window.resets = 0;
     addEventListener("contextrestored", event => resets += event.target.id == "pyramid", true);
@@ -50,8 +45,7 @@ ROUNDING = 4
 
 
 def picture(tab):
-    # Frames come first, so that the page has painted its latest move.
-    tab.run("new Promise(done => requestAnimationFrame(() => requestAnimationFrame(done)))")
+    tab.wait_for_frames()
     return tab.call("Page.captureScreenshot")["data"]
 
 
@@ -75,8 +69,7 @@ def expect_picture(tab, expected, what):
 
 
 with open_tab(*SOFTWARE_GPU, "--force-prefers-reduced-motion") as tab:
-    progress = {"showing": "orangery", "earned": "orangery", "stacks": {"orangery": PLACEMENTS}}
-    tab.open(progress, COUNT_RESETS)
+    tab.open(save_of("orangery", STACK_C), COUNT_RESETS)
     tab.wait_for_text("This can’t be finished.")
     as_opened = picture_at_rest(tab)
     tab.press("Blood")

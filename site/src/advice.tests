@@ -7,6 +7,7 @@ import ./helpers/shop {
 }
 import ./picture/lens { Dot }
 import ./picture/variety { placement_of }
+import ./rules/display { Display }
 import ./rules/stack { Placement }
 
 with test_tabs
@@ -45,6 +46,14 @@ test "a hint is for the cluster in hand, and goes with the player's own first mo
   }
 
   expect gap_count(tab) == 0
+}
+
+test "with nothing in hand, the hint is for a cluster that lies lowest" {
+  (shown, name) = each((Display.barrow, "Clementine"), (Display.window, "King"))
+  tab = open_display(shown)
+  expect becomes_true(2s, () => tab.is_enabled("Hint"))
+  for key in ["escape", "h"] { tab.press(key) }
+  expect caption(tab) == "Hint: The {name} row lies flat in layer 1."
 }
 
 test "a hint is forgotten once the stack has changed, even if the cluster goes back to its spot" {

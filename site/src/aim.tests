@@ -1,7 +1,9 @@
 // When the cluster in hand follows the mouse, and when it stays put.
 import test_tabs { BrowserTab, TestColor, css, wait }
 import ./helpers/canvas { canvas, color_at, dot_of, lens_of, middle_of, point_at, press_at, top }
-import ./helpers/shop { caption, click_in_crate, gap_count, open_display, saved_oranges }
+import ./helpers/shop {
+  caption, click_in_crate, gap_count, hold_still, open_display, saved_oranges,
+}
 import ./picture/lens { Dot }
 import ./picture/variety { Variety }
 import ./rules/display { Display }
@@ -153,4 +155,23 @@ test "the mouse doesn't knock a hinted cluster off its spot" {
       expect caption(tab).starts_with("Hint: ")
     }
   }
+}
+
+test "a hint stays put even when it's dragged from the crate, or has been slid away and back" {
+  set_time_limit(2m)
+
+  tab = open_display(:barrow)
+  click_in_crate(tab, "Blood")
+  tab.click("Hint")
+  hold_still(tab)
+  if each(true, false) {
+    tab.hover("Blood bend of 3")
+    tab.pointer_down()
+  } else {
+    tab.press("s")
+    expect not caption(tab).starts_with("Hint: ")
+    while not caption(tab).starts_with("Hint: ") { tab.press("s") }
+  }
+
+  expect caption(tab).starts_with("Hint: ") and not follows_mouse(tab)
 }

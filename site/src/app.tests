@@ -1,6 +1,8 @@
 import test_tabs { BrowserTab, becomes_true, css, open_tab, wait }
 import ./helpers/canvas { canvas }
-import ./helpers/shop { finish_by_hints, gap_count, open_dead_end, open_display, open_hardest_stack }
+import ./helpers/shop {
+  finish_by_hints, gap_count, open_dead_end, open_display, open_hardest_stack,
+}
 import ./helpers/window { expect_in_window, on_its_side, upright }
 
 with test_tabs

@@ -1,8 +1,13 @@
 // What a pointer does on the arrows that mark a way out.
 import test_tabs { BrowserTab, becomes_true, css, wait }
-import ./helpers/board { ask, is_put_away, open_with_arrows, pin_buttons, reply, reply_to, thinking, to_lift, verdict, without_thinking }
+import ./helpers/board {
+  ask, is_put_away, open_with_arrows, pin_buttons, reply, reply_to, thinking, to_lift, verdict,
+  without_thinking,
+}
 import ./helpers/canvas { arrows, dot_of, lens_of, on_canvas, point_at, press_at }
-import ./helpers/shop { click_in_crate, gap_count, has_all_but, in_hand, open_dead_end, saved_oranges }
+import ./helpers/shop {
+  click_in_crate, gap_count, has_all_but, in_hand, open_dead_end, saved_oranges,
+}
 import ./picture/lens { Camera, Dot }
 import ./picture/variety { Variety }
 import ./rules/dead_ends { DeadEnd }

@@ -1,7 +1,12 @@
 import test_tabs { BrowserTab, becomes_true, css, role, wait }
-import ./helpers/board { ask, open_with_arrows, pin_buttons, reply, reply_to, verdict }
-import ./helpers/canvas { dot_of, double_press, middle_of, on_canvas, press_at, press_in_window, top }
-import ./helpers/shop { click_in_crate, gap_count, has_all_but, hold_still, in_hand, open_dead_end, open_display, open_shop, saved_oranges }
+import ./helpers/board { ask, open_with_arrows, pin_buttons, reply, reply_to, to_lift, verdict }
+import ./helpers/canvas {
+  dot_of, double_press, middle_of, on_canvas, press_at, press_in_window, top,
+}
+import ./helpers/shop {
+  click_in_crate, gap_count, has_all_but, hold_still, in_hand, open_dead_end, open_display,
+  open_shop, saved_oranges,
+}
 import ./notice { open_with_notices, out_of_reach }
 import ./picture/lens { Dot }
 import ./rules/dead_ends { DeadEnd }
@@ -95,6 +100,18 @@ test "a click counts if it comes after 400 milliseconds, or somewhere else" {
   }
 }
 
+test "a key ends a double click, even one that has no use" {
+  tab = open_dead_end(:a)
+  hold_still(tab)
+  on_king = Dot { x: 312.0, y: 510.0 }
+  press_in_window(tab, on_king)
+  expect in_hand(tab) == ["King"]
+  tab.press("x")
+  wait(100ms)
+  press_in_window(tab, on_king)
+  expect in_hand(tab) == [] and has_all_but(tab, :a, [])
+}
+
 test "a double click on a gap aims and lowers" {
   tab = open_display(:barrow)
   click_in_crate(tab, "Blood")
@@ -114,6 +131,17 @@ test "quick presses of Turn and of Undo all count" {
   expect tab.screen() == turned_twice and gap_count(tab) == 11
   double_press(tab, middle_of(tab, "Undo"), is_finger: is_finger)
   expect gap_count(tab) == 20
+}
+
+test "Undo isn't the first half of a double click, so a quick click on Redo beside it counts" {
+  tab = open_display(:barrow)
+  for key in ["down", "c", "down", "ctrl+z"] { tab.press(key) }
+  redo = tab.bounding_box("Redo")
+  for (from_edge, gaps_left) in [(-15.0, 20), (15.0, 15)] {
+    press_in_window(tab, Dot { x: redo.x + from_edge, y: redo.y + 10.0 })
+    expect gap_count(tab) == gaps_left
+    wait(120ms)
+  }
 }
 
 test "a double click on Keep it keeps the stack and the answer" {
@@ -141,6 +169,19 @@ test "a double click on an arrow lifts its cluster, as one move" {
   expect verdict(tab) == "This can be finished."
   tab.click("Undo")
   expect has_all_but(tab, :a, []) and tab.is_disabled("Undo")
+}
+
+test "a double click on an arrow inside the outline puts one cluster back, and lifts the arrow's" {
+  set_time_limit(2m)
+
+  tab = open_with_arrows(:d)
+  click_in_crate(tab, "Seville")
+  hold_still(tab)
+  double_press(tab, Dot { x: 515.0, y: 350.0 })
+  expect in_hand(tab) == ["Bergamot"] and has_all_but(tab, :d, [:seville, :bergamot])
+  expect to_lift(tab) == ["Moro", "Sudachi", "Oroblanco", "Tarocco"]
+  tab.click("Undo")
+  expect has_all_but(tab, :d, [:seville])
 }
 
 test "a double click on an orange leaves its cluster in hand" {

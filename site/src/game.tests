@@ -1,7 +1,10 @@
 import json
 import test_tabs { BrowserTab, css, open_tab, role, wait }
 import ./helpers/canvas { canvas, dot_of, put_finger_on }
-import ./helpers/shop { caption, click_in_crate, finish_by_hints, gap_count, open_display, part_of_solution, saved_oranges }
+import ./helpers/shop {
+  caption, click_in_crate, finish_by_hints, gap_count, has_all_but, open_dead_end, open_display,
+  part_of_solution, saved_oranges,
+}
 import ./picture/variety
 
 with test_tabs
@@ -122,6 +125,18 @@ test "agreeing empties the pyramid, and Undo brings each cluster back to where i
   for move in part_of_solution(:orangery, 6) {
     expect saved_oranges(tab, variety.of(move.cluster)) == move.oranges
   }
+}
+
+test "Redo of a Start over asks no question, and Undo takes that back too" {
+  set_time_limit(2m)
+
+  tab = open_dead_end(:c)
+  tab.click("Start over")
+  agree(tab)
+  for button in ["Undo", "Redo"] { tab.click(button) }
+  expect not is_asking(tab) and gap_count(tab) == 56
+  tab.click("Undo")
+  expect has_all_but(tab, :c, [])
 }
 
 test "the finished basket stays marked, and the barrow open, after agreeing to start over" {

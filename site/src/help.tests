@@ -1,4 +1,5 @@
 import test_tabs { css, open_tab, role }
+import ./helpers/shop { gap_count }
 
 with test_tabs
 
@@ -30,4 +31,23 @@ test "the help says the same at every width, and none of it is cut off" {
     expect tab.texts(role(:dialog)) == in_full
     expect not tab.overflows_horizontally(css(".help, .keys, .keys > *"))
   }
+}
+
+const tips = "Fit every cluster in. Some will have to lean!"
+
+test "the first tips give way to the exploded view, and go for good once the counter is finished" {
+  tab = open_tab("/")
+  for is_shown in [true, false, true] {
+    expect tab.is_visible(tips) == is_shown
+    tab.click("Exploded view")
+  }
+
+  // The view closes by itself with the last move.
+  for is_open in [true, true, false] {
+    for button in ["Hint", "Lower in"] { tab.click(button) }
+    expect tab.attribute("Exploded view", "aria-pressed") == "{is_open}"
+  }
+
+  tab.click("Start over")
+  expect gap_count(tab) == 10 and not tab.is_visible(tips)
 }

@@ -141,3 +141,19 @@ test "the page says when a cluster can't reach a gap" {
   press_at(tab, dot_of(tab, Point(-1, -1, 0)), is_finger: true)
   expect tab.is_visible(out_of_reach)
 }
+
+test "a notice that's repeated shows once, for five seconds from the last time" {
+  set_time_limit(2m)
+
+  tab = open_dead_end(:c)
+  tab.set_reduced_motion(true)
+  click_in_crate(tab, "Oroblanco")
+  reach_too_far(tab)
+  wait(3s)
+  reach_too_far(tab)
+  expect tab.count(css(notice)) == 1
+  wait(4s)
+  expect tab.is_visible(out_of_reach)
+  wait(2s)
+  expect tab.count(css(notice)) == 0
+}

@@ -1,5 +1,5 @@
 import math
-import test_tabs { css, open_tab, wait }
+import test_tabs { BrowserTab, css, open_tab, wait }
 import ./helpers/canvas {
   canvas, color_at, dot_of, front_left, front_right, is_navel, lens_of, point_at, press_at,
   put_finger_on, shows_navel, top,
@@ -7,14 +7,9 @@ import ./helpers/canvas {
 import ./helpers/shop {
   caption, clementine, gap_count, jaffa, navel, open_display, open_shop, saved_oranges,
 }
-import ./picture/labels { Area }
-import ./picture/lens { Camera, Dot, Lens }
-import ./picture/variety { Variety, placement_of }
-import ./rules/display { Display }
-import ./rules/hand { Hand }
+import ./picture/lens { Camera, Dot }
+import ./picture/variety { placement_of }
 import ./rules/lattice { Point }
-import ./rules/search { Search }
-import ./rules/stack { Placement }
 
 with test_tabs
 
@@ -70,6 +65,30 @@ test "the wheel tumbles to the next angle that fits, and back" {
   wait(300ms)
   tab.scroll_by(css(canvas), 0.0, -100.0)
   expect caption(tab) == "The Navel row lies flat in layer 1."
+}
+
+// Where the Navel lands on the empty barrow, after these steps.
+fn navel_after(steps: fn(BrowserTab)) -> List<Point> {
+  tab = open_display(:barrow)
+  steps(tab)
+  tab.click("Lower in")
+  landed = saved_oranges(tab, :navel) else panic("it has been lowered")
+  tab.close()
+  landed
+}
+
+test "three quick steps of the wheel tumble just as one N does" {
+  set_time_limit(2m)
+
+  (unmoved, next_fit) = (navel_after(_ => {}), navel_after(tab => tab.press("n")))
+  wheeled = navel_after(tab => {
+    for _ in 0..3 {
+      tab.scroll_by(css(canvas), 0.0, 100.0)
+      wait(30ms)
+    }
+  })
+
+  expect unmoved != next_fit and wheeled == next_fit
 }
 
 test "while the table spins in a cheer, a click lifts the cluster that's drawn there" {

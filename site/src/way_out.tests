@@ -1,8 +1,12 @@
 import json
 import test_tabs { becomes_true, css, open_tab, role, wait }
-import ./helpers/board { ask, await_reply, is_put_away, pin_buttons, reply, reply_to, thinking, verdict, without_thinking }
+import ./helpers/board {
+  ask, await_reply, is_put_away, pin_buttons, reply, reply_to, thinking, verdict, without_thinking,
+}
 import ./helpers/canvas { arrows, cross_red, exploded, painted_in }
-import ./helpers/shop { caption, click_in_crate, gap_count, has_all_but, open_dead_end, open_hardest_stack }
+import ./helpers/shop {
+  caption, click_in_crate, gap_count, has_all_but, open_dead_end, open_display, open_hardest_stack,
+}
 import ./picture/variety { Variety, indexes_of }
 import ./rules/dead_ends { DeadEnd }
 import ./rules/progress { Progress }
@@ -258,6 +262,24 @@ test "pins add up, can each be taken off, and go with a reload" {
   expect pin_buttons(tab) == ["Unpin King", "Pin Blood"]
   tab.reload()
   expect is_put_away(tab) and has_all_but(tab, :a, [])
+}
+
+test "he says so when no solution has the one pinned cluster" {
+  tab = open_display(:basket)
+  for key in ["c", "s", "down", "w"] { tab.press(key) }
+  expect await_reply(tab) == "Lift 1 cluster: the Clementine."
+  expect reply_to(tab, "Pin Clementine") == "No solution has the pinned cluster where it is."
+}
+
+test "a hard stack has a way out round two pins, but not round a third" {
+  set_time_limit(3m)
+
+  tab = open_dead_end(:d)
+  _ = ask(tab)
+  _ = reply_to(tab, "Pin Seville")
+  expect reply_to(tab, "Pin Sudachi")
+    == "Lift 6 clusters: the Navel, King, Bergamot, Oroblanco, Tarocco and Satsuma."
+  expect reply_to(tab, "Pin Oroblanco") == "No solution has all 3 pinned clusters where they are."
 }
 
 test "with the Jaffa pinned he names the Clementine, until the answer is put away" {

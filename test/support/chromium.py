@@ -68,9 +68,22 @@ class Tab:
     def wait_for_text(self, text):
         wait_until(lambda: text in (self.run("document.body?.innerText") or ""), f"it says {text}")
 
+    def wait_for_frames(self):
+        """Waits until the page has painted its latest move."""
+        self.run("new Promise(done => requestAnimationFrame(() => requestAnimationFrame(done)))")
+
     def press(self, label):
         self.run(f"""[...document.querySelectorAll("button")]
             .find(it => (it.ariaLabel ?? it.innerText).startsWith({json.dumps(label)})).click()""")
+
+
+def save_of(display, stack):
+    """The save of someone who has come as far as this display, with each cluster's oranges in it."""
+    placements = [
+        {"cluster": cluster, "oranges": [dict(zip("xyz", orange)) for orange in oranges]}
+        for cluster, oranges in stack.items()
+    ]
+    return {"showing": display, "earned": display, "stacks": {display: placements}}
 
 
 def wait_until(condition, what):
