@@ -12,7 +12,7 @@ import ./rules/lattice { Point }
 
 with test_tabs
 
-test "hovering moves the ghost, which is drawn where the cluster then lands" {
+test "hovering moves the outline, which is drawn where the cluster then lands" {
   tab = open_display(:basket)
   tab.click("Clementine row of 3")
   wait(1s)

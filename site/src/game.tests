@@ -85,7 +85,7 @@ test "Escape that's held down closes the question, and leaves the cluster in han
 test "a finger that was already down moves no cluster once the question is up" {
   set_time_limit(3m)
 
-  // The finger is on the ghost, which it would lower, or on a cluster, which it would lift.
+  // The finger is on the outline, which it would lower, or on a cluster, which it would lift.
   tab = open_six()
   for key in ["c", "down"] { tab.press(key) }
   spot = saved_oranges(tab, :seville) else panic("it has room")

@@ -23,25 +23,25 @@ var hovered = Target.nothing
 var pressed: Int? = none
 
 // The cluster whose arrow is painted under the pointer.
-fn marked_at(event: PointerEvent) -> Int? {
+fn arrow_at(event: PointerEvent) -> Int? {
   shown = try viewer.painted
   arrow.under(shown.arrows(), Dot { x: event.x, y: event.y }, event.touch)?.cluster
 }
 
-fn target_of(event: PointerEvent, marked: Int?) -> Target {
+fn target_of(event: PointerEvent, on_arrow: Int?) -> Target {
   // The question keeps new pointers off the canvas, but not one that was already down on it.
   if game.ask_to_start_over.running { return :nothing }
   shown = viewer.painted else return :nothing
   pointer = Dot { x: event.x, y: event.y }
 
   // A cluster that's dragged from the crate can be dropped on an arrow.
-  heeded = if crate.is_carrying { none } else { marked }
-  pointing.target(shown.lens, game.pile, game.holding, pointer, event.touch, marked: heeded)
+  heeded = if crate.is_carrying { none } else { on_arrow }
+  pointing.target(shown.lens, game.pile, game.holding, pointer, event.touch, on_arrow: heeded)
 }
 
 fn press_pointer(event: PointerEvent) {
   @pointers.press(event)
-  @pressed = marked_at(event)
+  @pressed = arrow_at(event)
 }
 
 fn move_pointer(event: PointerEvent) {
@@ -58,10 +58,10 @@ fn hover(event: PointerEvent) {
   // The mouse never changes an aim that was set by a click.
   claim if (old game.holding)?.is_aim_set == true { identical(game.holding, old game.holding) }
 
-  // Aiming at the gap behind an arrow would put the ghost in the way of the click.
-  marked = marked_at(event)
-  @hovered = target_of(event, marked)
-  if @hovered is :arrow(_) | :arrow_in_ghost(_) { return }
+  // Aiming at the gap behind an arrow would put the outline in the way of the click.
+  on_arrow = arrow_at(event)
+  @hovered = target_of(event, on_arrow)
+  if @hovered is :arrow(_) | :arrow_in_outline(_) { return }
 
   // A hinted cluster stays put, or the mouse would knock it away on the way to it.
   if game.holding is some(held) and viewer.painted is some(shown) and not game.is_over_hint {
@@ -69,16 +69,16 @@ fn hover(event: PointerEvent) {
     if under is some(index) { game.hover_over(index) }
   }
 
-  @hovered = target_of(event, marked)
+  @hovered = target_of(event, on_arrow)
 }
 
 fn release_pointer(event: PointerEvent) {
   is_tap = @pointers.lift(event) and not double_click.is_rest()
-  match target_of(event, @pressed.take() else marked_at(event)) {
-    :ghost if is_tap or crate.is_carrying => game.lower()
+  match target_of(event, @pressed.take() else arrow_at(event)) {
+    :outline if is_tap or crate.is_carrying => game.lower()
     // The answer may have gone since that arrow was painted or pressed.
     :arrow(cluster) if is_tap and way_out.named.has(cluster) => game.pick_up(cluster)
-    :arrow_in_ghost(cluster) if is_tap and way_out.named.has(cluster) => game.put_back()
+    :arrow_in_outline(cluster) if is_tap and way_out.named.has(cluster) => game.put_back()
     :cluster(cluster) if is_tap => game.pick_up(cluster)
     :gap(gap) if is_tap => {
       if not game.reach_for(gap) {

@@ -37,7 +37,7 @@ test "a finger does the same" {
   expect gap_count(tab) == 7 and shows_navel(tab, top)
 }
 
-test "a drag turns the pyramid, and lowers nothing even if it ends on the ghost" {
+test "a drag turns the pyramid, and lowers nothing even if it ends on the outline" {
   tab = open_shop()
   point_at(tab, dot_of(tab, front_left))
   tab.pointer_down()
@@ -119,7 +119,8 @@ test "a tap near the edge of the dashed outline lowers the cluster, and lifts no
   tab.click("Navel corner of 4")
   wait(100ms)
 
-  // This orange of the ghost is in front of the row, which hides a gap that's nearer to the finger.
+  // This orange of the outline is in front of the row, which hides a gap that's nearer to the
+  // finger.
   seen = lens_of(tab)
   near_edge = seen.see(Point(-1, 0, -1)) + Dot { x: 0.6 * seen.radius(), y: 0.0 }
   press_at(tab, near_edge, is_finger: true)

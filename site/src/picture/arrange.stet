@@ -17,9 +17,9 @@ pub fn scene_of(lens: Lens, moment: Motion, buttons: [Area] = []) -> Scene {
     lens,
     gaps: pile.gaps().filter(gap => not aimed.has(gap)),
     placed: pile.placed.map((cluster, oranges) => landing(lens, moment, cluster, oranges)),
-    ghost: holding?.placement().map(spot => in_pyramid(lens, spot.cluster, spot.oranges)),
+    outline: holding?.placement().map(spot => in_pyramid(lens, spot.cluster, spot.oranges)),
     hand: holding.map(held => rising(lens, moment, held)),
-    marked: marked(lens, moment.setting),
+    marks: marks_of(lens, moment.setting),
     labels: labels.place(lens, buttons + taken_by_hand(lens, holding)),
     cheered: moment.cheered,
   }
@@ -31,7 +31,7 @@ fn taken_by_hand(lens: Lens, holding: Hand?) -> List<Area> {
   hanging.dots.map(dot => labels.around(dot, hanging.scale, hanging.scale))
 }
 
-fn marked(lens: Lens, setting: Setting) -> List<(Mark, Point)> {
+fn marks_of(lens: Lens, setting: Setting) -> List<(Mark, Point)> {
   buried = if lens.camera.spread > 0.5 { setting.pile.buried_gaps() } else { [] }
   aim: Mark = if setting.is_hint { :hinted } else { :aimed }
   to_lift = setting.named.flat_map(cluster => {

@@ -23,7 +23,7 @@ fn look_alike(a: Bunch?, b: Bunch?) -> Bool {
   true
 }
 
-test "a cluster tumbles until it looks like its ghost, and keeps that look as it lands" (
+test "a cluster tumbles until it looks like its outline, and keeps that look as it lands" (
   shown: Display,
 ) {
   var pile = shown.empty_stack()
@@ -34,20 +34,20 @@ test "a cluster tumbles until it looks like its ghost, and keeps that look as it
 
   held.find_fit(:forward)
   moment.advance(setting_of(pile, held), 0.02)
-  ghost = scene_of(lens, moment).ghost
-  expect not look_alike(scene_of(lens, moment).hand, ghost)
+  outline = scene_of(lens, moment).outline
+  expect not look_alike(scene_of(lens, moment).hand, outline)
   moment.advance(setting_of(pile, held), 1.0)
-  expect look_alike(scene_of(lens, moment).hand, ghost)
+  expect look_alike(scene_of(lens, moment).hand, outline)
 
   expect pile.place(held.placement() else panic("the pyramid is empty"))
   for _ in 0..4 {
     moment.advance(setting_of(pile, none), 0.1)
     falling = scene_of(lens, moment).placed[0]
-    expect look_alike(falling, ghost) and falling != ghost
+    expect look_alike(falling, outline) and falling != outline
   }
 
   moment.advance(setting_of(pile, none), 0.1)
-  expect scene_of(lens, moment).placed[0] == ghost
+  expect scene_of(lens, moment).placed[0] == outline
 }
 
 test "in the exploded view, just the skewers between layers are drawn as parted" {
@@ -76,7 +76,7 @@ fn can_be_reached(pile: Stack, gap: Point) -> Bool {
 }
 
 fn marked_as(wanted: Mark, picture: Scene) -> List<Point> {
-  picture.marked.filter(((mark, _)) => mark == wanted).map(((_, gap)) => gap)
+  picture.marks.filter(((mark, _)) => mark == wanted).map(((_, gap)) => gap)
 }
 
 test "all through a careless game on each display, just the right gaps are marked" {

@@ -16,7 +16,7 @@ pub fn Arrow.paint(self, pen: Pen) {
   circle(pen, @dot, @patch_radius())
   fill(pen, variety.of(@cluster).color())
   stroke(pen, "#14202b", rim_width)
-  path(pen, @outline())
+  path(pen, @corners())
   stroke(pen, "#14202b", @edge_width())
   fill(pen, "#ffffff")
 }
@@ -25,10 +25,10 @@ fn Arrow.patch_radius(self) -> F64 { 0.42 * @radius }
 fn Arrow.reach(self) -> F64 { max(4.2, 0.27 * @radius) }
 fn Arrow.edge_width(self) -> F64 { max(2.2, 0.3 * @reach()) }
 
-fn Arrow.outline(self) -> List<Dot> {
+fn Arrow.corners(self) -> List<Dot> {
   half = [(0.0, -1.0), (0.9, 0.1), (0.36, 0.1), (0.36, 0.95)].map(((x, y)) => Dot { x, y })
-  corners = half + half.reversed().map(corner => Dot { ..corner, x: -corner.x })
-  corners.map(corner => @dot + corner * @reach())
+  whole = half + half.reversed().map(corner => Dot { ..corner, x: -corner.x })
+  whole.map(corner => @dot + corner * @reach())
 }
 
 // The arrow that the pointer is on, of these in the order that they're painted.
@@ -61,7 +61,7 @@ pub fn under(arrows: [Arrow], pointer: Dot, is_finger: Bool) -> Arrow? {
 
 // An arrow stops shrinking before its patch does, so the tips of a small one stick out.
 fn Arrow.covers(self, pointer: Dot) -> Bool {
-  @pixels_off_patch(pointer) <= 0.0 or is_on_line(@outline(), @edge_width(), pointer)
+  @pixels_off_patch(pointer) <= 0.0 or is_on_line(@corners(), @edge_width(), pointer)
 }
 
 // This is negative inside the patch, which ends at the outside of its rim.

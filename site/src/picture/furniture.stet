@@ -55,7 +55,7 @@ fn paint_grain(pen: Pen, lens: Lens, radius: F64) {
 }
 
 fn paint_tray(pen: Pen, lens: Lens) {
-  outline(pen, lens, 0, 0.64)
+  trace_ground(pen, lens, 0, 0.64)
   fill(pen, "#33406f")
   stroke(pen, "#4d5c94", 2.0)
   for point in lens.stand.positions.filter(point => lens.stand.layer_of(point) == 0) {
@@ -66,13 +66,13 @@ fn paint_tray(pen: Pen, lens: Lens) {
 }
 
 fn paint_shelf(pen: Pen, lens: Lens, layer: Int) {
-  outline(pen, lens, layer, 0.58)
+  trace_ground(pen, lens, layer, 0.58)
   fill(pen, "rgb(205 235 225 / {0.1 * lens.camera.spread})")
   stroke(pen, "rgb(205 235 225 / {0.35 * lens.camera.spread})", 1.0)
 }
 
 // Traces the ground under a layer, with a margin and round corners.
-fn outline(pen: Pen, lens: Lens, layer: Int, margin: F64) {
+fn trace_ground(pen: Pen, lens: Lens, layer: Int, margin: F64) {
   corners = lens.stand.corners(layer)
   var dots = List<Dot>()
   for side, corner in corners {

@@ -4,7 +4,7 @@ import ../rules/lattice { Point }
 import ../rules/stack { Stack }
 import ./lens { Dot, Lens }
 
-pub type Target = ghost | arrow(Int) | arrow_in_ghost(Int) | cluster(Int) | gap(Point) | nothing
+pub type Target = outline | arrow(Int) | arrow_in_outline(Int) | cluster(Int) | gap(Point) | nothing
 
 // Of the spots that are under the pointer, the one whose middle orange is nearest to it. Those that
 // fill the gap it's on come first, so that a click there fills it.
@@ -18,48 +18,48 @@ pub fn spot_under(lens: Lens, pile: Stack, held: Hand, pointer: Dot) -> Int? {
   choices.min_by(index => middle(lens, held.spots[index]).distance(pointer))
 }
 
-// A mouse's click anywhere on the ghost means it. A finger can't hover, and may mean another gap
-// that the ghost partly hides. `marked` is the cluster whose arrow the pointer is on. That comes
-// before anything else, but inside the ghost it can't be lifted.
+// A mouse's click anywhere on the outline means it. A finger can't hover, and may mean another gap
+// that the outline partly hides. `on_arrow` is the cluster whose arrow the pointer is on. That
+// comes before anything else, but inside the outline it can't be lifted.
 pub fn target(
   lens: Lens,
   pile: Stack,
   holding: Hand?,
   pointer: Dot,
   is_finger: Bool,
-  marked: Int? = none,
+  on_arrow: Int? = none,
 ) -> Target {
-  // Pointing inside the ghost's outline never lifts another cluster, and is never ignored.
+  // Pointing inside the outline never lifts another cluster, and is never ignored.
   claim if is_view_of(lens, pile)
       and holding?.spot() is some(spot)
       and is_over(lens, spot, pointer) {
-    match marked {
-      some(cluster) => result == :arrow_in_ghost(cluster)
-      none => result is :ghost or (is_finger and result is :gap(_))
+    match on_arrow {
+      some(cluster) => result == :arrow_in_outline(cluster)
+      none => result is :outline or (is_finger and result is :gap(_))
     }
   }
 
   // Pointing at an arrow never lowers or aims a cluster, or lifts any but the one that it marks.
-  claim if marked is not none { result is not (:ghost | :gap(_) | :cluster(_)) }
-  claim if result is :arrow(cluster) | :arrow_in_ghost(cluster) { marked == cluster }
+  claim if on_arrow is not none { result is not (:outline | :gap(_) | :cluster(_)) }
+  claim if result is :arrow(cluster) | :arrow_in_outline(cluster) { on_arrow == cluster }
 
   // Outside the outline it does lift that one, whichever orange or gap is there.
-  claim if is_view_of(lens, pile) and marked is some(cluster) {
+  claim if is_view_of(lens, pile) and on_arrow is some(cluster) {
     result == :arrow(cluster) or (holding?.spot() is some(spot) and is_over(lens, spot, pointer))
   }
 
   if not is_view_of(lens, pile) { return :nothing }
-  beneath = target_without_ghost(lens, pile, holding is not none, pointer)
-  if holding?.spot() is some(ghost) and is_over(lens, ghost, pointer) {
-    if marked is some(cluster) { return :arrow_in_ghost(cluster) }
-    means_other_gap = is_finger and beneath is :gap(point) and not ghost.has(point)
-    return if means_other_gap { beneath } else { :ghost }
+  beneath = target_without_outline(lens, pile, holding is not none, pointer)
+  if holding?.spot() is some(outline) and is_over(lens, outline, pointer) {
+    if on_arrow is some(cluster) { return :arrow_in_outline(cluster) }
+    means_other_gap = is_finger and beneath is :gap(point) and not outline.has(point)
+    return if means_other_gap { beneath } else { :outline }
   }
 
-  if marked is some(cluster) { :arrow(cluster) } else { beneath }
+  if on_arrow is some(cluster) { :arrow(cluster) } else { beneath }
 }
 
-fn target_without_ghost(lens: Lens, pile: Stack, is_holding: Bool, pointer: Dot) -> Target {
+fn target_without_outline(lens: Lens, pile: Stack, is_holding: Bool, pointer: Dot) -> Target {
   gap = if is_holding { gap_near(lens, pile, pointer) } else { none }
   match (gap, front_orange(lens, pile, pointer)) {
     (some(point), some((_, orange))) if lens.see(point).nearness > orange.nearness => :gap(point)

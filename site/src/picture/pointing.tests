@@ -13,14 +13,14 @@ test "pointing at the middle orange of any spot chooses it" (shown: Display) {
   expect spot_under(lens, pile, held, Dot { x: 0.0, y: 0.0 }) is none
 }
 
-test "a finger on the middle of any gap means that gap, or the ghost that's in it" (
+test "a finger on the middle of any gap means that gap, or the outline that's in it" (
   shown: Display,
 ) {
   pile = shown.empty_stack()
   lens = Lens(pile.pyramid, Camera {}, 390.0, 400.0)
   held = Hand.pick_up(pile, 0)
   for gap in pile.gaps() {
-    expected: Target = if held.spot()?.has(gap) == true { :ghost } else { :gap(gap) }
+    expected: Target = if held.spot()?.has(gap) == true { :outline } else { :gap(gap) }
     expect target(lens, pile, held, lens.see(gap), true) == expected
     expect target(lens, pile, none, lens.see(gap), true) == :nothing
   }

@@ -10,28 +10,28 @@ import ./lens { Dot, Lens }
 import ./marks { Mark }
 import ./sketch { Pen, circle, fill, path, stroke }
 
-// All that a picture depends on, so that it's only painted again when this changes. `ghost` shows
-// where the cluster in `hand` would land.
+// All that a picture depends on, so that it's only painted again when this changes. `outline` is
+// the see-through cluster that shows where the one in `hand` would land. Its dashes are marks.
 pub data Scene {
   lens: Lens,
   gaps: List<Point>,
   placed: List<Bunch>,
-  ghost: Bunch?,
+  outline: Bunch?,
   hand: Bunch?,
-  marked: List<(Mark, Point)>,
+  marks: List<(Mark, Point)>,
   labels: List<Label>,
   cheered: F64,
 }
 
 // In the order that they're painted.
 pub fn Scene.arrows(self) -> List<Arrow> {
-  @marked.filter_map(((mark, point)) => {
+  @marks.filter_map(((mark, point)) => {
     :to_lift(cluster) = mark else return none
     Arrow { cluster, dot: @lens.see(point), radius: @lens.radius() }
   })
 }
 
-type Figure = gap(Dot) | string(Dot, Dot) | placed(Int, Part) | ghost(Part)
+type Figure = gap(Dot) | string(Dot, Dot) | placed(Int, Part) | outline(Part)
 
 pub fn paint(pen: Pen, scene: Scene) {
   furniture.paint(pen, scene.lens)
@@ -42,7 +42,7 @@ pub fn paint(pen: Pen, scene: Scene) {
     paint_figure(pen, scene, figure)
   }
 
-  for (mark, point) in scene.marked {
+  for (mark, point) in scene.marks {
     marks.paint(pen, mark, scene.lens.see(point), scene.lens.radius())
   }
 
@@ -63,8 +63,8 @@ fn figures(scene: Scene) -> List<(F64, Figure)> {
     for part in placed.parts() { found.push((placed.nearness(part), :placed(index, part))) }
   }
 
-  if scene.ghost is some(ghost) {
-    for part in ghost.parts() { found.push((ghost.nearness(part), :ghost(part))) }
+  if scene.outline is some(outline) {
+    for part in outline.parts() { found.push((outline.nearness(part), :outline(part))) }
   }
 
   found
@@ -93,10 +93,10 @@ fn paint_figure(pen: Pen, scene: Scene, figure: Figure) {
       stroke(pen, "rgb(250 245 225 / 0.3)", 1.0)
     }
     :placed(index, part) => scene.placed[index].paint_part(pen, part, scene.lens.camera)
-    :ghost(part) => {
-      ghost = scene.ghost else return
+    :outline(part) => {
+      outline = scene.outline else return
       pen.global_alpha = 0.78
-      ghost.paint_part(pen, part, scene.lens.camera)
+      outline.paint_part(pen, part, scene.lens.camera)
       pen.global_alpha = 1.0
     }
   }

@@ -115,7 +115,7 @@ pub fn distinct_angles(form: Shape) -> List<Angle> {
       any kept in angles { fills_as_much(form, kept, done) }
     }
 
-    look = outline(form, held)
+    look = footprint(form, held)
     prove every kept in angles {
       if can_fill(form, kept, look) { fills_as_much(form, kept, held) }
     } by {
@@ -131,7 +131,7 @@ pub fn distinct_angles(form: Shape) -> List<Angle> {
 }
 
 // This is the same for two angles just if the cluster fits the same spots at both.
-pub fn outline(form: Shape, held: Angle) -> Spot {
+pub fn footprint(form: Shape, held: Angle) -> Spot {
   claim can_fill(form, held, result)
 
   laid = held.lay(form.pegs, Point {})

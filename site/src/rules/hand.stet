@@ -67,7 +67,7 @@ pub fn Hand.find_fit(edit self, direction: Direction) { @hold_at(@next_fit(direc
 // The next angle that has room, unless no other has.
 pub fn Hand.next_fit(self, direction: Direction) -> Angle? {
   angles = if direction == :forward { @angles_from_here() } else { @angles_from_here().reversed() }
-  others = angles.filter(held => fits.outline(@form, held) != fits.outline(@form, @held))
+  others = angles.filter(held => fits.footprint(@form, held) != fits.footprint(@form, @held))
   others.first_where(held => not fits.at_angle(@form, held, @gaps).is_empty())
 }
 
@@ -110,9 +110,9 @@ fn Hand.hold_at(edit self, take held: Angle) {
 // Each distinct angle, going round from the one that looks like the hand's.
 fn Hand.angles_from_here(self) -> List<Angle> {
   angles = fits.distinct_angles(@form)
-  look = fits.outline(@form, @held)
-  here =
-    angles.find_where(held => fits.outline(@form, held) == look) else panic("every angle is listed")
+  look = fits.footprint(@form, @held)
+  here = angles.find_where(held => fits.footprint(@form, held) == look)
+    else panic("every angle is listed")
   angles[here..] + angles[..here]
 }
 

@@ -73,7 +73,7 @@ proof fn fills_too(form: Shape, kept: Angle, held: Angle, look: [Point], oranges
   require can_fill(form, kept, look), can_fill(form, held, look), can_fill(form, held, oranges)
   claim can_fill(form, kept, oranges)
 
-  // The oranges are the outline moved, so the kept angle fills them when it's moved as far.
+  // The oranges are the footprint moved, so the kept angle fills them when it's moved as far.
   kept_from = look.first_where(origin => fills(form, kept, origin, look)) else return
   held_from = look.first_where(origin => fills(form, held, origin, look)) else return
   held_to = oranges.first_where(origin => fills(form, held, origin, oranges)) else return
