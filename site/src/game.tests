@@ -50,7 +50,7 @@ test "keeping the stack changes nothing, whatever was pressed while the question
 
   tab = open_six()
   tab.press("c")
-  held = caption(tab)
+  at_first = caption(tab)
   tab.press("down")
   spot = saved_oranges(tab, :seville) else panic("it has room")
   click_in_crate(tab, "Seville")
@@ -62,7 +62,7 @@ test "keeping the stack changes nothing, whatever was pressed while the question
   for key in ["h", "c", "down", "ctrl+z"] { tab.press(key) }
   if each(true, false) { tab.press("escape") } else { tab.click("Keep it") }
 
-  expect not is_asking(tab) and tab.stored(:local, "progress") == before and caption(tab) == held
+  expect not is_asking(tab) and tab.stored(:local, "progress") == before and caption(tab) == at_first
   tab.click("Lower in")
   expect saved_oranges(tab, :seville) == spot
   tab.click("Undo")
@@ -104,13 +104,13 @@ test "a click beside the question doesn't let the keys through to the game" {
 
   tab = open_six()
   tab.press("c")
-  held = caption(tab)
+  at_first = caption(tab)
   tab.point_at(css(canvas), 20.0, 400.0)
   tab.press_in("Start over", "enter")
   tab.pointer_down()
   tab.pointer_up()
   for key in ["c", "down", "escape"] { tab.press(key) }
-  expect not is_asking(tab) and gap_count(tab) == 26 and caption(tab) == held
+  expect not is_asking(tab) and gap_count(tab) == 26 and caption(tab) == at_first
 }
 
 test "agreeing empties the pyramid, and Undo brings each cluster back to where it was" {

@@ -94,7 +94,7 @@ fn in_pyramid(lens: Lens, cluster: Int, oranges: [Point]) -> Bunch {
 
 // A held cluster hangs in the top left corner, which a pyramid leaves free.
 fn in_hand(lens: Lens, held: Hand, tumbling: Attitude?) -> Bunch {
-  facing = tumbling else Attitude(lens.stand.base, held.held)
+  facing = tumbling else Attitude(lens.stand.base, held.angle)
   places = bunch.lying_flat(held.form).map(place => facing.rotate(place))
   room = min(0.16 * lens.width, 0.2 * lens.height)
   reach = (places.map(place => place.length()).max() else 0.0) + 0.5

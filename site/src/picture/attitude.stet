@@ -19,8 +19,8 @@ fn Attitude.after(self, first: Attitude) -> Attitude {
 }
 
 // The rotation that takes a cluster from lying level to this angle.
-pub fn Attitude.new(base: Base, held: Angle) -> Attitude {
-  (along, across) = (space.direction(base, held.along), space.direction(base, held.across))
+pub fn Attitude.new(base: Base, angle: Angle) -> Attitude {
+  (along, across) = (space.direction(base, angle.along), space.direction(base, angle.across))
   (east, north, up) = (Vector { x: 1.0 }, Vector { y: 1.0 }, Vector { z: 1.0 })
   pointed = about(up, along.y.atan2(along.x)).after(about(north, -along.z.asin()))
   roll = across.dot(pointed.rotate(up)).atan2(across.dot(pointed.rotate(north)))

@@ -3,16 +3,17 @@ import ../rules/shape { Shape }
 import ./bunch
 
 test "a cluster hangs at just the angle at which it would land" (form: Shape, base: Base) {
-  for held in angle.all(form.grid) {
-    landed = vector.centered(held.lay(form.pegs, Point {}).map(step => space.direction(base, step)))
+  for angle in Angle.all(form.grid) {
+    landed =
+      vector.centered(angle.lay(form.pegs, Point {}).map(step => space.direction(base, step)))
     for i, place in bunch.lying_flat(form) {
-      expect (Attitude(base, held).rotate(place) - landed[i]).length() < 0.0001
+      expect (Attitude(base, angle).rotate(place) - landed[i]).length() < 0.0001
     }
   }
 }
 
 test "it keeps its shape partway through a tumble" (form: Shape, from: u8, to: u8, share: u8) {
-  angles = angle.all(form.grid).map(held => Attitude(:square, held))
+  angles = Angle.all(form.grid).map(angle => Attitude(:square, angle))
   (start, goal) = (angles[Int(from) % angles.size], angles[Int(to) % angles.size])
   midway = start.toward(goal, F64(share) / 255.0)
   for a in bunch.lying_flat(form) {

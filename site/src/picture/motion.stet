@@ -48,7 +48,7 @@ pub fn Motion.advance(edit self, now: Setting, seconds: F64) {
   @flown = min(@flown + seconds / flight_seconds, 1.0)
   @cheered = min(@cheered + seconds / cheer_seconds, 1.0)
 
-  goal = now.holding.map(held => Attitude(now.pile.pyramid.base, held.held))
+  goal = now.holding.map(held => Attitude(now.pile.pyramid.base, held.angle))
   @attitude = match (@attitude, goal) {
     (some(current), some(wanted)) => current.toward(wanted, easing(seconds))
     else => goal

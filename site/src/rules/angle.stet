@@ -48,8 +48,8 @@ const square_angles = tumble_through(:square)
 const honeycomb_angles = tumble_through(:honeycomb)
 
 // Every angle, in an order where each is usually one tumble from the last.
-pub fn all(grid: Grid) -> List<Angle> {
-  claim every held in result { held.grid == grid }
+pub fn Angle.all(grid: Grid) -> List<Angle> {
+  claim every angle in result { angle.grid == grid }
 
   if grid == :square { square_angles } else { honeycomb_angles }
 }
@@ -84,8 +84,8 @@ pub spec fn Angle.is_angle_of(self, form: Shape, oranges: [Point]) -> Bool {
     and every i in 0..oranges.size { oranges[0].to(oranges[i]) == @way_to(form.pegs[i]) }
 }
 
-pub proof fn no_angle_bends(form: Shape, held: Angle, oranges: [Point]) {
-  require held.grid == form.grid, held.is_angle_of(form, oranges)
+pub proof fn no_angle_bends(form: Shape, angle: Angle, oranges: [Point]) {
+  require angle.grid == form.grid, angle.is_angle_of(form, oranges)
   claim form.is_kept_by(oranges)
 
   prove every i in 0..oranges.size {
@@ -94,14 +94,14 @@ pub proof fn no_angle_bends(form: Shape, held: Angle, oranges: [Point]) {
         == form.grid.dot(form.pegs[i], form.pegs[j], form.pegs[i], form.pegs[j])
     }
   } by {
-    keeps_length(held, form.pegs[i], form.pegs[j], oranges[i].to(oranges[j]))
+    keeps_length(angle, form.pegs[i], form.pegs[j], oranges[i].to(oranges[j]))
   }
 }
 
 // The tumbles reach every way that a cluster can sit in the lattice without bending.
 pub proof fn tumbles_reach_every_angle(form: Shape, oranges: [Point]) {
   require form.is_kept_by(oranges)
-  claim any held in all(form.grid) { held.is_angle_of(form, oranges) }
+  claim any angle in Angle.all(form.grid) { angle.is_angle_of(form, oranges) }
 
   has_axes(form)
   (a, b) = pegs_apart_by(form, (1, 0))

@@ -6,7 +6,7 @@ fn steps() -> List<Point> {
 
 test "the angles are all the ways to put a grid's axes on the lattice, once each" {
   (grid, dot, count) = each((Grid.square, 0, 24), (Grid.honeycomb, 1, 48))
-  angles = all(grid)
+  angles = Angle.all(grid)
   expect angles.size == count
   for along in steps() {
     for across in steps().filter(step => step.dot(along) == dot) {
@@ -23,7 +23,7 @@ fn repeated(start: Angle, tumble: Tumble, times: Int) -> Angle {
 
 test "each tumble comes back to where it began" {
   (grid, turns, tilts) = each((Grid.square, 4, 3), (Grid.honeycomb, 6, 4))
-  for angle in all(grid) {
+  for angle in Angle.all(grid) {
     expect angle.tumbled(:turn_left).tumbled(:turn_right) == angle
     expect repeated(angle, :turn_left, turns) == angle
     expect repeated(angle, :flip, 2) == angle

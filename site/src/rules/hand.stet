@@ -13,7 +13,7 @@ pub type Direction = forward | backward
 pub type Hand {
   pub readonly cluster: Int,
   pub readonly form: Shape,
-  pub readonly held: Angle,
+  pub readonly angle: Angle,
   pub readonly spots: List<Spot>,
   pub readonly aim: Int,
   pub readonly is_aim_set: Bool = false,
@@ -30,7 +30,7 @@ pub fn Hand.pick_up(pile: Stack, cluster: Int) -> Hand {
   })
 
   oranges = flattest
-    else return Hand { cluster, form, held: Angle(form.grid), spots: [], aim: 0, gaps }
+    else return Hand { cluster, form, angle: Angle(form.grid), spots: [], aim: 0, gaps }
   Hand.over(pile, Placement { cluster, oranges })
 }
 
@@ -39,10 +39,10 @@ pub fn Hand.over(pile: Stack, placement: Placement) -> Hand {
   claim result.placement() == placement
 
   (form, gaps) = (pile.crate[placement.cluster], Set.of(pile.gaps()))
-  held = fits.angle_at(form, placement.oranges) else panic("a rigid cluster is at some angle")
-  spots = fits.at_angle(form, held, gaps)
+  angle = fits.angle_at(form, placement.oranges) else panic("a rigid cluster is at some angle")
+  spots = fits.at_angle(form, angle, gaps)
   aim = spots.find(placement.oranges) else panic("the spot is free")
-  Hand { cluster: placement.cluster, form, held, spots, aim, gaps }
+  Hand { cluster: placement.cluster, form, angle, spots, aim, gaps }
 }
 
 pub fn layers_of(stand: Pyramid, spot: [Point]) -> (Int, Int) {
@@ -57,18 +57,18 @@ pub fn Hand.placement(self) -> Placement? { Placement { cluster: @cluster, orang
 
 // The angles that have room, counting those that look alike as one.
 pub fn Hand.fitting_angles(self) -> List<Angle> {
-  fits.distinct_angles(@form).filter(held => not fits.at_angle(@form, held, @gaps).is_empty())
+  fits.distinct_angles(@form).filter(angle => not fits.at_angle(@form, angle, @gaps).is_empty())
 }
 
-pub fn Hand.tumble(edit self, tumble: Tumble) { @hold_at(@held.tumbled(tumble)) }
+pub fn Hand.tumble(edit self, tumble: Tumble) { @hold_at(@angle.tumbled(tumble)) }
 
 pub fn Hand.find_fit(edit self, direction: Direction) { @hold_at(@next_fit(direction) else return) }
 
 // The next angle that has room, unless no other has.
 pub fn Hand.next_fit(self, direction: Direction) -> Angle? {
   angles = if direction == :forward { @angles_from_here() } else { @angles_from_here().reversed() }
-  others = angles.filter(held => fits.footprint(@form, held) != fits.footprint(@form, @held))
-  others.first_where(held => not fits.at_angle(@form, held, @gaps).is_empty())
+  others = angles.filter(angle => fits.footprint(@form, angle) != fits.footprint(@form, @angle))
+  others.first_where(angle => not fits.at_angle(@form, angle, @gaps).is_empty())
 }
 
 pub fn Hand.slide(edit self, direction: Direction) {
@@ -90,10 +90,10 @@ pub fn Hand.free_aim(edit self) { @is_aim_set = false }
 pub fn Hand.reach_for(edit self, gap: Point) -> Bool {
   claim if result { @is_aim_set } else { identical(self, old self) }
 
-  for held in [@held] + @angles_from_here() {
-    spots = fits.at_angle(@form, held, @gaps)
+  for angle in [@angle] + @angles_from_here() {
+    spots = fits.at_angle(@form, angle, @gaps)
     aim = nearest(spots, @spot(), spot => spot.has(gap)) else continue
-    self = Hand { ..self, held, spots, aim, is_aim_set: true }
+    self = Hand { ..self, angle, spots, aim, is_aim_set: true }
     return true
   }
 
@@ -101,17 +101,17 @@ pub fn Hand.reach_for(edit self, gap: Point) -> Bool {
 }
 
 // The cluster stays as near as it can to where it was.
-fn Hand.hold_at(edit self, take held: Angle) {
-  spots = fits.at_angle(@form, held, @gaps)
+fn Hand.hold_at(edit self, take angle: Angle) {
+  spots = fits.at_angle(@form, angle, @gaps)
   aim = nearest(spots, @spot(), _ => true) else 0
-  self = Hand { ..self, held, spots, aim, is_aim_set: false }
+  self = Hand { ..self, angle, spots, aim, is_aim_set: false }
 }
 
 // Each distinct angle, going round from the one that looks like the hand's.
 fn Hand.angles_from_here(self) -> List<Angle> {
   angles = fits.distinct_angles(@form)
-  look = fits.footprint(@form, @held)
-  here = angles.find_where(held => fits.footprint(@form, held) == look)
+  look = fits.footprint(@form, @angle)
+  here = angles.find_where(angle => fits.footprint(@form, angle) == look)
     else panic("every angle is listed")
   angles[here..] + angles[..here]
 }

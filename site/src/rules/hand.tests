@@ -33,7 +33,7 @@ test "wherever a hand is moved, the stack accepts its spot" (shown: Display, mov
 
     if holding.placement() is some(placement) {
       expect pile.accepts(placement)
-      expect holding.held.lay(holding.form.pegs, placement.oranges[0]) == placement.oranges
+      expect holding.angle.lay(holding.form.pegs, placement.oranges[0]) == placement.oranges
     }
   }
 }

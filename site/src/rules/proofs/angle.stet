@@ -76,8 +76,8 @@ proof fn axes_are_listed(grid: Grid, along: Offset, across: Offset) {
   require along.squared_length() == 2,
     across.squared_length() == 2,
     along.dot(across) == slant(grid)
-  claim any held in all(grid) {
-    held.along.offset() == along and held.across.offset() == across
+  claim any angle in Angle.all(grid) {
+    angle.along.offset() == along and angle.across.offset() == across
   }
 
   is_short(along)
@@ -86,38 +86,38 @@ proof fn axes_are_listed(grid: Grid, along: Offset, across: Offset) {
 
 proof fn axis_is_listed(grid: Grid, along: Offset) {
   require along.squared_length() == 2
-  claim any held in all(grid) { held.along.offset() == along }
+  claim any angle in Angle.all(grid) { angle.along.offset() == along }
 
   is_short(along)
 }
 
 proof fn axes_give_angle(form: Shape, oranges: [Point], a: Int, b: Int, c: Int, d: Int) {
   require form.is_kept_by(oranges), are_axes(form, a, b, c, d)
-  claim any held in all(form.grid) { held.is_angle_of(form, oranges) }
+  claim any angle in Angle.all(form.grid) { angle.is_angle_of(form, oranges) }
 
   (along, across) = (oranges[a].to(oranges[b]), oranges[c].to(oranges[d]))
   is_row = every peg in form.pegs { peg.1 == 0 }
   dots_are_kept(form, oranges, a, b, c, d)
   if is_row { axis_is_listed(form.grid, along) } else { axes_are_listed(form.grid, along, across) }
   prove form.pegs[0] == (0, 0)
-  if all(form.grid).first_where(
-    held => held.along.offset() == along and (is_row or held.across.offset() == across)
-  ) is some(held) {
+  if Angle.all(form.grid).first_where(
+    angle => angle.along.offset() == along and (is_row or angle.across.offset() == across)
+  ) is some(angle) {
     prove every i in 0..oranges.size {
-      oranges[0].to(oranges[i]) == lattice.steps(along, held.across.offset(), form.pegs[i])
+      oranges[0].to(oranges[i]) == lattice.steps(along, angle.across.offset(), form.pegs[i])
     } by {
       dots_are_kept(form, oranges, 0, i, a, b)
       dots_are_kept(form, oranges, 0, i, c, d)
-      is_in_plane(form.grid, along, held.across.offset(), oranges[0].to(oranges[i]), form.pegs[i])
+      is_in_plane(form.grid, along, angle.across.offset(), oranges[0].to(oranges[i]), form.pegs[i])
     }
   }
 }
 
-proof fn keeps_length(held: Angle, a: Peg, b: Peg, way: Offset) {
-  spec from = held.way_to(a)
-  spec to = held.way_to(b)
+proof fn keeps_length(angle: Angle, a: Peg, b: Peg, way: Offset) {
+  spec from = angle.way_to(a)
+  spec to = angle.way_to(b)
 
   require way == Offset { x: to.x - from.x, y: to.y - from.y, z: to.z - from.z }
 
-  claim way.squared_length() == held.grid.dot(a, b, a, b)
+  claim way.squared_length() == angle.grid.dot(a, b, a, b)
 }
