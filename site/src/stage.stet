@@ -25,7 +25,7 @@ var pressed: Int? = none
 // The cluster whose arrow is painted under the pointer.
 fn arrow_at(event: PointerEvent) -> Int? {
   shown = try viewer.painted
-  arrow.under(shown.arrows(), Dot { x: event.x, y: event.y }, event.touch)?.cluster
+  arrow.under(shown.arrows, Dot { x: event.x, y: event.y }, event.touch)?.cluster
 }
 
 fn target_of(event: PointerEvent, on_arrow: Int?) -> Target {

@@ -1,6 +1,7 @@
 // Says where each cluster appears on the canvas, at one moment of a motion.
 import ../rules/hand { Hand }
 import ../rules/lattice { Point }
+import ./arrow { Arrow }
 import ./attitude { Attitude }
 import ./bunch { Bunch }
 import ./labels { Area }
@@ -19,6 +20,7 @@ pub fn scene_of(lens: Lens, moment: Motion, buttons: [Area] = []) -> Scene {
     placed: pile.placed.map((cluster, oranges) => landing(lens, moment, cluster, oranges)),
     outline: holding?.placement().map(spot => in_pyramid(lens, spot.cluster, spot.oranges)),
     hand: holding.map(held => rising(lens, moment, held)),
+    arrows: arrows_of(lens, moment.setting),
     marks: marks_of(lens, moment.setting),
     labels: labels.place(lens, buttons + taken_by_hand(lens, holding)),
     cheered: moment.cheered,
@@ -31,16 +33,20 @@ fn taken_by_hand(lens: Lens, holding: Hand?) -> List<Area> {
   hanging.dots.map(dot => labels.around(dot, hanging.scale, hanging.scale))
 }
 
+// One for each orange of the named clusters, from back to front.
+fn arrows_of(lens: Lens, setting: Setting) -> List<Arrow> {
+  arrows = setting.named.flat_map(cluster => {
+    oranges = setting.pile.placed.get(cluster) else panic("only a placed cluster is named")
+    oranges.map(orange => Arrow { cluster, dot: lens.see(orange), radius: lens.radius() })
+  })
+
+  arrows.sorted_by(arrow => arrow.dot.nearness)
+}
+
 fn marks_of(lens: Lens, setting: Setting) -> List<(Mark, Point)> {
   buried = if lens.camera.spread > 0.5 { setting.pile.buried_gaps() } else { [] }
   aim: Mark = if setting.is_hint { :hinted } else { :aimed }
-  to_lift = setting.named.flat_map(cluster => {
-    oranges = setting.pile.placed.get(cluster) else panic("only a placed cluster is named")
-    oranges.map(orange => (Mark.to_lift(cluster), orange))
-  })
-
-  to_lift.sorted_by(((_, orange)) => lens.see(orange).nearness)
-    + buried.filter(gap => not setting.unreachable.has(gap)).map(gap => (Mark.buried, gap))
+  buried.filter(gap => not setting.unreachable.has(gap)).map(gap => (Mark.buried, gap))
     + setting.unreachable.map(gap => (Mark.unreachable, gap))
     + (setting.holding?.spot() else []).map(gap => (aim, gap))
 }

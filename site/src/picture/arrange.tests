@@ -3,7 +3,6 @@ import ../rules/dead_ends { DeadEnd }
 import ../rules/display { Display }
 import ../rules/search { Search }
 import ../rules/stack { Stack }
-import ./arrow
 import ./lens { Camera }
 import ./variety { indexes_of }
 
@@ -113,7 +112,7 @@ test "at any angle, a pointer on an arrow is on the one for the nearest orange t
   spread = if is_exploded { 1.0 } else { 0.0 }
   camera = Camera { yaw: F64(turn) / 40.0, pitch: 0.15 + 0.9 * F64(tilt) / 255.0, spread }
   lens = Lens(pile.pyramid, camera, 928.0, 613.0)
-  arrows = scene_of(lens, Motion { setting: Setting { ..setting_of(pile, none), named } }).arrows()
+  arrows = scene_of(lens, Motion { setting: Setting { ..setting_of(pile, none), named } }).arrows
   oranges = DeadEnd.d.placements()
     .filter(move => named.has(move.cluster))
     .flat_map(move => { move.oranges.map(orange => (move.cluster, lens.see(orange))) })

@@ -1,10 +1,9 @@
 // Paints the marks that go over the oranges, so that they can be seen even when they're buried.
 import browser
-import ./arrow { Arrow }
 import ./lens { Dot }
 import ./sketch { Pen, circle, fill, path, stroke }
 
-pub type Mark = aimed | hinted | buried | unreachable | to_lift(cluster: Int)
+pub type Mark = aimed | hinted | buried | unreachable
 
 pub fn paint(pen: Pen, mark: Mark, dot: Dot, radius: F64) {
   match mark {
@@ -22,7 +21,6 @@ pub fn paint(pen: Pen, mark: Mark, dot: Dot, radius: F64) {
       stroke(pen, "#0c2433", 1.5)
     }
     :unreachable => paint_cross(pen, dot, max(4.0, 0.2 * radius))
-    :to_lift(cluster) => Arrow { cluster, dot, radius }.paint(pen)
   }
 }
 

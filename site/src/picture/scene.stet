@@ -18,17 +18,10 @@ pub data Scene {
   placed: List<Bunch>,
   outline: Bunch?,
   hand: Bunch?,
+  arrows: List<Arrow>,  // In the order that they're painted. The pointer goes by these too.
   marks: List<(Mark, Point)>,
   labels: List<Label>,
   cheered: F64,
-}
-
-// In the order that they're painted.
-pub fn Scene.arrows(self) -> List<Arrow> {
-  @marks.filter_map(((mark, point)) => {
-    :to_lift(cluster) = mark else return none
-    Arrow { cluster, dot: @lens.see(point), radius: @lens.radius() }
-  })
 }
 
 type Figure = gap(Dot) | string(Dot, Dot) | placed(Int, Part) | outline(Part)
@@ -42,6 +35,7 @@ pub fn paint(pen: Pen, scene: Scene) {
     paint_figure(pen, scene, figure)
   }
 
+  for arrow in scene.arrows { arrow.paint(pen) }
   for (mark, point) in scene.marks {
     marks.paint(pen, mark, scene.lens.see(point), scene.lens.radius())
   }
