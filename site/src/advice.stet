@@ -1,13 +1,13 @@
 // After each move this searches for a way to finish, a little in each frame, and says what it
 // found.
 import icons { Icon }
-import tab
 import ./game
 import ./rules/finding { Finding, are_crossed_rightly }
 import ./rules/hand { layers_of }
 import ./rules/lattice { Point }
 import ./rules/search { Search, Verdict }
 import ./rules/solution { Solution }
+import ./timed_search { Deadline, Status }
 import ./way_out
 
 const first_look = 2s
@@ -51,38 +51,25 @@ task check {
   }
 
   var looking = Search(game.pile)
-  await look(edit looking, first_look)
-  while @verdict is :unknown {
-    await until @verdict is :checking
-    await look(edit looking, longer_look)
-  }
+  await timed_search.run(
+    first_look,
+    longer_look,
+    deadline => look(edit looking, deadline),
+    () => status_of(@verdict),
+  )
 
   if @verdict is :can_finish(found) { @last_found = found }
 }
 
-var times_shown = 0
-
-task count_showings {
-  run while tab.visible
-
-  @times_shown += 1
+fn look(edit looking: Search, deadline: Deadline) {
+  looking.advance(effort_per_frame)
+  @latest = Finding.so_far(looking, deadline.has_passed())
 }
 
-fn look(edit looking: Search, time: Duration) {
-  var deadline = Clock.monotonic() + time
-  loop {
-    looking.advance(effort_per_frame)
-    @latest = Finding.so_far(looking, Clock.monotonic() >= deadline)
-    if @verdict is not :checking { return }
-    await wait_for_frame(edit deadline)
-  }
-}
-
-// A hidden tab has no frames, so a search stands still there, and its clock has to as well.
-pub fn wait_for_frame(edit deadline: MonotonicTime) {
-  (paused_at, times_before) = (Clock.monotonic(), @times_shown)
-  _ = await Window.next_frame()
-  if @times_shown != times_before { deadline += Clock.monotonic() - paused_at }
+table status_of(said: Verdict) -> Status {
+  :checking => :looking
+  :unknown  => :out_of_time
+  else      => :answered
 }
 
 fn look_longer() {

@@ -7,6 +7,7 @@ import ./picture/variety
 import ./rules/escape { Answer, Escape }
 import ./rules/finding { Finding }
 import ./rules/inquiry { Inquiry }
+import ./timed_search { Deadline, Status }
 
 const time_for_answer = 10s
 
@@ -69,21 +70,23 @@ action think() {
 
   question = @asked else return
   var looking = Escape(question.about, question.pins)
-  await look(edit looking)
-  while @answer is some(:unknown) {
-    await until @answer is some(:thinking)
-    await look(edit looking)
-  }
+  await timed_search.run(
+    time_for_answer,
+    time_for_answer,
+    deadline => look(edit looking, deadline),
+    () => status_of(@answer),
+  )
 }
 
-fn look(edit looking: Escape) {
-  var deadline = Clock.monotonic() + time_for_answer
-  loop {
-    looking.advance(turns_per_frame)
-    if edit @asked is some(asked) { asked.hear(looking, Clock.monotonic() >= deadline) }
-    if @answer is not some(:thinking) { return }
-    await advice.wait_for_frame(edit deadline)
-  }
+fn look(edit looking: Escape, deadline: Deadline) {
+  looking.advance(turns_per_frame)
+  if edit @asked is some(asked) { asked.hear(looking, deadline.has_passed()) }
+}
+
+table status_of(said: Answer?) -> Status {
+  some(:thinking) => :looking
+  some(:unknown)  => :out_of_time
+  else            => :answered
 }
 
 fn look_longer() {
