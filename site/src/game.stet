@@ -115,7 +115,15 @@ pub fn slide(direction: Direction) {
   if edit @holding is some(held) { held.slide(direction) }
 }
 
+// An aim that was clicked or hinted stays put, or the mouse would knock it away on its way to lower
+// the cluster.
+pub fn is_aim_free() -> Bool {
+  @holding is some(held) and not held.is_aim_set and not @is_over_hint
+}
+
 pub fn hover_over(index: Int) {
+  proved require @holding?.is_aim_set != true
+
   if edit @holding is some(held) { held.hover_over(index) }
 }
 

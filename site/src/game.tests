@@ -62,7 +62,9 @@ test "keeping the stack changes nothing, whatever was pressed while the question
   for key in ["h", "c", "down", "ctrl+z"] { tab.press(key) }
   if each(true, false) { tab.press("escape") } else { tab.click("Keep it") }
 
-  expect not is_asking(tab) and tab.stored(:local, "progress") == before and caption(tab) == at_first
+  expect not is_asking(tab)
+    and tab.stored(:local, "progress") == before
+    and caption(tab) == at_first
   tab.click("Lower in")
   expect saved_oranges(tab, :seville) == spot
   tab.click("Undo")

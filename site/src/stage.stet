@@ -1,4 +1,5 @@
-// The canvas that shows the pyramid, and what a pointer does there.
+// The canvas that shows the pyramid, and what a pointer does there. A click or a tap ends in
+// release_pointer, where target_of says what it's on, and then `click` makes the move.
 import browser
 import icons { Icon }
 import extra/gestures
@@ -22,26 +23,61 @@ var hovered = Target.nothing
 // The cluster whose arrow the pointer went down on. A click may slip off it before it's let go.
 var pressed: Int? = none
 
+fn press_pointer(event: PointerEvent) {
+  @pointers.press(event)
+  @pressed = arrow_at(event)
+}
+
+fn release_pointer(event: PointerEvent) {
+  is_click = @pointers.lift(event) and not double_click.is_rest()
+  target = target_of(event, @pressed.take() else arrow_at(event))
+  if is_click { click(target) } else if crate.is_carrying and target is :outline { game.lower() }
+
+  @hovered = :nothing
+}
+
 // The cluster whose arrow is painted under the pointer.
 fn arrow_at(event: PointerEvent) -> Int? {
   shown = try viewer.painted
-  arrow.under(shown.arrows, Dot { x: event.x, y: event.y }, event.touch)?.cluster
+  arrow.under(shown.arrows, place_of(event), event.touch)?.cluster
 }
 
 fn target_of(event: PointerEvent, on_arrow: Int?) -> Target {
   // The question keeps new pointers off the canvas, but not one that was already down on it.
   if game.ask_to_start_over.running { return :nothing }
   shown = viewer.painted else return :nothing
-  pointer = Dot { x: event.x, y: event.y }
-
-  // A cluster that's dragged from the crate can be dropped on an arrow.
-  heeded = if crate.is_carrying { none } else { on_arrow }
-  pointing.target(shown.lens, game.pile, game.holding, pointer, event.touch, on_arrow: heeded)
+  heeded = unless_carrying(on_arrow)
+  pointing.target(
+    shown.lens,
+    game.pile,
+    game.holding,
+    place_of(event),
+    event.touch,
+    on_arrow: heeded,
+  )
 }
 
-fn press_pointer(event: PointerEvent) {
-  @pointers.press(event)
-  @pressed = arrow_at(event)
+// A cluster that's dragged from the crate can be aimed and dropped through an arrow.
+fn unless_carrying(on_arrow: Int?) -> Int? {
+  if crate.is_carrying { none } else { on_arrow }
+}
+
+fn place_of(event: PointerEvent) -> Dot { Dot { x: event.x, y: event.y } }
+
+fn click(target: Target) {
+  match target {
+    // The answer may have gone since that arrow was painted or pressed.
+    :arrow(cluster) | :arrow_in_outline(cluster) if not way_out.named.has(cluster) => {}
+    :arrow(cluster) | :cluster(cluster) => game.pick_up(cluster)
+    :arrow_in_outline(_) => game.put_back()
+    :outline => game.lower()
+    :gap(gap) => {
+      if not game.reach_for(gap) {
+        notice.say("This cluster can’t reach that gap at any angle.")
+      }
+    }
+    :nothing => {}
+  }
 }
 
 fn move_pointer(event: PointerEvent) {
@@ -60,35 +96,18 @@ fn hover(event: PointerEvent) {
 
   // Aiming at the gap behind an arrow would put the outline in the way of the click.
   on_arrow = arrow_at(event)
-  @hovered = target_of(event, on_arrow)
-  if @hovered is :arrow(_) | :arrow_in_outline(_) { return }
-
-  // A hinted cluster stays put, or the mouse would knock it away on the way to it.
-  if game.holding is some(held) and viewer.painted is some(shown) and not game.is_over_hint {
-    under = pointing.spot_under(shown.lens, game.pile, held, Dot { x: event.x, y: event.y })
-    if under is some(index) { game.hover_over(index) }
+  if unless_carrying(on_arrow) is none and game.is_aim_free() and spot_at(event) is some(index) {
+    game.hover_over(index)
   }
 
+  // This comes last, since aiming may have brought the outline under the pointer.
   @hovered = target_of(event, on_arrow)
 }
 
-fn release_pointer(event: PointerEvent) {
-  is_tap = @pointers.lift(event) and not double_click.is_rest()
-  match target_of(event, @pressed.take() else arrow_at(event)) {
-    :outline if is_tap or crate.is_carrying => game.lower()
-    // The answer may have gone since that arrow was painted or pressed.
-    :arrow(cluster) if is_tap and way_out.named.has(cluster) => game.pick_up(cluster)
-    :arrow_in_outline(cluster) if is_tap and way_out.named.has(cluster) => game.put_back()
-    :cluster(cluster) if is_tap => game.pick_up(cluster)
-    :gap(gap) if is_tap => {
-      if not game.reach_for(gap) {
-        notice.say("This cluster can’t reach that gap at any angle.")
-      }
-    }
-    else => {}
-  }
-
-  @hovered = :nothing
+// Which of its spots the cluster in hand would take, if it followed the pointer.
+fn spot_at(event: PointerEvent) -> Int? {
+  shown = try viewer.painted
+  pointing.spot_under(shown.lens, game.pile, try game.holding, place_of(event))
 }
 
 fn turn_wheel(event: PointerEvent) {

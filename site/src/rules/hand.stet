@@ -79,9 +79,10 @@ pub fn Hand.slide(edit self, direction: Direction) {
 
 pub fn Hand.hover_over(edit self, index: Int) {
   require 0 <= index < @spots.size
-  claim if old @is_aim_set { identical(self, old self) } else { @aim == index }
+  proved require not @is_aim_set
+  claim @aim == index
 
-  if not @is_aim_set { @aim = index }
+  @aim = index
 }
 
 pub fn Hand.free_aim(edit self) { @is_aim_set = false }
