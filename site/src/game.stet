@@ -2,7 +2,6 @@
 import storage
 import extra/undo
 import widgets/dialog
-import ./double_click
 import ./rules/angle { Tumble }
 import ./rules/display { Display }
 import ./rules/hand { Direction, Hand }
@@ -21,6 +20,9 @@ pub var showing = @saved.value.resume_at()
 pub var pile = @saved.value.stack_of(@showing)
 pub var holding = first_hand(@pile)
 pub var history = undo.History<Stack>.new()
+
+// This counts the moves that lift or lower clusters, and not Undo, Redo or Start over.
+pub var lifts_and_lowerings = 0
 
 // The page's tests check these after every event. What's on the screen is what's saved for its
 // display, and the hand is only ever over a spot that the stack would accept.
@@ -72,9 +74,7 @@ fn load() {
 pub fn pick_up(cluster: Int) {
   before = copy @pile
   if @pile.lift(cluster) is some(oranges) {
-    @history.record(before)
-    settle(lifted: cluster)
-    double_click.drop_rest()
+    end_lift_or_lowering(before, lifted: cluster)
     @holding = Hand.over(@pile, Placement { cluster, oranges })
   } else {
     @holding = Hand.pick_up(@pile, cluster)
@@ -84,9 +84,7 @@ pub fn pick_up(cluster: Int) {
 // Puts these clusters back in the crate, as one move.
 pub fn lift_all(clusters: [Int]) {
   rest = @pile.without(clusters)
-  @history.record(replace(edit @pile, rest))
-  settle()
-  double_click.drop_rest()
+  end_lift_or_lowering(replace(edit @pile, rest))
 }
 
 pub fn pick_next() {
@@ -140,9 +138,7 @@ pub fn lower() {
   placement = @holding?.placement() else return
   before = copy @pile
   if not @pile.place(placement) { return }
-  @history.record(before)
-  settle()
-  double_click.drop_rest()
+  end_lift_or_lowering(before)
   sound.knock(@pile.placed.size)
   if @pile.is_finished() { sound.peal() }
 }
@@ -183,6 +179,12 @@ fn start_over() {
   if @pile.placed.is_empty() { return }
   @history.record(replace(edit @pile, @showing.empty_stack()))
   settle()
+}
+
+fn end_lift_or_lowering(take before: Stack, lifted: Int? = none) {
+  @history.record(before)
+  settle(lifted: lifted)
+  @lifts_and_lowerings += 1
 }
 
 // This follows every change to the stack. A hand remembers the gaps, so it can't outlast one.
