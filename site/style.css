@@ -1,6 +1,36 @@
 @import "stet/look";
 
+/* This is only here so that the layouts can have names. The build turns each @variant, in any
+   stylesheet, into its plain @media. */
+@import "tailwindcss/utilities" layer(utilities);
+
 @palette { color: #f7921e; gray: warm }
+
+/* There's no room for the full column at the side, as on a tablet or any phone. The crate and the
+   board go under the pyramid. The layouts below all build on this one. */
+@custom-variant small-window {
+  @media (max-width: 58rem), (max-height: 34rem) { @slot; }
+}
+
+/* The shelf of displays needs a row of its own, under the title. */
+@custom-variant narrow-window {
+  @media (max-width: 44rem) { @slot; }
+}
+
+/* On a phone that's on its side, the pyramid has the full height, and all the rest is beside it. */
+@custom-variant sideways-phone {
+  @media (min-width: 34rem) and (max-height: 34rem) { @slot; }
+}
+
+/* On a short phone that's upright, the pyramid has what height the rest can spare. */
+@custom-variant short-upright-phone {
+  @media (width < 34rem) and (max-height: 47rem) { @slot; }
+}
+
+/* Either of the last two. Neither has room for the title or the awning. */
+@custom-variant short-phone {
+  @media (min-width: 34rem) and (max-height: 34rem), (width < 34rem) and (max-height: 47rem) { @slot; }
+}
 
 :root {
   --font-heading:
@@ -8,6 +38,8 @@
   --radius: 10px;
   --wall: #12291f;
   --panel: #0d1f18;
+  --slate: #1b2020;
+  --wood: #8f6233;
   --chalk: #f6efdc;
   --faint-chalk: #b4c4b3;
   --line: rgb(246 239 220 / 0.16);
@@ -83,12 +115,12 @@ h2 {
 
 aside p { margin: 0; color: var(--faint-chalk) }
 
-dialog.confirm { border: 4px solid #8f6233; background: #1b2020; color: var(--chalk) }
+dialog.confirm { border: 4px solid var(--wood); background: var(--slate); color: var(--chalk) }
 dialog.confirm p { margin-top: 0.5rem; color: var(--faint-chalk) }
 dialog.confirm button { min-height: 2.75rem }
 dialog.confirm button.danger { color: #ff9d8f }
 
-@media (max-width: 58rem), (max-height: 34rem) {
+@variant small-window {
   .shop {
     grid-template:
       "header" auto "stage" minmax(18.5rem, 1fr) "tools" auto "side" auto / minmax(0, 1fr);
@@ -101,13 +133,12 @@ dialog.confirm button.danger { color: #ff9d8f }
   aside hgroup { display: none }
 }
 
-@media (max-width: 44rem) {
+@variant narrow-window {
   .shop > header { flex-wrap: wrap; gap: 0.2rem; padding: 0.35rem 0.6rem }
   h1 { font-size: min(1.25rem, 4.9vw) }
 }
 
-/* On a phone that's on its side, the pyramid has the full height, and all the rest is beside it. */
-@media (min-width: 34rem) and (max-height: 34rem) {
+@variant sideways-phone {
   .shop {
     grid-template:
       "stage header" auto "stage tools" auto "stage side" minmax(0, 1fr)
@@ -121,14 +152,12 @@ dialog.confirm button.danger { color: #ff9d8f }
   aside { gap: 0.25rem; padding: 0 0.4rem 0.3rem 0 }
 }
 
-/* On a short phone that's upright, the pyramid has what height the rest can spare. */
-@media (width < 34rem) and (max-height: 47rem) {
+@variant short-upright-phone {
   .shop { grid-template-rows: auto minmax(15rem, 1fr) auto auto }
   aside { gap: 0.25rem; padding: 0 0.4rem 0.3rem }
 }
 
-/* Neither has room for the title or the awning. */
-@media (min-width: 34rem) and (max-height: 34rem), (width < 34rem) and (max-height: 47rem) {
+@variant short-phone {
   .shop > header {
     flex-wrap: nowrap;
     gap: 0.2rem;

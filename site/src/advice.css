@@ -5,9 +5,9 @@
   gap: 0.5rem;
   min-height: 8.6rem;
   padding: 0.7rem 0.85rem;
-  border: 4px solid #8f6233;
+  border: 4px solid var(--wood);
   border-radius: 6px;
-  background: #1b2020;
+  background: var(--slate);
 }
 
 h3 {
@@ -26,7 +26,7 @@ p { line-height: 1.35 }
 .buttons { display: flex; gap: 0.3rem }
 .buttons :global(button) { flex: 1 }
 
-@media (max-width: 58rem), (max-height: 34rem) {
+@variant small-window {
   .advice {
     grid-template-columns: 1fr auto;
     align-content: center;
@@ -50,7 +50,7 @@ p { line-height: 1.35 }
   .asked button:disabled { display: none }
 }
 
-@media (min-width: 34rem) and (max-height: 34rem), (width < 34rem) and (max-height: 47rem) {
+@variant short-phone {
   .advice { column-gap: 0.3rem; min-height: 5rem; padding: 0.15rem 0.4rem; border-width: 3px }
   .asked { min-height: 6rem }
   h3 { gap: 0.3rem; margin-bottom: 0.1rem; font-size: 0.95rem }

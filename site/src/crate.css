@@ -3,7 +3,7 @@
   overflow: auto;
   padding: 0.5rem;
   border: 7px solid #b9854a;
-  border-color: #cf9f63 #a8763f #8f6233 #b9854a;
+  border-color: #cf9f63 #a8763f var(--wood) #b9854a;
   border-radius: 6px;
   background: repeating-linear-gradient(#3d2814 0 44px, #23160a 44px 47px);
   box-shadow: inset 0 3px 14px rgb(0 0 0 / 0.6);
@@ -69,7 +69,7 @@ button.plain[aria-pressed="true"] {
 
 .named .mark :global(svg) { fill: currentColor }
 
-@media (max-width: 58rem), (max-height: 34rem) {
+@variant small-window {
   .crate { padding: 0.2rem; border-width: 4px }
 
   ul, ul.roomy, ul.crowded {
@@ -84,18 +84,19 @@ button.plain[aria-pressed="true"] {
   li:has(.named, .pinned) { order: -1 }
 }
 
-@media (min-width: 34rem) and (max-height: 34rem) {
+@variant sideways-phone {
   .crate { flex: 1; padding: 0.1rem; border-width: 3px }
   ul, ul.roomy, ul.crowded { grid-template-columns: repeat(4, minmax(0, 1fr)); grid-auto-flow: row; gap: 0 }
   button.plain { padding: 0.1rem 0; font-size: 0.7rem }
 }
 
-@media (width < 34rem) and (max-height: 47rem) {
+@variant short-upright-phone {
   .crate { padding: 0.1rem; border-width: 3px }
   ul, ul.roomy, ul.crowded { grid-auto-columns: 4.4rem }
   button.plain { padding: 0.1rem 0; font-size: 0.7rem }
 }
 
+/* On the lowest of sideways phones, an answer leaves the crate little height. */
 @media (min-width: 34rem) and (max-height: 22.5rem) {
   ul:has(.mark) canvas { width: 60% }
 }

@@ -17,8 +17,8 @@
 .help {
   width: 44rem;
   max-width: calc(100vw - 1.5rem);
-  border: 4px solid #8f6233;
-  background: #1b2020;
+  border: 4px solid var(--wood);
+  background: var(--slate);
   color: var(--chalk);
 }
 
@@ -27,7 +27,7 @@
 .help b { color: var(--peel) }
 .keys { columns: 12.5rem; font-size: 0.85rem }
 
-@media (max-width: 58rem), (max-height: 34rem) {
+@variant small-window {
   .first-steps { inset: 0.8rem 0.5rem auto auto; width: 36%; font-size: 0.72rem; text-align: right }
   .first-steps strong { font-size: 0.9rem }
 }

@@ -15,7 +15,7 @@ p {
   padding: 0.2rem 0.2rem 0.2rem 0.7rem;
   border: 1px solid var(--peel);
   border-radius: var(--radius);
-  background: #1b2020;
+  background: var(--slate);
   color: var(--chalk);
   line-height: 1.2;
   pointer-events: auto;
@@ -23,12 +23,12 @@ p {
 
 p :global(button) { flex: none }
 
-@media (max-width: 58rem), (max-height: 34rem) {
+@variant small-window {
   p { gap: 0.3rem; padding: 0 0 0 0.4rem; font-size: 0.75rem }
   p :global(button) { min-height: 2rem; padding-inline: 0.5rem; font-size: 0.8rem }
 }
 
 /* There's no awning for them to lie over. */
-@media (min-width: 34rem) and (max-height: 34rem), (width < 34rem) and (max-height: 47rem) {
+@variant short-phone {
   .notices { top: 0.1rem }
 }

@@ -38,7 +38,7 @@ circle { stroke: var(--panel); stroke-width: 0.1 }
 .finale p { margin: 0 }
 .finale button { min-height: 2.75rem; padding-inline: 1.1rem; font-size: 0.95rem }
 
-@media (max-width: 44rem) {
+@variant narrow-window {
   nav { order: 1; justify-content: space-between; width: 100% }
 
   nav button.plain {
@@ -52,13 +52,13 @@ circle { stroke: var(--panel); stroke-width: 0.1 }
   svg { width: 1.5rem; height: 1.4rem }
 }
 
-@media (min-width: 34rem) and (max-height: 34rem), (width < 34rem) and (max-height: 47rem) {
+@variant short-phone {
   nav { flex: 1; order: 0; gap: 0; width: auto }
   nav button.plain { display: grid; flex: 1; width: auto; padding: 0.1rem 0 0 }
   svg { width: 1.5rem; height: 1.4rem }
 }
 
-@media (min-width: 34rem) and (max-height: 34rem) {
+@variant sideways-phone {
   .finale { gap: 0.2rem; padding: 0.3rem 0.4rem 0.3rem 0 }
   .finale h2 { font-size: 1.15rem }
   .finale button { padding-inline: 0.7rem; font-size: 0.85rem }

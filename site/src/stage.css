@@ -41,12 +41,12 @@ canvas.pointing { cursor: pointer }
   color: var(--peel);
 }
 
-@media (max-width: 58rem), (max-height: 34rem) {
+@variant small-window {
   .explode { inset: auto 0.6rem 0.15rem auto; font-size: 0.8rem }
   .explode button { min-height: 2rem; font-size: 0.8rem }
 }
 
-@media (min-width: 34rem) and (max-height: 34rem), (width < 34rem) and (max-height: 47rem) {
+@variant short-phone {
   .stage { margin-top: 0 }
 
   /* Side by side, these stay below the oranges. */

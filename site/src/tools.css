@@ -37,13 +37,14 @@ kbd {
   opacity: 0.65;
 }
 
+/* There's no room for the keys' letters, or no keyboard. */
 @media (max-width: 68rem), (hover: none) and (pointer: coarse) {
   kbd { display: none }
 }
 
 .history button { flex: 1 }
 
-@media (max-width: 58rem), (max-height: 34rem) {
+@variant small-window {
   .tools { gap: 0.3rem; padding: 0 0.6rem 0.6rem }
 
   /* There's room for two lines, so that a longer sentence doesn't move the pyramid. */
@@ -62,13 +63,13 @@ kbd {
   }
 }
 
-@media (min-width: 34rem) and (max-height: 34rem), (width < 34rem) and (max-height: 47rem) {
+@variant short-phone {
   .tools { gap: 0.15rem; padding: 0.15rem 0.4rem 0.25rem 0 }
   p { font-size: 0.85rem }
   .buttons { gap: 0.15rem }
   .buttons button { padding: 0; font-size: 0.7rem }
 }
 
-@media (width < 34rem) and (max-height: 47rem) {
+@variant short-upright-phone {
   .tools { padding-left: 0.4rem }
 }

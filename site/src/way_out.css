@@ -24,7 +24,7 @@ li { flex: none; margin: 0 }
 
 .pins button.pinned { border-color: var(--chalk); font-weight: 700 }
 
-@media (max-width: 58rem), (max-height: 34rem) {
+@variant small-window {
   p { font-size: 0.8rem }
 
   /* Way out stays at the foot of the column, so that a second tap can't land on Lift them. */
@@ -43,6 +43,6 @@ li { flex: none; margin: 0 }
   .pins button { outline-offset: -2px }
 }
 
-@media (min-width: 34rem) and (max-height: 34rem), (width < 34rem) and (max-height: 47rem) {
+@variant short-phone {
   p { font-size: 0.75rem; line-height: 1.25 }
 }
