@@ -87,14 +87,14 @@ pub fn Progress.record(edit self, pile: Stack) {
   claim @showing == display_of(pile)
 
   // A success brings the next display, and nothing else does. Nothing takes one away.
-  claim if pile.is_finished() and @showing.next() is some(larger) { @is_open(larger) }
-  claim @earned == old @earned or (pile.is_finished() and @showing.next() == @earned)
-  claim Int(@earned) >= Int(old @earned)
   claim every other: Display {
     @is_open(other)
       == ((old self).is_open(other) or (pile.is_finished() and Int(other) <= Int(@showing) + 1))
   }
 
+  // These add how that's kept in the save, since is_open ignores `earned` once all are finished.
+  claim @earned == old @earned or (pile.is_finished() and @showing.next() == @earned)
+  claim Int(@earned) >= Int(old @earned)
   claim @has_finished_all
     == (old @has_finished_all or (pile.is_finished() and @showing == :orangery))
 

@@ -129,19 +129,11 @@ pub spec fn Stack.is_out_of_reach(self, point: Point) -> Bool {
 }
 
 pub fn Stack.accepts(self, placement: Placement) -> Bool {
-  // Nothing is refused without one of these reasons.
-  spec is_left = 0 <= placement.cluster < @crate.size and not @placed.has(placement.cluster)
-  spec has_room = every orange in placement.oranges {
-    @pyramid.positions.has(orange) and every _, others in @placed { not others.has(orange) }
-  }
-
-  claim result
-    == (is_left
-      and has_room
-      and are_distinct(placement.oranges)
-      and @crate[placement.cluster].is_kept_by(placement.oranges))
-
+  // Nothing is refused without one of has_room_for's reasons.
   claim result == @has_room_for(placement)
+
+  // This adds that no two of its own oranges share a position, whatever its shape's pegs are.
+  claim if result { are_distinct(placement.oranges) }
 
   @is_in_crate(placement.cluster)
     and placement.oranges.all(orange => @is_gap(orange))
