@@ -1,11 +1,28 @@
 import test_tabs { BrowserTab, becomes_true, css, open_tab, wait }
 import ./helpers/canvas { canvas }
 import ./helpers/shop {
-  finish_by_hints, gap_count, open_dead_end, open_display, open_hardest_stack,
+  caption, click_in_crate, finish_by_hints, gap_count, open_dead_end, open_display,
+  open_hardest_stack,
 }
 import ./helpers/window { expect_in_window, on_its_side, upright }
 
 with test_tabs
+
+test "README.md's example finishes the first display" {
+  tab = open_tab("/")
+  for (name, said) in [
+    ("Jaffa", "The Jaffa tight zigzag lies flat in layer 1."),
+    ("Navel", "The Navel row leans through layers 1 to 3."),
+    ("Clementine", "The Clementine bend leans through layers 1 and 2."),
+  ] {
+    click_in_crate(tab, name)
+    expect caption(tab) == said
+    tab.press("down")
+  }
+
+  expect tab.is_visible("The counter is finished!")
+  expect tab.is_visible("Next: The basket, 14 oranges")
+}
 
 test "the largest display fits across a phone, with its pyramid, tools and crate on one screen" {
   tab = open_display(:orangery)
